@@ -1,0 +1,33 @@
+# Notes
+
+## Open questions for the owner
+SPEC.md leaves these open. Each says what the program does until the owners say otherwise.
+
+1. **Is the cap an amount or a percentage?** The owners choose either. It limits credits as well as
+   charges. A percentage is of the household's metered share, so it's smallest for the household
+   that turns its heating off. An amount suits that case better.
+2. **Who bears what the cap cuts off?** Heat is always credited and debited equally, wall by wall.
+   Money is capped household by household. If the cap then leaves less to collect than to pay out,
+   every credit in the building shrinks in proportion, and the other way round for charges. So
+   the loss is shared, and doesn't all fall on a capped household's own neighbors.
+3. **What about an apartment whose temperature was never measured?** Its walls transfer nothing, and
+   the statement says so. Nobody is charged without evidence, but a household could escape a charge
+   by removing its sensor for the whole season.
+4. **What is a meter reading?** The heat used in one month, in kWh, and not the meter's running total.
+5. **Can a credit exceed what a household paid for heat?** No. Sunshine can make an unheated
+   apartment the warmer one, and it would otherwise be paid for heat that it never bought.
+
+## Rules that must always hold
+1. Our shares add up to the bill, to the cent.
+2. My adjustment is never more than the agreed cap, up or down.
+3. The heat that I'm credited for a wall is exactly what my neighbor is debited.
+4. If my neighbor and I keep the same temperature, no heat is transferred between us, even if some
+   readings are missing.
+5. I always pay at least my floor area's part, so nobody is paid to live here.
+6. The cap only ever shrinks my adjustment. Capping someone else never turns my credit into a
+   charge, or makes my charge larger.
+7. A reading that my meter gave is never replaced by an estimate, and I'm told of every estimate.
+
+## Other rules
+- A cent that can't be split goes to the share that lost most by rounding. In a tie, it goes to the
+  apartment that's listed first.
