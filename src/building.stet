@@ -1,0 +1,65 @@
+// What the manager supplies: the bill, the owners' rules, the apartments and their readings.
+import json { Json }
+import time { YearMonth }
+import ./units { Amount, FloorArea, MonthlyHeat, Portion }
+
+pub data Building is Json {
+  bill: Amount,
+  rules: Rules,
+  months: List<Month>,
+  apartments: List<Apartment>,
+}
+
+// What the owners agreed. Nothing here has a default, since each choice moves money.
+pub data Rules is Json {
+  area_percent: Portion,  // This much of the bill goes by floor area, and the rest by heat.
+}
+
+pub data Month is Json { month: YearMonth }
+
+// A list of readings has one entry for each of the building's months.
+pub data Apartment is Json { name: Name, area_m2: FloorArea, heat_kwh: List<MonthlyHeat> }
+
+pub type Name = Text where not it.is_blank(), "can't be blank"
+
+// Why a bill can't be divided.
+pub type Problem =
+  | no_months
+  | no_apartments
+  | repeated_month(YearMonth)
+  | repeated_apartment(Text)
+  | wrong_reading_count(apartment: Text, field: Text)
+
+pub Problem is Shown {
+  fn text(self) -> Text {
+    match self {
+      :no_months => "there are no months"
+      :no_apartments => "there are no apartments"
+      :repeated_month(month) => "the month {month} is listed twice"
+      :repeated_apartment(name) => "the apartment {name} is listed twice"
+      :wrong_reading_count(name, field) => "{field} of {name} needs one entry for each month"
+    }
+  }
+}
+
+// Reads a building from JSON. An unknown field is refused, since it may be a misspelled one.
+pub fn parse(source: [u8]) -> Building { json.decode_strict<Building>(source) }
+
+// Fails with a Problem if the building's parts don't fit together.
+pub fn Building.validate(self) {
+  if @months.is_empty() { fail Problem.no_months }
+  if @apartments.is_empty() { fail Problem.no_apartments }
+
+  var months = Set<YearMonth>()
+  for entry in @months {
+    if not months.add(entry.month) { fail Problem.repeated_month(entry.month) }
+  }
+
+  var names = Set<Text>()
+  for apartment in @apartments {
+    if not names.add(apartment.name) { fail Problem.repeated_apartment(apartment.name) }
+    if apartment.heat_kwh.size != @months.size {
+      fail Problem.wrong_reading_count(apartment.name, "heat_kwh")
+    }
+  }
+}

@@ -1,0 +1,31 @@
+// These tests run the real command on a simulated machine.
+import server/scenarios { CommandResult, run_command }
+
+const pair = """
+  \{
+    "bill": 1000.00,
+    "rules": \{"area_percent": 30},
+    "months": [\{"month": "2026-01"}],
+    "apartments": [
+      \{"name": "A", "area_m2": 50, "heat_kwh": [500]},
+      \{"name": "B", "area_m2": 50, "heat_kwh": [0]}
+    ]
+  }
+  """
+
+fn with_tool(scene: fn()) {
+  scenarios.run(main, autostart: false, files: [("in", pair)], scene)
+}
+
+test "prints the statement of a file, or of standard input" with scenarios {
+  with_tool(() => {
+    expected = """
+      Apartment  Meter kWh  Metered share
+      A            500.000         850.00
+      B              0.000         150.00
+
+      """
+    expect run_command("in") == CommandResult { stdout: expected }
+    expect run_command("", input: pair) == CommandResult { stdout: expected }
+  })
+}

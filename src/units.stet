@@ -1,0 +1,25 @@
+// The quantities that the library works in. All are exact decimals, so that every machine gives the
+// same bill. The ranges are far beyond any real building's, and keep the arithmetic from
+// overflowing.
+
+pub type Money = Decimal(2)
+pub type Kwh = Decimal(3)
+pub type SquareMeters = Decimal(2)
+pub type Percent = Decimal(2)
+
+pub type Amount = Money where 0 <= it <= 1_000_000_000_000
+pub type MonthlyHeat = Kwh where 0 <= it <= 1_000_000
+pub type FloorArea = SquareMeters where 0 < it <= 1_000_000
+pub type Portion = Percent where 0 <= it <= 100
+
+// Returns a percentage of an amount, to the cent.
+pub fn portion_of(amount: Money, portion: Portion, rounding: Round) -> Money {
+  require amount >= 0
+  claim 0 <= result <= amount
+
+  amount.mul_div(portion.units, 100_00, rounding) else panic("a portion is at most the whole")
+}
+
+expect portion_of(200.05, 30, :half_even) == 60.02
+expect portion_of(200.05, 30, :down) == 60.01
+expect portion_of(200.05, 100, :down) == 200.05
