@@ -31,3 +31,7 @@ SPEC.md leaves these open. Each says what the program does until the owners say 
 ## Other rules
 - A cent that can't be split goes to the share that lost most by rounding. In a tie, it goes to the
   apartment that's listed first.
+- A missing meter reading outside the heating months is estimated as 0. Heat that a meter did record
+  in such a month is billed, but doesn't affect any estimate.
+- A bill is refused if a heating month has a gap and no meter was read in any heating month, or if an
+  estimate comes out larger than a reading may be.

@@ -1,6 +1,9 @@
 // The library's entry point, which divides a building's bill among its households.
 import json { Json }
-import ./building { Building }
+import time { YearMonth }
+import ./building { Building, Month }
+import ./meters
+import ./season
 import ./shares
 import ./units { Kwh, Money, portion_of }
 
@@ -8,10 +11,14 @@ pub data Statement is Json { bill: Money, households: List<Household> }
 
 pub data Household is Json {
   name: Text,
-  metered_kwh: Kwh,
+  metered_kwh: Kwh,  // This includes the estimates.
+  estimates: List<Estimate>,
   area_part: Money,
   metered_share: Money,  // The area's part and the meter's part together.
 }
+
+// Stands in for a month's missing meter reading.
+pub data Estimate is Json { month: YearMonth, kwh: Kwh }
 
 // Returns a household for each apartment, in the same order, or fails with a building.Problem.
 pub fn divide(building: Building) -> Statement {
@@ -21,7 +28,9 @@ pub fn divide(building: Building) -> Statement {
 
   building.validate()
   areas = building.apartments.map(apartment => apartment.area_m2.units)
-  metered = building.apartments.map(apartment => apartment.heat_kwh.sum(heat => Kwh(heat)))
+  demands = season.demands(building.months, building.rules)
+  readings = meters.fill_gaps(building.apartments, demands)
+  metered = readings.map(months => months.sum(reading => reading.kwh))
 
   area_cost = portion_of(building.bill, building.rules.area_percent, :half_even)
   heat_cost = building.bill - area_cost
@@ -34,9 +43,21 @@ pub fn divide(building: Building) -> Statement {
   households = List.filled_by(building.apartments.size, at => Household {
     name: building.apartments[at].name,
     metered_kwh: metered[at],
+    estimates: estimates_among(readings[at], building.months),
     area_part: area_parts[at],
     metered_share: area_parts[at] + heat_parts[at],
   })
 
   Statement { bill: building.bill, households }
+}
+
+fn estimates_among(readings: [meters.Reading], months: [Month]) -> List<Estimate> {
+  var estimates = List<Estimate>()
+  for at, reading in readings {
+    if reading.is_estimate {
+      estimates.push(Estimate { month: months[at].month, kwh: reading.kwh })
+    }
+  }
+
+  estimates
 }

@@ -21,3 +21,14 @@ test "an odd cent goes to the first of equal households" {
   building.apartments = ["A", "B", "C"].map(name => samples.apartment(name, [10]))
   expect metered_shares(building) == [333.34, 333.33, 333.33]
 }
+
+test "an estimate is billed like a reading, and is listed" {
+  var building = samples.pair()
+  building.months = [samples.month("2026-04"), samples.month("2026-11")]
+  building.apartments = [samples.apartment("A", [100, none]), samples.apartment("B", [250, 250])]
+  expect metered_shares(building) == [350, 650]
+
+  households = divide(building).households
+  expect households[0].estimates == [Estimate { month: building.months[1].month, kwh: 100 }]
+  expect households[1].estimates.is_empty()
+}

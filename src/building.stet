@@ -1,7 +1,7 @@
 // What the manager supplies: the bill, the owners' rules, the apartments and their readings.
 import json { Json }
 import time { YearMonth }
-import ./units { Amount, FloorArea, MonthlyHeat, Portion }
+import ./units { Amount, FloorArea, MonthlyHeat, Portion, Temperature }
 
 pub data Building is Json {
   bill: Amount,
@@ -12,13 +12,15 @@ pub data Building is Json {
 
 // What the owners agreed. Nothing here has a default, since each choice moves money.
 pub data Rules is Json {
-  area_percent: Portion,  // This much of the bill goes by floor area, and the rest by heat.
-}
+  area_percent: Portion,         // This much of the bill goes by floor area, and the rest by heat.
+  comfort_c: Temperature,        // The indoor temperature that estimates and allowances assume.
+  heating_below_c: Temperature,  // A month that's colder than this outdoors is a heating month.
+} where heating_below_c <= comfort_c, "heating_below_c can't be above comfort_c"
 
-pub data Month is Json { month: YearMonth }
+pub data Month is Json { month: YearMonth, outdoor_c: Temperature }
 
-// A list of readings has one entry for each of the building's months.
-pub data Apartment is Json { name: Name, area_m2: FloorArea, heat_kwh: List<MonthlyHeat> }
+// A list of readings has one entry for each of the building's months, which is none for a gap.
+pub data Apartment is Json { name: Name, area_m2: FloorArea, heat_kwh: List<MonthlyHeat?> }
 
 pub type Name = Text where not it.is_blank(), "can't be blank"
 
@@ -29,6 +31,8 @@ pub type Problem =
   | repeated_month(YearMonth)
   | repeated_apartment(Text)
   | wrong_reading_count(apartment: Text, field: Text)
+  | nothing_to_estimate_from(apartment: Text)
+  | estimate_too_large(apartment: Text)
 
 pub Problem is Shown {
   fn text(self) -> Text {
@@ -38,6 +42,10 @@ pub Problem is Shown {
       :repeated_month(month) => "the month {month} is listed twice"
       :repeated_apartment(name) => "the apartment {name} is listed twice"
       :wrong_reading_count(name, field) => "{field} of {name} needs one entry for each month"
+      :nothing_to_estimate_from(name) =>
+        "can't fill the gaps in heat_kwh of {name}: no meter was read in any heating month"
+      :estimate_too_large(name) =>
+        "can't fill the gaps in heat_kwh of {name}: the estimate is more than a reading may be"
     }
   }
 }

@@ -4,8 +4,8 @@ import server/scenarios { CommandResult, run_command }
 const pair = """
   \{
     "bill": 1000.00,
-    "rules": \{"area_percent": 30},
-    "months": [\{"month": "2026-01"}],
+    "rules": \{"area_percent": 30, "comfort_c": 20, "heating_below_c": 12},
+    "months": [\{"month": "2026-01", "outdoor_c": 0}],
     "apartments": [
       \{"name": "A", "area_m2": 50, "heat_kwh": [500]},
       \{"name": "B", "area_m2": 50, "heat_kwh": [0]}

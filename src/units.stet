@@ -6,11 +6,13 @@ pub type Money = Decimal(2)
 pub type Kwh = Decimal(3)
 pub type SquareMeters = Decimal(2)
 pub type Percent = Decimal(2)
+pub type Celsius = Decimal(2)
 
 pub type Amount = Money where 0 <= it <= 1_000_000_000_000
 pub type MonthlyHeat = Kwh where 0 <= it <= 1_000_000
 pub type FloorArea = SquareMeters where 0 < it <= 1_000_000
 pub type Portion = Percent where 0 <= it <= 100
+pub type Temperature = Celsius where -100 <= it <= 100
 
 // Returns a percentage of an amount, to the cent.
 pub fn portion_of(amount: Money, portion: Portion, rounding: Round) -> Money {

@@ -1,0 +1,22 @@
+// How long and how hard the building had to be heated in each month.
+import ./building { Month, Rules }
+
+// Both numbers are 0 outside the heating months, when any warmth is the sun's and nobody bought it.
+pub data Demand {
+  hours: Int where 0 <= it <= 31 * 24,
+  // The hours times how far the outdoors was below the comfort temperature, in hundredths of a
+  // degree.
+  degree_hours: Int where 0 <= it <= 31 * 24 * 200_00,
+}
+
+// Returns the demand of each month, in the same order.
+pub fn demands(months: [Month], rules: Rules) -> List<Demand> {
+  months.map(month => demand_in(month, rules))
+}
+
+fn demand_in(month: Month, rules: Rules) -> Demand {
+  if month.outdoor_c >= rules.heating_below_c { return Demand { hours: 0, degree_hours: 0 } }
+
+  hours = month.month.last_day().day * 24
+  Demand { hours, degree_hours: hours * (rules.comfort_c - month.outdoor_c).units }
+}
