@@ -35,3 +35,5 @@ SPEC.md leaves these open. Each says what the program does until the owners say 
   in such a month is billed, but doesn't affect any estimate.
 - A bill is refused if a heating month has a gap and no meter was read in any heating month, or if an
   estimate comes out larger than a reading may be.
+- Two apartments may share several walls, and each gets its own line. A wall's months are netted, so
+  heat that went one way in autumn cancels heat that came back in spring.

@@ -1,13 +1,16 @@
 // What the manager supplies: the bill, the owners' rules, the apartments and their readings.
 import json { Json }
 import time { YearMonth }
-import ./units { Amount, FloorArea, MonthlyHeat, Portion, Temperature }
+import ./units {
+  Amount, Conductance, FloorArea, MonthlyHeat, Portion, Temperature, max_conductance,
+}
 
 pub data Building is Json {
   bill: Amount,
   rules: Rules,
   months: List<Month>,
   apartments: List<Apartment>,
+  walls: List<Wall>,
 }
 
 // What the owners agreed. Nothing here has a default, since each choice moves money.
@@ -20,7 +23,16 @@ pub data Rules is Json {
 pub data Month is Json { month: YearMonth, outdoor_c: Temperature }
 
 // A list of readings has one entry for each of the building's months, which is none for a gap.
-pub data Apartment is Json { name: Name, area_m2: FloorArea, heat_kwh: List<MonthlyHeat?> }
+pub data Apartment is Json {
+  name: Name,
+  area_m2: FloorArea,
+  heat_kwh: List<MonthlyHeat?>,  // The heat used in the month, and not the meter's running total.
+  indoor_c: List<Temperature?>,  // The month's mean.
+}
+
+// A wall, floor or ceiling that two apartments share. Its conductance is its area times its
+// U-value.
+pub data Wall is Json { between: (Name, Name), w_per_k: Conductance }
 
 pub type Name = Text where not it.is_blank(), "can't be blank"
 
@@ -31,6 +43,9 @@ pub type Problem =
   | repeated_month(YearMonth)
   | repeated_apartment(Text)
   | wrong_reading_count(apartment: Text, field: Text)
+  | unknown_apartment(Text)
+  | wall_to_itself(apartment: Text)
+  | too_much_conductance
   | nothing_to_estimate_from(apartment: Text)
   | estimate_too_large(apartment: Text)
 
@@ -42,6 +57,10 @@ pub Problem is Shown {
       :repeated_month(month) => "the month {month} is listed twice"
       :repeated_apartment(name) => "the apartment {name} is listed twice"
       :wrong_reading_count(name, field) => "{field} of {name} needs one entry for each month"
+      :unknown_apartment(name) => "a wall names {name}, which isn't one of the apartments"
+      :wall_to_itself(name) => "a wall has {name} on both sides"
+      :too_much_conductance =>
+        "the walls add up to more than {max_conductance.text().without_trailing_zeros()} W/K"
       :nothing_to_estimate_from(name) =>
         "can't fill the gaps in heat_kwh of {name}: no meter was read in any heating month"
       :estimate_too_large(name) =>
@@ -69,5 +88,19 @@ pub fn Building.validate(self) {
     if apartment.heat_kwh.size != @months.size {
       fail Problem.wrong_reading_count(apartment.name, "heat_kwh")
     }
+
+    if apartment.indoor_c.size != @months.size {
+      fail Problem.wrong_reading_count(apartment.name, "indoor_c")
+    }
   }
+
+  for wall in @walls {
+    (first, second) = wall.between
+    if not names.has(first) { fail Problem.unknown_apartment(first) }
+    if not names.has(second) { fail Problem.unknown_apartment(second) }
+    if first == second { fail Problem.wall_to_itself(first) }
+  }
+
+  conductance = @walls.sum(wall => i128(wall.w_per_k.units))
+  if conductance > max_conductance.units { fail Problem.too_much_conductance }
 }

@@ -21,4 +21,22 @@ test "readings have to line up with the months" {
   var building = samples.pair()
   building.apartments[1].heat_kwh.push(1)
   expect building.validate() fails :wrong_reading_count("B", "heat_kwh")
+
+  building.apartments[0].indoor_c = []
+  expect building.validate() fails :wrong_reading_count("A", "indoor_c")
+}
+
+fn with_walls(take walls: List<Wall>) -> Building { Building { ..samples.pair(), walls } }
+
+test "a wall joins two different apartments of the building" {
+  expect with_walls([samples.wall("C", "A", 1)]).validate() fails :unknown_apartment("C")
+  expect with_walls([samples.wall("A", "C", 1)]).validate() fails :unknown_apartment("C")
+  expect with_walls([samples.wall("A", "A", 1)]).validate() fails :wall_to_itself("A")
+}
+
+test "the walls' total conductance is limited" {
+  largest = samples.wall("A", "B", 10_000_000)
+  with_walls([largest]).validate()
+  expect with_walls([largest, samples.wall("A", "B", 0.000001)])
+    .validate() fails :too_much_conductance
 }

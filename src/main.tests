@@ -7,9 +7,10 @@ const pair = """
     "rules": \{"area_percent": 30, "comfort_c": 20, "heating_below_c": 12},
     "months": [\{"month": "2026-01", "outdoor_c": 0}],
     "apartments": [
-      \{"name": "A", "area_m2": 50, "heat_kwh": [500]},
-      \{"name": "B", "area_m2": 50, "heat_kwh": [0]}
-    ]
+      \{"name": "A", "area_m2": 50, "heat_kwh": [500], "indoor_c": [21]},
+      \{"name": "B", "area_m2": 50, "heat_kwh": [0], "indoor_c": [19]}
+    ],
+    "walls": [\{"between": ["A", "B"], "w_per_k": 100}]
   }
   """
 
@@ -23,6 +24,9 @@ test "prints the statement of a file, or of standard input" with scenarios {
       Apartment  Meter kWh  Metered share
       A            500.000         850.00
       B              0.000         150.00
+
+      From  To      kWh
+      A     B   148.800
 
       """
     expect run_command("in") == CommandResult { stdout: expected }

@@ -1,7 +1,7 @@
 // Small buildings for the tests to start from.
 import time { YearMonth }
-import ./building { Apartment, Building, Month, Rules }
-import ./units { FloorArea, MonthlyHeat, Temperature }
+import ./building { Apartment, Building, Month, Rules, Wall }
+import ./units { Conductance, FloorArea, MonthlyHeat, Temperature }
 
 pub fn month(text: Str, outdoor_c: Temperature = 10) -> Month {
   Month { month: YearMonth.parse(text) else panic("a month"), outdoor_c }
@@ -11,20 +11,29 @@ pub fn rules() -> Rules {
   Rules { area_percent: 30, comfort_c: 20, heating_below_c: 12 }
 }
 
+// Its temperature was never measured.
 pub fn apartment(
   name: Str,
   take heat_kwh: List<MonthlyHeat?>,
   area_m2: FloorArea = 50,
 ) -> Apartment {
-  Apartment { name, area_m2, heat_kwh }
+  Apartment { name, area_m2, indoor_c: heat_kwh.map(_ => none), heat_kwh }
 }
 
-// Two equal apartments in April. A heats, and B doesn't.
+pub fn wall(first: Str, second: Str, w_per_k: Conductance) -> Wall {
+  Wall { between: (first, second), w_per_k }
+}
+
+// Two equal apartments in April. A heats, and B lives on the 144 kWh that come through the wall.
 pub fn pair() -> Building {
   Building {
     bill: 1000,
     rules: rules(),
     months: [month("2026-04")],
-    apartments: [apartment("A", [700]), apartment("B", [0])],
+    apartments: [
+      Apartment { ..apartment("A", [700]), indoor_c: [21] },
+      Apartment { ..apartment("B", [0]), indoor_c: [19] },
+    ],
+    walls: [wall("A", "B", 100)],
   }
 }

@@ -7,12 +7,20 @@ pub type Kwh = Decimal(3)
 pub type SquareMeters = Decimal(2)
 pub type Percent = Decimal(2)
 pub type Celsius = Decimal(2)
+pub type WattsPerKelvin = Decimal(6)
+
+// The most that one wall, or all of a building's walls together, may pass.
+pub const max_conductance: WattsPerKelvin = 10_000_000
+
+// A conductance in millionths times degree-hours in hundredths gives this many units for each Wh.
+pub const units_per_watt_hour = 100_000_000
 
 pub type Amount = Money where 0 <= it <= 1_000_000_000_000
 pub type MonthlyHeat = Kwh where 0 <= it <= 1_000_000
 pub type FloorArea = SquareMeters where 0 < it <= 1_000_000
 pub type Portion = Percent where 0 <= it <= 100
 pub type Temperature = Celsius where -100 <= it <= 100
+pub type Conductance = WattsPerKelvin where 0 <= it <= max_conductance
 
 // Returns a percentage of an amount, to the cent.
 pub fn portion_of(amount: Money, portion: Portion, rounding: Round) -> Money {

@@ -1,0 +1,113 @@
+// Estimates the heat that passes between apartments in the heating months.
+import json { Json }
+import ./building { Apartment, Wall }
+import ./season { Demand }
+import ./units { Conductance, Kwh, units_per_watt_hour }
+
+// The heat that passed through one wall over the season. It's a single number, which is credited to
+// `from` and debited to `to`.
+pub data Transfer is Json { from: Text, to: Text, kwh: Kwh where it >= 0, basis: Basis }
+
+// Whether both temperatures were known in all of the heating months, in some, or in none.
+pub type Basis = measured | estimated | unknown
+
+// Returns a transfer for each wall of a valid building, in the same order.
+pub fn transfers(walls: [Wall], apartments: [Apartment], demands: [Demand]) -> List<Transfer> {
+  claim result.size == walls.size
+  claim every at, wall in walls {
+    if is_level(wall, apartments) { result[at].kwh == 0 }
+  }
+
+  var positions = Map<Text, Size>()
+  for at, apartment in apartments {
+    invariant every name, position in positions {
+      position < at and apartments[position].name == name
+    }
+
+    positions[apartment.name] = at
+  }
+
+  walls.map(wall => {
+    first = positions.get(wall.between.0) else panic("the walls were validated")
+    second = positions.get(wall.between.1) else panic("the walls were validated")
+    transfer(apartments[first], apartments[second], wall.w_per_k, demands)
+  })
+}
+
+// Heat is conductance times temperature difference times time. Where either temperature is missing,
+// the difference is taken to be its mean over the other heating months. Filling in the difference,
+// and not each temperature, means that a gap can't invent a flow between two equally warm homes.
+fn transfer(first: Apartment, second: Apartment, wall: Conductance, demands: [Demand]) -> Transfer {
+  claim if are_equally_warm(first, second) { result.kwh == 0 }
+
+  var heating_hours = 0, measured_hours = 0, degree_hours = 0
+  for at, demand in demands {
+    invariant if are_equally_warm(first, second) { degree_hours == 0 }
+
+    heating_hours += demand.hours
+    if first.indoor_c[at] is some(here) and second.indoor_c[at] is some(there) {
+      measured_hours += demand.hours
+      degree_hours += (here - there).units * demand.hours
+    }
+  }
+
+  (from, to) = if degree_hours >= 0 { (first.name, second.name) } else { (second.name, first.name) }
+  basis = basis_of(measured_hours, heating_hours)
+  if measured_hours == 0 { return Transfer { from, to, kwh: 0, basis } }
+
+  watt_hours = (i128(wall.units) * degree_hours.abs()).mul_div(
+    heating_hours,
+    i128(measured_hours) * units_per_watt_hour,
+    :half_even,
+  ) else panic("the ranges of conductances and temperatures keep this within 128 bits")
+  Transfer { from, to, kwh: Kwh.units(Int(watt_hours)), basis }
+}
+
+fn basis_of(measured_hours: Int, heating_hours: Int) -> Basis {
+  if measured_hours == heating_hours { return :measured }
+  if measured_hours > 0 { :estimated } else { :unknown }
+}
+
+// Returns the heat that each apartment drew from its neighbors, less what it gave them.
+pub fn heat_drawn(apartments: [Apartment], transfers: [Transfer]) -> List<Kwh> {
+  claim result.size == apartments.size
+  claim every at, apartment in apartments {
+    result[at].units == net_drawn(transfers, apartment.name)
+  }
+
+  var drawn = Map<Text, Kwh>()
+  for at, transfer in transfers {
+    invariant every name: Text {
+      (drawn.get(name) else 0).units == net_drawn(transfers[..at], name)
+    }
+
+    drawn.get_or_insert(transfer.to, 0) += transfer.kwh
+    drawn.get_or_insert(transfer.from, 0) -= transfer.kwh
+  }
+
+  apartments.map(apartment => drawn.get(apartment.name) else 0)
+}
+
+// The watt-hours that came to an apartment, less those that left it.
+pub spec fn net_drawn(transfers: [Transfer], name: Str) -> Int {
+  transfers.sum(transfer => if transfer.to == name { transfer.kwh.units } else { 0 })
+    - transfers.sum(transfer => if transfer.from == name { transfer.kwh.units } else { 0 })
+}
+
+// The apartments on the wall's two sides are equally warm.
+pub spec fn is_level(wall: Wall, apartments: [Apartment]) -> Bool {
+  every first in apartments {
+    every second in apartments {
+      if first.name == wall.between.0 and second.name == wall.between.1 {
+        are_equally_warm(first, second)
+      }
+    }
+  }
+}
+
+// The temperatures are equal in every month that has both.
+spec fn are_equally_warm(first: Apartment, second: Apartment) -> Bool {
+  every at in 0..min(first.indoor_c.size, second.indoor_c.size) {
+    if first.indoor_c[at] is some(here) and second.indoor_c[at] is some(there) { here == there }
+  }
+}
