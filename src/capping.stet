@@ -1,0 +1,30 @@
+// Holds the adjustments within their limits, while keeping their sum at zero.
+import ./shares
+import ./units { Money }
+
+// The most that one household may be charged, and the most that it may be credited.
+pub data Limit { charge: Money where it >= 0, credit: Money where it >= 0 }
+
+// Cuts each adjustment back to its limit. That can leave more to pay out than there is to collect,
+// or the reverse, so the larger side then shrinks in proportion until the two match.
+pub fn apply(wanted: [Money], limits: [Limit]) -> List<Money> {
+  require limits.size == wanted.size
+  claim result.size == wanted.size
+  claim result.sum(amount => amount.units) == 0
+  claim every at, limit in limits { -limit.credit <= result[at] <= limit.charge }
+  claim every at, amount in wanted { min(amount, 0) <= result[at] <= max(amount, 0) }
+
+  // Refusing every adjustment would meet the claims above, but not this one.
+  claim if wanted.sum(amount => amount.units) == 0
+      and every at, limit in limits { -limit.credit <= wanted[at] <= limit.charge } {
+    result == wanted
+  }
+
+  held = List.filled_by(wanted.size, at => wanted[at].clamp(-limits[at].credit, limits[at].charge))
+  if held.sum(amount => amount.units) == 0 { return held }
+
+  cents = held.map(amount => amount.units)
+  charges = cents.sum(amount => max(amount, 0))
+  credits = cents.sum(amount => max(-amount, 0))
+  shares.balance(cents, Money.units(min(charges, credits)))
+}

@@ -1,0 +1,29 @@
+fn capped(wanted: [Money], cap: Money) -> List<Money> {
+  apply(wanted, List.filled(wanted.size, Limit { charge: cap, credit: cap }))
+}
+
+test "adjustments at or under the cap are left alone" {
+  expect capped([100, -60, -40, 0], 100) == [100, -60, -40, 0]
+  expect capped([], 100) == []
+}
+
+test "a capped charge shrinks the credits in proportion" {
+  expect capped([150, -90, -60, 0], 100) == [100, -60, -40, 0]
+}
+
+test "a capped credit shrinks the charges in proportion" {
+  expect capped([-150, 90, 60, 0], 100) == [-100, 60, 40, 0]
+}
+
+test "both sides can be capped at once" { expect capped([500, -400, -100], 100) == [100, -50, -50] }
+
+test "a cap of 0 allows no adjustment, and a single cent goes to one household" {
+  expect capped([150, -90, -60], 0) == [0, 0, 0]
+  expect capped([150, -90, -60], 0.01) == [0.01, -0.01, 0]
+}
+
+test "each household has its own limits" {
+  limits = [Limit { charge: 100, credit: 0 }, Limit { charge: 100, credit: 30 }]
+  expect apply([80, -80], limits) == [30, -30]
+  expect apply([-80, 80], limits) == [0, 0]
+}
