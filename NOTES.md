@@ -37,3 +37,7 @@ SPEC.md leaves these open. Each says what the program does until the owners say 
   estimate comes out larger than a reading may be.
 - Two apartments may share several walls, and each gets its own line. A wall's months are netted, so
   heat that went one way in autumn cancels heat that came back in spring.
+- If no meter recorded any heat, the whole bill goes by floor area and there are no adjustments.
+- If more heat moved between households than all the meters recorded, only as much as they recorded is
+  paid for, shared in proportion. The rest must have been free, such as sunshine.
+- A cap that's a percentage is rounded down to the cent.

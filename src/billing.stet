@@ -1,8 +1,10 @@
 // The library's entry point, which divides a building's bill among its households.
 import json { Json }
 import time { YearMonth }
-import ./building { Building, Month }
+import ./building { Building, Cap, Month }
+import ./capping { Limit }
 import ./meters
+import ./pricing { Price }
 import ./season
 import ./shares
 import ./units { Kwh, Money, portion_of }
@@ -21,6 +23,11 @@ pub data Household is Json {
   drawn_kwh: Kwh,  // From the neighbors. It's negative for a household that warmed them.
   area_part: Money,
   metered_share: Money,  // The area's part and the meter's part together.
+  for_neighbors: Money,  // Here and below, a negative amount is a credit.
+  for_limits: Money,     // The change that it took to keep everyone within their limits.
+  adjustment: Money,     // The sum of the amounts above whose names begin with "for".
+  final_share: Money,
+  cap: Money,
 }
 
 // Stands in for a month's missing meter reading.
@@ -28,16 +35,38 @@ pub data Estimate is Json { month: YearMonth, kwh: Kwh }
 
 // Divides the bill, or fails with a building.Problem.
 pub fn divide(building: Building) -> Statement {
+  // The shares add up to the bill, both before and after the adjustments.
   claim if succeeds {
-    result.households.sum(household => household.metered_share.units) == building.bill.units
+    result.households.sum(household => household.final_share.units) == building.bill.units
+      and result.households.sum(household => household.metered_share.units) == building.bill.units
   }
 
+  // No adjustment exceeds the cap, and everyone pays at least their area's part.
+  claim if succeeds {
+    result.households.size == building.apartments.size
+      and every at, household in result.households {
+        household.name == building.apartments[at].name
+          and household.adjustment == household.final_share - household.metered_share
+          and is_within(building.rules.cap, household.adjustment, household.metered_share)
+          and 0 <= household.area_part <= household.final_share
+      }
+  }
+
+  // The limits only ever shrink an adjustment.
+  claim if succeeds {
+    every household in result.households {
+      is_shrunk(household.adjustment.units, from: household.for_neighbors.units)
+    }
+  }
+
+  // Each transfer is debited to one household and credited equally to the other.
   claim if succeeds {
     every household in result.households {
       household.drawn_kwh.units == walls.net_drawn(result.transfers, household.name)
     }
   }
 
+  // Equal temperatures produce no transfer.
   claim if succeeds {
     result.transfers.size == building.walls.size and every at, wall in building.walls {
       if walls.is_level(wall, building.apartments) { result.transfers[at].kwh == 0 }
@@ -45,31 +74,60 @@ pub fn divide(building: Building) -> Statement {
   }
 
   building.validate()
-  areas = building.apartments.map(apartment => apartment.area_m2.units)
-  demands = season.demands(building.months, building.rules)
-  readings = meters.fill_gaps(building.apartments, demands)
+  (rules, apartments) = (building.rules, building.apartments)
+  demands = season.demands(building.months, rules)
+  readings = meters.fill_gaps(apartments, demands)
   metered = readings.map(months => months.sum(reading => reading.kwh))
-  transfers = walls.transfers(building.walls, building.apartments, demands)
-  drawn = walls.heat_drawn(building.apartments, transfers)
+  transfers = walls.transfers(building.walls, apartments, demands)
+  drawn = walls.heat_drawn(apartments, transfers)
 
-  area_cost = portion_of(building.bill, building.rules.area_percent, :half_even)
-  heat_cost = building.bill - area_cost
+  areas = apartments.map(apartment => apartment.area_m2.units)
+  area_cost = portion_of(building.bill, rules.area_percent, :half_even)
+  price = Price { cost: building.bill - area_cost, metered: metered.sum() }
   area_parts = shares.split(area_cost, areas)
 
   // If no meter moved, there's still a bill to pay, and only floor area to go by.
-  heat_weights = if metered.any(heat => heat > 0) { metered.map(heat => heat.units) } else { areas }
-  heat_parts = shares.split(heat_cost, heat_weights)
+  heat_parts = if price.metered > 0 {
+    shares.split(price.cost, metered.map(heat => heat.units))
+  } else {
+    shares.split(price.cost, areas)
+  }
 
-  households = List.filled_by(building.apartments.size, at => Household {
-    name: building.apartments[at].name,
+  for_neighbors = price.charges_for(drawn, rules.neighbor_percent)
+  limits =
+    List.filled_by(apartments.size, at => limit_of(rules.cap, area_parts[at], heat_parts[at]))
+  adjustments = capping.apply(for_neighbors, limits)
+
+  households = List.filled_by(apartments.size, at => Household {
+    name: apartments[at].name,
     metered_kwh: metered[at],
     estimates: estimates_among(readings[at], building.months),
     drawn_kwh: drawn[at],
     area_part: area_parts[at],
     metered_share: area_parts[at] + heat_parts[at],
+    for_neighbors: for_neighbors[at],
+    for_limits: adjustments[at] - for_neighbors[at],
+    adjustment: adjustments[at],
+    final_share: area_parts[at] + heat_parts[at] + adjustments[at],
+    cap: limits[at].charge,
   })
 
+  prove households.sum(household => household.area_part.units) == area_cost.units
+  prove households.sum(household => household.metered_share.units - household.area_part.units)
+    == price.cost.units
+  prove households.sum(household => household.metered_share.units) == building.bill.units
+  prove households.sum(household => household.adjustment.units) == 0
   Statement { bill: building.bill, households, transfers }
+}
+
+// A credit stops at what the household paid for heat, so that it still pays its area's part.
+fn limit_of(cap: Cap, area_part: Money, heat_part: Money) -> Limit {
+  most: Money = match cap {
+    :amount(amount) => amount
+    :percent_of_metered_share(portion) => portion_of(area_part + heat_part, portion, :down)
+  }
+
+  Limit { charge: most, credit: min(most, heat_part) }
 }
 
 fn estimates_among(readings: [meters.Reading], months: [Month]) -> List<Estimate> {
@@ -82,3 +140,14 @@ fn estimates_among(readings: [meters.Reading], months: [Month]) -> List<Estimate
 
   estimates
 }
+
+spec fn is_within(cap: Cap, adjustment: Money, metered_share: Money) -> Bool {
+  cents = max(adjustment.units, -adjustment.units)
+  match cap {
+    :amount(amount) => cents <= amount.units
+    :percent_of_metered_share(percent) => cents * 100_00 <= metered_share.units * percent.units
+  }
+}
+
+// The amount has the same sign as the one that it came from, or is zero, and is no larger.
+spec fn is_shrunk(amount: Int, from: Int) -> Bool { min(from, 0) <= amount <= max(from, 0) }

@@ -1,3 +1,4 @@
+import ./building { Rules }
 import ./samples
 
 fn metered_shares(building: Building) -> List<Money> {
@@ -31,4 +32,40 @@ test "an estimate is billed like a reading, and is listed" {
   households = divide(building).households
   expect households[0].estimates == [Estimate { month: building.months[1].month, kwh: 100 }]
   expect households[1].estimates.is_empty()
+}
+
+fn final_shares(building: Building) -> List<Money> {
+  divide(building).households.map(household => household.final_share)
+}
+
+fn pair_with(cap: Cap) -> Building {
+  Building { ..samples.pair(), rules: Rules { ..samples.rules(), cap } }
+}
+
+test "a household that turns its heating off pays its neighbor for the heat it drew" {
+  expect metered_shares(samples.pair()) == [850, 150]
+  expect final_shares(samples.pair()) == [706, 294]  // 144 kWh at 1.00.
+}
+
+test "equal temperatures leave the metered shares as they are" {
+  var building = samples.pair()
+  building.apartments[1].indoor_c = [21]
+  expect final_shares(building) == [850, 150]
+}
+
+test "the cap may be an amount" {
+  expect final_shares(pair_with(:amount(100))) == [750, 250]
+  expect final_shares(pair_with(:amount(0))) == [850, 150]
+}
+
+test "a cap that's a percentage is rounded down" {
+  // 33.33% of B's 150.00 is 49.995.
+  expect final_shares(pair_with(:percent_of_metered_share(33.33))) == [800.01, 199.99]
+}
+
+test "a sunny apartment isn't credited more than it paid for heat" {
+  var building = samples.pair()
+  building.apartments[0].heat_kwh = [10]
+  building.apartments[1].heat_kwh = [690]
+  expect final_shares(building) == [150, 850]
 }

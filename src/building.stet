@@ -18,7 +18,12 @@ pub data Rules is Json {
   area_percent: Portion,         // This much of the bill goes by floor area, and the rest by heat.
   comfort_c: Temperature,        // The indoor temperature that estimates and allowances assume.
   heating_below_c: Temperature,  // A month that's colder than this outdoors is a heating month.
+  neighbor_percent: Portion,     // This much of the heat through shared walls is paid for.
+  cap: Cap,
 } where heating_below_c <= comfort_c, "heating_below_c can't be above comfort_c"
+
+// The largest adjustment, up or down, that a household may get.
+pub type Cap = amount(Amount) | percent_of_metered_share(Portion)
 
 pub data Month is Json { month: YearMonth, outdoor_c: Temperature }
 

@@ -1,6 +1,7 @@
 // Lays out a statement for people to read.
 import unicode
-import ./billing { Statement }
+import ./billing { Household, Statement }
+import ./units { Money }
 
 pub fn text(statement: Statement) -> Text {
   sections = [shares_table(statement), transfers_table(statement)]
@@ -8,12 +9,33 @@ pub fn text(statement: Statement) -> Text {
 }
 
 fn shares_table(statement: Statement) -> Text {
-  var rows: List<List<Text>> = [["Apartment", "Meter kWh", "Metered share"]]
-  for household in statement.households {
-    rows.push([household.name, "{household.metered_kwh}", "{household.metered_share}"])
+  var rows: List<List<Text>> = [
+    ["Apartment", "Meter kWh", "Metered share", "Neighbors", "Limits", "Adjustment", "Final share"],
+  ]
+  households = statement.households
+  for at, household in households {
+    rows.push(shares_row(household.name, households[at..at + 1]))
   }
 
-  unicode.format_table(rows, [:left, :right, :right])
+  rows.push(shares_row("Total", households))
+  unicode.format_table(rows, [:left, :right, :right, :right, :right, :right, :right])
+}
+
+// Adds up the households' columns in one row.
+fn shares_row(label: Str, households: [Household]) -> List<Text> {
+  [
+    label,
+    "{households.sum(household => household.metered_kwh)}",
+    "{households.sum(household => household.metered_share)}",
+    signed(households.sum(household => household.for_neighbors)),
+    signed(households.sum(household => household.for_limits)),
+    signed(households.sum(household => household.adjustment)),
+    "{households.sum(household => household.final_share)}",
+  ]
+}
+
+fn signed(amount: Money) -> Text {
+  if amount > 0 { "+{amount}" } else { "{amount}" }
 }
 
 fn transfers_table(statement: Statement) -> Text {

@@ -8,7 +8,13 @@ pub fn month(text: Str, outdoor_c: Temperature = 10) -> Month {
 }
 
 pub fn rules() -> Rules {
-  Rules { area_percent: 30, comfort_c: 20, heating_below_c: 12 }
+  Rules {
+    area_percent: 30,
+    comfort_c: 20,
+    heating_below_c: 12,
+    neighbor_percent: 100,
+    cap: :amount(500),
+  }
 }
 
 // Its temperature was never measured.

@@ -6,6 +6,10 @@ pub fn split<D: Decimal>(total: D, weights: [Int]) -> List<D> {
   claim result.size == weights.size
   claim result.sum(share => share.units) == total.units
   claim every share in result { share.units >= 0 }
+  claim every at, weight in weights {
+    if weight == 0 { result[at].units == 0 }
+  }
+
   claim if total.units <= weights.sum() {
     every at, weight in weights { result[at].units <= weight }
   }
@@ -19,6 +23,10 @@ pub fn balance<D: Decimal>(amounts: [Int], total: D) -> List<D> {
   require total.units >= 0
   claim result.size == amounts.size
   claim result.sum(share => share.units) == 0
+  claim every at, amount in amounts {
+    (amount > 0 or result[at].units <= 0) and (amount < 0 or result[at].units >= 0)
+  }
+
   claim if total.units <= amounts.sum(amount => max(amount, 0))
       and total.units <= amounts.sum(amount => max(-amount, 0)) {
     every at, amount in amounts { min(amount, 0) <= result[at].units <= max(amount, 0) }
