@@ -41,3 +41,5 @@ SPEC.md leaves these open. Each says what the program does until the owners say 
 - If more heat moved between households than all the meters recorded, only as much as they recorded is
   paid for, shared in proportion. The rest must have been free, such as sunshine.
 - A cap that's a percentage is rounded down to the cent.
+- The allowance for exposure assumes the comfort temperature, whatever a household really kept. The
+  cap applies to it and the neighbors' amount together.

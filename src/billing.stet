@@ -3,6 +3,7 @@ import json { Json }
 import time { YearMonth }
 import ./building { Building, Cap, Month }
 import ./capping { Limit }
+import ./exposure
 import ./meters
 import ./pricing { Price }
 import ./season
@@ -20,12 +21,14 @@ pub data Household is Json {
   name: Text,
   metered_kwh: Kwh,  // This includes the estimates.
   estimates: List<Estimate>,
-  drawn_kwh: Kwh,  // From the neighbors. It's negative for a household that warmed them.
+  drawn_kwh: Kwh,      // From the neighbors. It's negative for a household that warmed them.
+  sheltered_kwh: Kwh,  // Saved by being sheltered. It's negative for an exposed apartment.
   area_part: Money,
   metered_share: Money,  // The area's part and the meter's part together.
   for_neighbors: Money,  // Here and below, a negative amount is a credit.
-  for_limits: Money,     // The change that it took to keep everyone within their limits.
-  adjustment: Money,     // The sum of the amounts above whose names begin with "for".
+  for_exposure: Money,
+  for_limits: Money,  // The change that it took to keep everyone within their limits.
+  adjustment: Money,  // The sum of the amounts above whose names begin with "for".
   final_share: Money,
   cap: Money,
 }
@@ -55,7 +58,10 @@ pub fn divide(building: Building) -> Statement {
   // The limits only ever shrink an adjustment.
   claim if succeeds {
     every household in result.households {
-      is_shrunk(household.adjustment.units, from: household.for_neighbors.units)
+      is_shrunk(
+        household.adjustment.units,
+        from: household.for_neighbors.units + household.for_exposure.units,
+      )
     }
   }
 
@@ -80,6 +86,7 @@ pub fn divide(building: Building) -> Statement {
   metered = readings.map(months => months.sum(reading => reading.kwh))
   transfers = walls.transfers(building.walls, apartments, demands)
   drawn = walls.heat_drawn(apartments, transfers)
+  sheltered = exposure.heat_saved(apartments, demands)
 
   areas = apartments.map(apartment => apartment.area_m2.units)
   area_cost = portion_of(building.bill, rules.area_percent, :half_even)
@@ -94,19 +101,23 @@ pub fn divide(building: Building) -> Statement {
   }
 
   for_neighbors = price.charges_for(drawn, rules.neighbor_percent)
+  for_exposure = price.charges_for(sheltered, rules.exposure_percent)
+  wanted = List.filled_by(apartments.size, at => for_neighbors[at] + for_exposure[at])
   limits =
     List.filled_by(apartments.size, at => limit_of(rules.cap, area_parts[at], heat_parts[at]))
-  adjustments = capping.apply(for_neighbors, limits)
+  adjustments = capping.apply(wanted, limits)
 
   households = List.filled_by(apartments.size, at => Household {
     name: apartments[at].name,
     metered_kwh: metered[at],
     estimates: estimates_among(readings[at], building.months),
     drawn_kwh: drawn[at],
+    sheltered_kwh: sheltered[at],
     area_part: area_parts[at],
     metered_share: area_parts[at] + heat_parts[at],
     for_neighbors: for_neighbors[at],
-    for_limits: adjustments[at] - for_neighbors[at],
+    for_exposure: for_exposure[at],
+    for_limits: adjustments[at] - wanted[at],
     adjustment: adjustments[at],
     final_share: area_parts[at] + heat_parts[at] + adjustments[at],
     cap: limits[at].charge,

@@ -69,3 +69,13 @@ test "a sunny apartment isn't credited more than it paid for heat" {
   building.apartments[1].heat_kwh = [690]
   expect final_shares(building) == [150, 850]
 }
+
+test "a corner gets the agreed portion of its extra loss, and the cap applies to the net amount" {
+  var building = pair_with(:amount(110))
+  building.rules.exposure_percent = 50
+  building.apartments[1].outside_w_per_k = 20  // That's 10 above the average, which loses 72 kWh.
+
+  corner = divide(building).households[1]
+  expect (corner.for_neighbors, corner.for_exposure, corner.for_limits) == (144, -36, 0)
+  expect final_shares(building) == [742, 258]
+}

@@ -19,6 +19,7 @@ pub data Rules is Json {
   comfort_c: Temperature,        // The indoor temperature that estimates and allowances assume.
   heating_below_c: Temperature,  // A month that's colder than this outdoors is a heating month.
   neighbor_percent: Portion,     // This much of the heat through shared walls is paid for.
+  exposure_percent: Portion,     // This much of an exposed apartment's extra loss is made good.
   cap: Cap,
 } where heating_below_c <= comfort_c, "heating_below_c can't be above comfort_c"
 
@@ -31,6 +32,7 @@ pub data Month is Json { month: YearMonth, outdoor_c: Temperature }
 pub data Apartment is Json {
   name: Name,
   area_m2: FloorArea,
+  outside_w_per_k: Conductance,  // Of its outside walls, windows, roof and ground floor together.
   heat_kwh: List<MonthlyHeat?>,  // The heat used in the month, and not the meter's running total.
   indoor_c: List<Temperature?>,  // The month's mean.
 }
@@ -64,8 +66,7 @@ pub Problem is Shown {
       :wrong_reading_count(name, field) => "{field} of {name} needs one entry for each month"
       :unknown_apartment(name) => "a wall names {name}, which isn't one of the apartments"
       :wall_to_itself(name) => "a wall has {name} on both sides"
-      :too_much_conductance =>
-        "the walls add up to more than {max_conductance.text().without_trailing_zeros()} W/K"
+      :too_much_conductance => "the shared and outside walls add up to more than {max_conductance.text().without_trailing_zeros()} W/K"
       :nothing_to_estimate_from(name) =>
         "can't fill the gaps in heat_kwh of {name}: no meter was read in any heating month"
       :estimate_too_large(name) =>
@@ -107,5 +108,6 @@ pub fn Building.validate(self) {
   }
 
   conductance = @walls.sum(wall => i128(wall.w_per_k.units))
+    + @apartments.sum(apartment => i128(apartment.outside_w_per_k.units))
   if conductance > max_conductance.units { fail Problem.too_much_conductance }
 }

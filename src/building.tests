@@ -39,4 +39,8 @@ test "the walls' total conductance is limited" {
   with_walls([largest]).validate()
   expect with_walls([largest, samples.wall("A", "B", 0.000001)])
     .validate() fails :too_much_conductance
+
+  var building = with_walls([largest])
+  building.apartments[0].outside_w_per_k = 0.000001
+  expect building.validate() fails :too_much_conductance
 }

@@ -10,7 +10,10 @@ pub fn text(statement: Statement) -> Text {
 
 fn shares_table(statement: Statement) -> Text {
   var rows: List<List<Text>> = [
-    ["Apartment", "Meter kWh", "Metered share", "Neighbors", "Limits", "Adjustment", "Final share"],
+    [
+      "Apartment", "Meter kWh", "Metered share", "Neighbors", "Exposure", "Limits", "Adjustment",
+      "Final share",
+    ],
   ]
   households = statement.households
   for at, household in households {
@@ -18,7 +21,7 @@ fn shares_table(statement: Statement) -> Text {
   }
 
   rows.push(shares_row("Total", households))
-  unicode.format_table(rows, [:left, :right, :right, :right, :right, :right, :right])
+  unicode.format_table(rows, [:left, :right, :right, :right, :right, :right, :right, :right])
 }
 
 // Adds up the households' columns in one row.
@@ -28,6 +31,7 @@ fn shares_row(label: Str, households: [Household]) -> List<Text> {
     "{households.sum(household => household.metered_kwh)}",
     "{households.sum(household => household.metered_share)}",
     signed(households.sum(household => household.for_neighbors)),
+    signed(households.sum(household => household.for_exposure)),
     signed(households.sum(household => household.for_limits)),
     signed(households.sum(household => household.adjustment)),
     "{households.sum(household => household.final_share)}",

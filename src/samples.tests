@@ -13,6 +13,7 @@ pub fn rules() -> Rules {
     comfort_c: 20,
     heating_below_c: 12,
     neighbor_percent: 100,
+    exposure_percent: 100,
     cap: :amount(500),
   }
 }
@@ -23,7 +24,7 @@ pub fn apartment(
   take heat_kwh: List<MonthlyHeat?>,
   area_m2: FloorArea = 50,
 ) -> Apartment {
-  Apartment { name, area_m2, indoor_c: heat_kwh.map(_ => none), heat_kwh }
+  Apartment { name, area_m2, outside_w_per_k: 0, indoor_c: heat_kwh.map(_ => none), heat_kwh }
 }
 
 pub fn wall(first: Str, second: Str, w_per_k: Conductance) -> Wall {
