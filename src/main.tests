@@ -24,13 +24,23 @@ fn with_tool(scene: fn()) {
 test "prints the statement of a file, or of standard input" with scenarios {
   with_tool(() => {
     expected = """
-      Apartment  Meter kWh  Metered share  Neighbors  Exposure  Limits  Adjustment  Final share
-      A            500.000         850.00    -208.32    -20.83  +29.15     -200.00       650.00
-      B              0.000         150.00    +208.32    +20.83  -29.15     +200.00       350.00
-      Total        500.000        1000.00       0.00      0.00    0.00        0.00      1000.00
+      Of the bill of 1000.00, 300.00 goes by floor area, and 700.00 pays for 500.000 kWh.
 
-      From  To      kWh
-      A     B   148.800
+      Apartment  Metered share  Neighbors  Exposure  Limits  Adjustment  Final share
+      A                 850.00    -208.32    -20.83  +29.15     -200.00       650.00
+      B                 150.00    +208.32    +20.83  -29.15     +200.00       350.00
+      Total            1000.00       0.00      0.00    0.00        0.00      1000.00
+
+      Apartment  Metered kWh  From neighbors  Saved by shelter
+      A              500.000        -148.800           -14.880
+      B                0.000        +148.800           +14.880
+
+      From  To      kWh  Temperatures
+      A     B   148.800  measured
+
+      A: an adjustment of -229.15 would exceed the cap of 200.00.
+      B: an adjustment of +229.15 would exceed the cap of 200.00.
+      When a limit is reached, other adjustments may shrink too, so that the bill adds up.
 
       """
     expect run_command("in") == CommandResult { stdout: expected }

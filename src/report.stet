@@ -1,34 +1,47 @@
 // Lays out a statement for people to read.
+import printf
 import unicode
 import ./billing { Household, Statement }
-import ./units { Money }
+import ./walls { Transfer }
 
 pub fn text(statement: Statement) -> Text {
-  sections = [shares_table(statement), transfers_table(statement)]
+  sections = [
+    summary(statement),
+    shares_table(statement.households),
+    heat_table(statement.households),
+    transfers_table(statement.transfers),
+    notes(statement),
+  ]
   sections.filter(section => not section.is_empty()).join("\n")
 }
 
-fn shares_table(statement: Statement) -> Text {
+fn summary(statement: Statement) -> Text {
+  area_cost = statement.households.sum(household => household.area_part)
+  metered = statement.households.sum(household => household.metered_kwh)
+  if metered == 0 {
+    return "No heat was metered, so the bill of {statement.bill} goes by floor area.\n"
+  }
+
+  "Of the bill of {statement.bill}, {area_cost} goes by floor area, "
+    + "and {statement.bill - area_cost} pays for {metered} kWh.\n"
+}
+
+fn shares_table(households: [Household]) -> Text {
   var rows: List<List<Text>> = [
-    [
-      "Apartment", "Meter kWh", "Metered share", "Neighbors", "Exposure", "Limits", "Adjustment",
-      "Final share",
-    ],
+    ["Apartment", "Metered share", "Neighbors", "Exposure", "Limits", "Adjustment", "Final share"],
   ]
-  households = statement.households
   for at, household in households {
     rows.push(shares_row(household.name, households[at..at + 1]))
   }
 
   rows.push(shares_row("Total", households))
-  unicode.format_table(rows, [:left, :right, :right, :right, :right, :right, :right, :right])
+  unicode.format_table(rows, [:left, :right, :right, :right, :right, :right, :right])
 }
 
 // Adds up the households' columns in one row.
 fn shares_row(label: Str, households: [Household]) -> List<Text> {
   [
     label,
-    "{households.sum(household => household.metered_kwh)}",
     "{households.sum(household => household.metered_share)}",
     signed(households.sum(household => household.for_neighbors)),
     signed(households.sum(household => household.for_exposure)),
@@ -38,14 +51,69 @@ fn shares_row(label: Str, households: [Household]) -> List<Text> {
   ]
 }
 
-fn signed(amount: Money) -> Text {
-  if amount > 0 { "+{amount}" } else { "{amount}" }
+fn heat_table(households: [Household]) -> Text {
+  var rows: List<List<Text>> = [["Apartment", "Metered kWh", "From neighbors", "Saved by shelter"]]
+  for household in households {
+    rows.push([
+      household.name,
+      "{household.metered_kwh}",
+      signed(household.drawn_kwh),
+      signed(household.sheltered_kwh),
+    ])
+  }
+
+  unicode.format_table(rows, [:left, :right, :right, :right])
 }
 
-fn transfers_table(statement: Statement) -> Text {
-  if statement.transfers.is_empty() { return "" }
+fn transfers_table(transfers: [Transfer]) -> Text {
+  if transfers.is_empty() { return "" }
 
-  var rows: List<List<Text>> = [["From", "To", "kWh"]]
-  for transfer in statement.transfers { rows.push([transfer.from, transfer.to, "{transfer.kwh}"]) }
-  unicode.format_table(rows, [:left, :left, :right])
+  var rows: List<List<Text>> = [["From", "To", "kWh", "Temperatures"]]
+  for transfer in transfers {
+    basis = match transfer.basis {
+      :measured => "measured"
+      :estimated => "partly estimated"
+      :unknown => "unknown, so nothing is transferred"
+    }
+
+    rows.push([transfer.from, transfer.to, "{transfer.kwh}", basis])
+  }
+
+  unicode.format_table(rows, [:left, :left, :right, :left])
+}
+
+fn notes(statement: Statement) -> Text {
+  var lines = ""
+  for household in statement.households {
+    name = printf.replace_control_chars(household.name)
+    for estimate in household.estimates {
+      lines.add("{name}: no meter reading for {estimate.month}, estimated at {estimate.kwh} kWh.\n")
+    }
+
+    if limit_note(household) is some(note) { lines.add("{name}: {note}.\n") }
+  }
+
+  if statement.households.any(household => household.for_limits != 0) {
+    lines.add(
+      "When a limit is reached, other adjustments may shrink too, so that the bill adds up.\n"
+    )
+  }
+
+  lines
+}
+
+// Says which of its own limits a household ran into, if any.
+fn limit_note(household: Household) -> Text? {
+  wanted = household.for_neighbors + household.for_exposure
+  paid_for_heat = household.metered_share - household.area_part
+  if -wanted > paid_for_heat and paid_for_heat < household.cap {
+    return "a credit of {-wanted} would exceed the {paid_for_heat} that it paid for heat"
+  }
+
+  if wanted.abs() <= household.cap { return none }
+  "an adjustment of {signed(wanted)} would exceed the cap of {household.cap}"
+}
+
+fn signed<D: Decimal>(amount: D) -> Text {
+  if amount.units > 0 { "+{amount.text()}" } else { amount.text() }
 }
