@@ -1,5 +1,5 @@
 // These tests run the real command on a simulated machine.
-import server/scenarios { CommandResult, run_command }
+import server/scenarios { CommandResult, run_command, start_command }
 
 const pair = """
   \{
@@ -45,5 +45,57 @@ test "prints the statement of a file, or of standard input" with scenarios {
       """
     expect run_command("in") == CommandResult { stdout: expected }
     expect run_command("", input: pair) == CommandResult { stdout: expected }
+  })
+}
+
+test "--json prints the library's statement" with scenarios {
+  with_tool(() => {
+    printed = run_command("in --json").stdout
+    expect json.decode_strict<billing.Statement>(printed) == billing.divide(building.parse(pair))
+    expect printed.contains(`"final_share": 650.00`)
+  })
+}
+
+// Returns the message with which the command refuses the sample, once a part of it is replaced.
+fn refusal(part: Str, replacement: Str) -> Text {
+  result = run_command("", input: pair.replace(part, replacement))
+  expect result.exit_code == 1 and result.stdout == ""
+  result.stderr.trim_prefix("shared-walls: ").trim_suffix("\n")
+}
+
+test "a mistake in the building is refused, and the message says where" with scenarios {
+  with_tool(() => {
+    expect refusal("1000.00", "-1") == `"bill": must be 0 to 1000000000000`
+    expect refusal("1000.00", "1000.005") == `"bill": must have at most 2 digits after the point`
+    expect refusal("[21]", "[210]") == `"apartments[0].indoor_c[0]": must be -100 to 100`
+    expect refusal("[500]", "[-5]") == `"apartments[0].heat_kwh[0]": must be 0 to 1000000`
+    expect refusal(`"area_m2": 50`, `"area_m2": 0`)
+      == `"apartments[0].area_m2": must be more than 0 and at most 1000000`
+    expect refusal(`"name": "B"`, `"name": " "`) == `"apartments[1].name": can't be blank`
+    expect refusal("2026-01", "2026-13")
+      == `"months[0].month": must be a year and month, such as 2026-01`
+    expect refusal(`"comfort_c": 20`, `"comfort_c": 10`)
+      == `"rules": heating_below_c can't be above comfort_c`
+    expect refusal(`"bill"`, `"rebate": 5, "bill"`)
+      == "line 2: the name at column 3 isn't allowed here"
+    expect refusal(`["A", "B"]`, `["A", "b"]`)
+      == "a wall names b, which isn't one of the apartments"
+    expect refusal("[19]", "[19, 19]") == "indoor_c of B needs one entry for each month"
+  })
+}
+
+test "a missing file or a wrong option exits with 2" with scenarios {
+  with_tool(() => {
+    expect run_command("x")
+      == CommandResult { exit_code: 2, stderr: "shared-walls: \"x\": no such file or folder\n" }
+    expect run_command("in --csv").exit_code == 2
+  })
+}
+
+test "a reader that goes away ends the command with 141" with scenarios {
+  with_tool(() => {
+    process = start_command("in")
+    process.close_output()
+    expect process.wait_for_exit(1m) == 141
   })
 }

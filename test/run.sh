@@ -18,6 +18,13 @@ expect_text() {
   grep -qF -- "$2" "$1" || { echo "expected '$2' in $1, but got: $(cat "$1")"; exit 1; }
 }
 
+example="$(dirname "$0")/../example/building.json"
+expect_exit 0 "$PROGRAM" "$example"
+expect_text out '1 Middle           69.52     +76.26    +35.49    0.00     +111.75       181.27'
+
+expect_exit 0 "$PROGRAM" --json < "$example"
+expect_text out '"final_share": 181.27'
+
 echo '{}' > in
 expect_exit 1 "$PROGRAM" in
 expect_text err bill
