@@ -1,0 +1,228 @@
+// Compares whole statements with a slow model in floating point, which calls none of the library.
+import random
+import ./billing { Statement }
+import ./building { Apartment, Building, Cap, Month, Rules, Wall }
+import ./samples
+import ./units { Amount, Conductance, FloorArea, MonthlyHeat, Portion, Temperature }
+
+const month_names = ["2027-11", "2027-12", "2028-02"]
+const month_hours = [720.0, 744.0, 696.0]
+
+// Any values that the input allows, in a shape that's nearly always a valid building.
+data Sketch {
+  bill: Amount,
+  rules: Rules,
+  outdoor_c: [Temperature; 3],
+  homes: [HomeSketch; 4],
+  walls: List<WallSketch> where it.size <= 8,
+}
+
+data HomeSketch {
+  area_m2: FloorArea,
+  outside_w_per_k: SmallConductance,
+  heat_kwh: [MonthlyHeat?; 3],
+  indoor_c: [Temperature?; 3],
+}
+
+data WallSketch {
+  first: Int where 0 <= it < 4,
+  step: Int where 1 <= it < 4,
+  w_per_k: SmallConductance,
+}
+
+// Twelve of these stay within the building's total.
+type SmallConductance = Conductance where it <= 800_000
+
+fn Sketch.building(self) -> Building {
+  Building {
+    bill: @bill,
+    rules: @rules,
+    months: List.filled_by(3, at => samples.month(month_names[at], @outdoor_c[at])),
+    apartments: List.filled_by(4, at => Apartment {
+      name: "{at}",
+      area_m2: @homes[at].area_m2,
+      outside_w_per_k: @homes[at].outside_w_per_k,
+      heat_kwh: copy @homes[at].heat_kwh[..],
+      indoor_c: copy @homes[at].indoor_c[..],
+    }),
+    walls: @walls.map(
+      wall => samples.wall("{wall.first}", "{(wall.first + wall.step) % 4}", wall.w_per_k)
+    ),
+  }
+}
+
+fn heating_months(building: Building) -> List<Int> {
+  [0, 1, 2].filter(month => building.months[month].outdoor_c < building.rules.heating_below_c)
+}
+
+fn degree_hours(building: Building, month: Int) -> F64 {
+  F64(building.rules.comfort_c - building.months[month].outdoor_c) * month_hours[month]
+}
+
+// Returns none if the reading is missing and can't be estimated.
+fn reading(building: Building, home: Apartment, month: Int) -> F64? {
+  if home.heat_kwh[month] is some(kwh) { return F64(kwh) }
+  heating = heating_months(building)
+  if not heating.has(month) { return 0.0 }
+
+  has_history = heating.any(other => home.heat_kwh[other] is not none)
+  var used = 0.0, need = 0.0
+  for source in building.apartments {
+    if has_history and source.name != home.name { continue }
+    for other in heating {
+      used += F64(source.heat_kwh[other] else continue)
+      need += degree_hours(building, other) * F64(source.area_m2)
+    }
+  }
+
+  if need == 0.0 { return none }
+  kwh = used / need * degree_hours(building, month) * F64(home.area_m2)
+  if kwh > 1_000_000.0005 { none } else { kwh }
+}
+
+fn drawn(building: Building, home: Apartment) -> F64 {
+  heating = heating_months(building)
+  var kwh = 0.0
+  for wall in building.walls {
+    for neighbor in building.apartments {
+      sides = [(home.name, neighbor.name), (neighbor.name, home.name)]
+      if not sides.has(wall.between) { continue }
+
+      var warmer_by = 0.0, hours = 0.0
+      for month in heating {
+        theirs = neighbor.indoor_c[month] else continue
+        ours = home.indoor_c[month] else continue
+        warmer_by += F64(theirs - ours) * month_hours[month]
+        hours += month_hours[month]
+      }
+
+      if hours == 0.0 { continue }
+      kwh += F64(wall.w_per_k) * warmer_by / hours * heating.sum(at => month_hours[at]) / 1000.0
+    }
+  }
+
+  kwh
+}
+
+fn area_fraction(building: Building, home: Apartment) -> F64 {
+  F64(home.area_m2) / building.apartments.sum(other => F64(other.area_m2))
+}
+
+fn sheltered(building: Building, home: Apartment) -> F64 {
+  outside = building.apartments.sum(other => F64(other.outside_w_per_k))
+  saving = outside * area_fraction(building, home) - F64(home.outside_w_per_k)
+  saving * heating_months(building).sum(month => degree_hours(building, month)) / 1000.0
+}
+
+// Returns the metered shares and the adjustments. It starts from the statement's heat, since a high
+// price would magnify the rounding of that to whole watt-hours.
+fn money(building: Building, statement: Statement) -> (List<F64>, List<F64>) {
+  (rules, households) = (building.rules, statement.households)
+  area_cost = F64(building.bill) * F64(rules.area_percent) / 100.0
+  heat_cost = F64(building.bill) - area_cost
+  metered = households.sum(home => F64(home.metered_kwh))
+  passed = max(metered, households.sum(home => max(F64(home.drawn_kwh), 0.0)))
+  saved = max(metered, households.sum(home => max(F64(home.sheltered_kwh), 0.0)))
+
+  var shares = List<F64>(), held = List<F64>()
+  for at, home in households {
+    by_area = area_fraction(building, building.apartments[at])
+    heat_part = heat_cost * (if metered > 0.0 { F64(home.metered_kwh) / metered } else { by_area })
+    shares.push(area_cost * by_area + heat_part)
+
+    wanted = if metered == 0.0 {
+      0.0
+    } else {
+      heat_cost * F64(home.drawn_kwh) / passed * F64(rules.neighbor_percent) / 100.0
+        + heat_cost * F64(home.sheltered_kwh) / saved * F64(rules.exposure_percent) / 100.0
+    }
+
+    cap = match rules.cap {
+      :amount(amount) => F64(amount)
+      :percent_of_metered_share(percent) => shares[at] * F64(percent) / 100.0
+    }
+
+    held.push(max(min(wanted, cap), -min(cap, heat_part)))
+  }
+
+  charges = held.sum(amount => max(amount, 0.0))
+  credits = held.sum(amount => max(-amount, 0.0))
+  moved = min(charges, credits)
+  (
+    shares,
+    held.map(amount => {
+      if amount > 0.0 {
+        amount * moved / charges
+      } else if amount < 0.0 {
+        amount * moved / credits
+      } else {
+        0.0
+      }
+    }),
+  )
+}
+
+fn is_near<D: Decimal>(actual: D, expected: F64, within_units: Int) -> Bool {
+  (F64(actual) - expected).abs() <= F64(D.units(within_units))
+}
+
+fn expect_model(building: Building) {
+  if building.apartments.any(
+    home => [0, 1, 2].any(month => reading(building, home, month) is none)
+  ) {
+    expect billing.divide(building) fails :nothing_to_estimate_from(_) | :estimate_too_large(_)
+    return
+  }
+
+  statement = billing.divide(building)
+  expect statement.households.sum(household => household.drawn_kwh) == 0
+  (shares, adjustments) = money(building, statement)
+
+  // Each tolerance is what the roundings on the way to that figure can add up to.
+  for at, household in statement.households {
+    home = building.apartments[at]
+    metered = [0, 1, 2].sum(month => reading(building, home, month) else panic("checked above"))
+    expect is_near(household.metered_kwh, metered, 2)
+    expect household.estimates.size == home.heat_kwh.count(kwh => kwh is none)
+    expect is_near(household.drawn_kwh, drawn(building, home), 5)
+    expect is_near(household.sheltered_kwh, sheltered(building, home), 3)
+    expect is_near(household.metered_share, shares[at], 3)
+    expect is_near(household.adjustment, adjustments[at], 12)
+  }
+}
+
+test "any building is divided as the model says" (sketch: Sketch) {
+  expect_model(sketch.building())
+}
+
+// Generated values lean toward the ends of their ranges, where most adjustments are zero or capped.
+test "an ordinary building is divided as the model says" (seed: u64, is_percent: Bool) {
+  var rng = random.new(seed)
+  cap: Cap = if is_percent {
+    :percent_of_metered_share(Portion(rng.below(60)))
+  } else {
+    :amount(Amount(rng.below(300)))
+  }
+
+  var building = Building {
+    bill: Amount(500 + rng.below(2000)),
+    rules: Rules { ..samples.rules(), neighbor_percent: 80, exposure_percent: 50, cap },
+    months: month_names.map(name => samples.month(name, Temperature(rng.below(20) - 5))),
+    apartments: [],
+    walls: [],
+  }
+
+  for at in 0..4 {
+    var home = samples.apartment("{at}", [], FloorArea(30 + rng.below(90)))
+    home.outside_w_per_k = Conductance(5 + rng.below(40))
+    for _ in 0..3 {
+      home.heat_kwh.push(if rng.below(5) == 0 { none } else { MonthlyHeat(rng.below(600)) })
+      home.indoor_c.push(if rng.below(5) == 0 { none } else { Temperature(17 + rng.below(6)) })
+    }
+
+    building.apartments.push(home)
+    building.walls.push(samples.wall("{at}", "{(at + 1) % 4}", Conductance(rng.below(60))))
+  }
+
+  expect_model(building)
+}
