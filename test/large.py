@@ -1,0 +1,84 @@
+#!/usr/bin/env python3
+"""Runs the built program on a very large building, and on the largest numbers that it accepts."""
+import json
+import os
+import random
+import subprocess
+from decimal import Decimal
+
+
+def months(first_year, count, outdoor):
+    return [
+        {"month": f"{first_year + at // 12:04}-{at % 12 + 1:02}", "outdoor_c": outdoor()}
+        for at in range(count)
+    ]
+
+
+def divide(building):
+    """Returns the statement, after checking the spec's rules in what the program printed."""
+    source = json.dumps(building).encode()
+    command = [os.environ["PROGRAM"]]
+    subprocess.run(command, input=source, stdout=subprocess.DEVNULL, check=True)
+    printed = subprocess.check_output(command + ["--json"], input=source)
+    statement = json.loads(printed, parse_float=Decimal)
+
+    households = statement["households"]
+    assert len(households) == len(building["apartments"])
+    assert sum(home["final_share"] for home in households) == building["bill"]
+    assert sum(home["drawn_kwh"] for home in households) == 0
+    for home in households:
+        assert abs(home["final_share"] - home["metered_share"]) <= building["rules"]["cap"]["amount"]
+    return statement
+
+
+def large_building(count=10_000, month_count=120):
+    rng = random.Random(1)
+
+    def readings(low, high):
+        return [None if rng.random() < 0.05 else rng.randint(low, high) for _ in range(month_count)]
+
+    return {
+        "bill": 50_000_000,
+        "rules": {"area_percent": 30, "comfort_c": 20, "heating_below_c": 12,
+                  "neighbor_percent": 100, "exposure_percent": 50, "cap": {"amount": 500}},
+        "months": months(2017, month_count, lambda: rng.randint(-5, 20)),
+        "apartments": [
+            {"name": f"{at}", "area_m2": rng.randint(30, 150), "outside_w_per_k": rng.randint(5, 50),
+             "heat_kwh": readings(0, 600), "indoor_c": readings(17, 23)}
+            for at in range(count)
+        ],
+        "walls": [
+            {"between": [f"{at}", f"{at + step}"], "w_per_k": rng.randint(10, 80)}
+            for step in (1, 10, 100) for at in range(count - step)
+        ],
+    }
+
+
+def extreme_building(shared_w_per_k, outside_w_per_k):
+    """Every month from the year 0 to 9999, with the widest differences in temperature and area."""
+    count = 120_000
+    return {
+        "bill": 10**12,
+        "rules": {"area_percent": 0, "comfort_c": 100, "heating_below_c": 100,
+                  "neighbor_percent": 100, "exposure_percent": 100, "cap": {"amount": 10**12}},
+        "months": months(0, count, lambda: -100),
+        "apartments": [
+            {"name": "hot", "area_m2": 0.01, "outside_w_per_k": outside_w_per_k,
+             "heat_kwh": [10**6] * count, "indoor_c": [100] * count},
+            # December is a long month, so its estimate needs some room under the largest reading.
+            {"name": "cold", "area_m2": 10**6, "outside_w_per_k": 0,
+             "heat_kwh": [980_000] * (count - 1) + [None], "indoor_c": [-100] * (count - 1) + [None]},
+        ],
+        "walls": [{"between": ["hot", "cold"], "w_per_k": shared_w_per_k}],
+    }
+
+
+def cold_household(building):
+    return divide(building)["households"][1]
+
+
+assert any(home["for_limits"] != 0 for home in divide(large_building())["households"])
+
+hours = 3_652_425 * 24
+assert cold_household(extreme_building(10**7, 0))["drawn_kwh"] == 10**7 * 200 * hours // 1000
+assert cold_household(extreme_building(0, 10**7))["adjustment"] > 0
