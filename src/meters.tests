@@ -36,3 +36,14 @@ test "a gap that can't be estimated is refused" {
   expect filled([apartment("A", [none, none, 5])]) fails :nothing_to_estimate_from("A")
   expect filled([apartment("A", [1_000_000, none, 0])]) fails :estimate_too_large("A")
 }
+
+test "an estimate that rounds down to the largest reading is accepted" {
+  homes = [
+    apartment("A", [none], area_m2: 2),
+    apartment("B", [1_000_000], area_m2: 1),
+    apartment("C", [999_999.999], area_m2: 1),
+    apartment("D", [0.002], area_m2: 2),
+  ]
+  demands = season.demands([month("2028-02")], samples.rules())
+  expect fill_gaps(homes, demands)[0][0].kwh == 1_000_000  // It's 1,000,000.0005 exactly.
+}

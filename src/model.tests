@@ -1,4 +1,5 @@
-// Compares whole statements with a slow model in floating point, which calls none of the library.
+// Compares whole statements with a slow model, mostly in floating point, which calls none of the
+// library.
 import random
 import ./billing { Statement }
 import ./building { Apartment, Building, Cap, Month, Rules, Wall }
@@ -6,6 +7,7 @@ import ./samples
 import ./units { Amount, Conductance, FloorArea, MonthlyHeat, Portion, Temperature }
 
 const month_names = ["2027-11", "2027-12", "2028-02"]
+const month_days = [30, 31, 29]
 const month_hours = [720.0, 744.0, 696.0]
 
 // Any values that the input allows, in a shape that's nearly always a valid building.
@@ -66,18 +68,24 @@ fn reading(building: Building, home: Apartment, month: Int) -> F64? {
   if not heating.has(month) { return 0.0 }
 
   has_history = heating.any(other => home.heat_kwh[other] is not none)
-  var used = 0.0, need = 0.0
+  var used = i128(0), need = i128(0)
   for source in building.apartments {
     if has_history and source.name != home.name { continue }
     for other in heating {
-      used += F64(source.heat_kwh[other] else continue)
-      need += degree_hours(building, other) * F64(source.area_m2)
+      used += (source.heat_kwh[other] else continue).units
+      need += need_in(building, source, other)
     }
   }
 
-  if need == 0.0 { return none }
-  kwh = used / need * degree_hours(building, month) * F64(home.area_m2)
-  if kwh > 1_000_000.0005 { none } else { kwh }
+  // This is in whole numbers, since a float can fall on the wrong side of the largest reading.
+  scaled = used * need_in(building, home, month)
+  if need == 0 or 2 * scaled > 2_000_000_001 * need { return none }
+  F64(scaled) / F64(need) / 1000.0
+}
+
+fn need_in(building: Building, home: Apartment, month: Int) -> i128 {
+  colder_by = building.rules.comfort_c - building.months[month].outdoor_c
+  i128(colder_by.units) * month_days[month] * home.area_m2.units
 }
 
 fn drawn(building: Building, home: Apartment) -> F64 {
