@@ -50,7 +50,7 @@ pub fn divide(building: Building) -> Statement {
       and every at, household in result.households {
         household.name == building.apartments[at].name
           and household.adjustment == household.final_share - household.metered_share
-          and is_within(building.rules.cap, household.adjustment, household.metered_share)
+          and is_within(building.rules.cap, household.adjustment.units, household.metered_share)
           and 0 <= household.area_part <= household.final_share
       }
   }
@@ -58,11 +58,22 @@ pub fn divide(building: Building) -> Statement {
   // The limits only ever shrink an adjustment.
   claim if succeeds {
     every household in result.households {
-      is_shrunk(
-        household.adjustment.units,
-        from: household.for_neighbors.units + household.for_exposure.units,
-      )
+      is_shrunk(household.adjustment.units, from: wanted_cents(household))
     }
+  }
+
+  // Nobody is charged for warming a neighbor, or credited for drawing heat from one.
+  claim if succeeds {
+    every household in result.households {
+      (household.drawn_kwh > 0 or household.for_neighbors <= 0)
+        and (household.drawn_kwh < 0 or household.for_neighbors >= 0)
+    }
+  }
+
+  // Nothing is cut unless someone is over a limit.
+  claim if succeeds
+      and result.households.all(household => has_room(building.rules.cap, household)) {
+    every household in result.households { household.adjustment.units == wanted_cents(household) }
   }
 
   // Each transfer is debited to one household and credited equally to the other.
@@ -123,16 +134,21 @@ pub fn divide(building: Building) -> Statement {
     cap: limits[at].charge,
   })
 
-  prove households.sum(household => household.area_part.units) == area_cost.units
-  prove households.sum(household => household.metered_share.units - household.area_part.units)
-    == price.cost.units
-  prove households.sum(household => household.metered_share.units) == building.bill.units
-  prove households.sum(household => household.adjustment.units) == 0
+  proof columns_add_up(households, area_parts, heat_parts, adjustments)
+  prove every at, household in households {
+    if has_room(rules.cap, household) { -limits[at].credit <= wanted[at] <= limits[at].charge }
+  }
+
   Statement { bill: building.bill, households, transfers }
 }
 
 // A credit stops at what the household paid for heat, so that it still pays its area's part.
 fn limit_of(cap: Cap, area_part: Money, heat_part: Money) -> Limit {
+  claim every cents: Int {
+    (-result.credit.units <= cents <= result.charge.units)
+      == (is_within(cap, cents, area_part + heat_part) and cents >= -heat_part.units)
+  }
+
   most: Money = match cap {
     :amount(amount) => amount
     :percent_of_metered_share(portion) => portion_of(area_part + heat_part, portion, :down)
@@ -152,8 +168,8 @@ fn estimates_among(readings: [meters.Reading], months: [Month]) -> List<Estimate
   estimates
 }
 
-spec fn is_within(cap: Cap, adjustment: Money, metered_share: Money) -> Bool {
-  cents = max(adjustment.units, -adjustment.units)
+spec fn is_within(cap: Cap, adjustment: Int, metered_share: Money) -> Bool {
+  cents = max(adjustment, -adjustment)
   match cap {
     :amount(amount) => cents <= amount.units
     :percent_of_metered_share(percent) => cents * 100_00 <= metered_share.units * percent.units
@@ -162,3 +178,34 @@ spec fn is_within(cap: Cap, adjustment: Money, metered_share: Money) -> Bool {
 
 // The amount has the same sign as the one that it came from, or is zero, and is no larger.
 spec fn is_shrunk(amount: Int, from: Int) -> Bool { min(from, 0) <= amount <= max(from, 0) }
+
+// The adjustment before any limit.
+spec fn wanted_cents(household: Household) -> Int {
+  household.for_neighbors.units + household.for_exposure.units
+}
+
+spec fn has_room(cap: Cap, household: Household) -> Bool {
+  is_within(cap, wanted_cents(household), household.metered_share)
+    and household.metered_share.units + wanted_cents(household) >= household.area_part.units
+}
+
+proof fn columns_add_up(
+  households: [Household],
+  by_area: [Money],
+  by_heat: [Money],
+  adjustments: [Money],
+) {
+  require by_area.size == households.size,
+    by_heat.size == households.size,
+    adjustments.size == households.size
+  require every at, household in households {
+    household.metered_share.units == by_area[at].units + by_heat[at].units
+      and household.final_share.units == household.metered_share.units + adjustments[at].units
+  }
+
+  claim households.sum(household => household.metered_share.units)
+    == by_area.sum(part => part.units) + by_heat.sum(part => part.units)
+  claim households.sum(household => household.final_share.units)
+    == households.sum(household => household.metered_share.units)
+      + adjustments.sum(amount => amount.units)
+}
