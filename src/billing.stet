@@ -83,10 +83,12 @@ pub fn divide(building: Building) -> Statement {
     }
   }
 
-  // Equal temperatures produce no transfer.
+  // Each wall has one transfer between its two sides, which is zero if their temperatures are
+  // equal.
   claim if succeeds {
     result.transfers.size == building.walls.size and every at, wall in building.walls {
-      if walls.is_level(wall, building.apartments) { result.transfers[at].kwh == 0 }
+      walls.joins(result.transfers[at], wall.between.0, wall.between.1)
+        and (not walls.is_level(wall, building.apartments) or result.transfers[at].kwh == 0)
     }
   }
 

@@ -14,6 +14,7 @@ pub type Basis = measured | estimated | unknown
 // Returns a transfer for each wall of a valid building, in the same order.
 pub fn transfers(walls: [Wall], apartments: [Apartment], demands: [Demand]) -> List<Transfer> {
   claim result.size == walls.size
+  claim every at, wall in walls { joins(result[at], wall.between.0, wall.between.1) }
   claim every at, wall in walls {
     if is_level(wall, apartments) { result[at].kwh == 0 }
   }
@@ -38,6 +39,7 @@ pub fn transfers(walls: [Wall], apartments: [Apartment], demands: [Demand]) -> L
 // the difference is taken to be its mean over the other heating months. Filling in the difference,
 // and not each temperature, means that a gap can't invent a flow between two equally warm homes.
 fn transfer(first: Apartment, second: Apartment, wall: Conductance, demands: [Demand]) -> Transfer {
+  claim joins(result, first.name, second.name)
   claim if are_equally_warm(first, second) { result.kwh == 0 }
 
   var heating_hours = 0, measured_hours = 0, degree_hours = 0
@@ -92,6 +94,12 @@ pub fn heat_drawn(apartments: [Apartment], transfers: [Transfer]) -> List<Kwh> {
 pub spec fn net_drawn(transfers: [Transfer], name: Str) -> Int {
   transfers.sum(transfer => if transfer.to == name { transfer.kwh.units } else { 0 })
     - transfers.sum(transfer => if transfer.from == name { transfer.kwh.units } else { 0 })
+}
+
+// The transfer is between the two apartments, in either direction.
+pub spec fn joins(transfer: Transfer, first: Str, second: Str) -> Bool {
+  (transfer.from == first and transfer.to == second)
+    or (transfer.from == second and transfer.to == first)
 }
 
 // The apartments on the wall's two sides are equally warm.
