@@ -1,3 +1,98 @@
 # Heat Through Shared Walls
 
-Divides a very well insulated building's heating bill. So far it goes by floor area and meters alone.
+Divides a very well insulated building's heating bill, allowing for apartments that stay warm on their
+neighbors' heat. It's a Stet library, with a small command that drives it.
+
+    stet build
+    tmp/main example/building.json           # a report for people
+    tmp/main --json < example/building.json  # the same figures for programs
+
+In the example, 1 Middle has turned its heating off. The report begins:
+
+    Of the bill of 1260.00, 378.00 goes by floor area, and 882.00 pays for 5010.270 kWh.
+
+    Apartment  Metered share  Neighbors  Exposure  Limits  Adjustment  Final share
+    1 West            341.68     -32.89     +3.30    0.00      -29.59       312.09
+    1 Middle           69.52     +76.26    +35.49    0.00     +111.75       181.27
+    1 East            321.49     -26.46     +3.29    0.00      -23.17       298.32
+    Top               527.31     -16.91    -42.08    0.00      -58.99       468.32
+    Total            1260.00       0.00      0.00    0.00        0.00      1260.00
+
+It goes on to list the heat behind those amounts, wall by wall, and each estimate and limit that
+applied. The command exits with 1 for a mistake in the building, 2 for a wrong option or an unreadable
+file, and 3 if its output was lost.
+
+## The input
+Start from [example/building.json](example/building.json). Every field is required.
+
+| Field | Meaning |
+|-|-|
+| `bill` | The amount to divide, in any currency with cents. |
+| `rules.area_percent` | How much of the bill goes by floor area. The rest goes by the meters. |
+| `rules.heating_below_c` | A month that's colder than this outdoors is a *heating month*. |
+| `rules.comfort_c` | The indoor temperature that estimates and allowances assume. |
+| `rules.neighbor_percent` | How much of the heat through shared walls is paid for. |
+| `rules.exposure_percent` | How much of an exposed apartment's extra loss is made good. |
+| `rules.cap` | `{"amount": 120.00}` or `{"percent_of_metered_share": 25}`. |
+| `months` | Each `month`, with its mean `outdoor_c`. |
+| `apartments` | Each `name` and `area_m2`, and `outside_w_per_k` for all its outside surfaces together. |
+| | `heat_kwh` used and mean `indoor_c`, with an entry for each month and `null` for a gap. |
+| `walls` | Each shared wall, floor or ceiling: the two names it's `between`, and its `w_per_k`. |
+
+A surface's W/K is its area times its U-value. Numbers are exact decimals, with up to 3 places for kWh,
+6 for W/K and 2 for the rest. So that nothing overflows, a bill is at most 10¹², an area or a reading
+at most a million, a temperature within ±100 °C, and all walls together at most ten million W/K.
+
+## How the bill is divided
+1. **Gaps.** A missing meter reading is the household's own use in other heating months, scaled by
+   *degree-hours*: a month's hours times how far it was below `comfort_c` outdoors. With no such
+   reading, it's the building's use for that floor area.
+2. **The metered share** is a part by floor area and a part by the meters. The meters' part also sets
+   the price of a kWh.
+3. **Neighbors.** In heating months, a wall passes its W/K times the difference in temperature times
+   the hours. Where a temperature is missing, the wall's mean difference in the other heating months
+   stands in. The colder side pays the warmer one.
+4. **Exposure.** An apartment with more outside W/K than the building's average for its floor area is
+   credited that excess times the degree-hours. Those with less than the average pay for it.
+5. **Limits.** Each household's net adjustment is cut back to the cap, and a credit also to what the
+   household paid for heat. If charges and credits then differ, the larger side shrinks in proportion.
+
+[NOTES.md](NOTES.md) has the finer rules, and the choices that the owners should confirm.
+
+## The library
+`billing.divide` takes a `building.Building`, which you can parse or build yourself. It returns a
+`billing.Statement`, or fails with a `building.Problem`. It reads no files. From a module in src/:
+
+```stet
+import io
+import ./billing
+import ./building
+
+fn main() {
+  statement = billing.divide(building.parse(io.read("example/building.json")))
+  for household in statement.households {
+    Console.print("{household.name} pays {household.final_share}")
+  }
+}
+```
+
+## What's proved, and what's tested
+These are proved of every statement that `billing.divide` returns:
+- The final shares add up to the bill to the cent, and so do the metered shares.
+- No final share differs from its metered share by more than the cap.
+- Nobody pays less than the floor area's part on their statement, which is never negative.
+- The limits only shrink an adjustment, and change nothing unless someone is over one.
+- Each wall has one transfer, between the two apartments that it names. A household's heat from
+  neighbors is exactly the transfers to it, less those from it, so credits and debits are equal.
+- A wall transfers nothing if its two sides were equally warm whenever both were measured.
+- A household that gave its neighbors more heat than it drew is never charged under Neighbors, and
+  one that drew more is never credited there.
+
+It's also proved that filling the gaps keeps every reading that was given, and marks every other one
+as an estimate. Carrying those readings into the statement is only tested.
+
+The sizes of the area parts, estimates, flows, allowances and charges are only tested, by worked
+examples and against a separate model on generated buildings. So are the direction of a flow, which
+buildings are refused, reading JSON, and the printed report. Ranges are checked as the input is read.
+Overflow is checked at run time, and a test runs the largest numbers over 120,000 months. Another
+runs 10,000 apartments over ten years, which takes well under a second.
