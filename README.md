@@ -61,7 +61,8 @@ at most a million, a temperature within ±100 °C, and all walls together at mos
 
 ## The library
 `billing.divide` takes a `building.Building`, which you can parse or build yourself. It returns a
-`billing.Statement`, or fails with a `building.Problem`. It reads no files. From a module in src/:
+`billing.Statement`, or fails with a `building.Problem`. It reads no files. Save this as
+src/pays.stet, and run `stet run src/pays.stet < example/building.json`:
 
 ```stet
 import io
@@ -69,7 +70,7 @@ import ./billing
 import ./building
 
 fn main() {
-  statement = billing.divide(building.parse(io.read("example/building.json")))
+  statement = billing.divide(building.parse(io.read_stdin()))
   for household in statement.households {
     Console.print("{household.name} pays {household.final_share}")
   }
