@@ -1,0 +1,230 @@
+// Compares whole statements, to the cent and the watt-hour, with a slow model of the method in
+// README.md and NOTES.md. It works in whole units, and calls none of the library.
+import ./billing { Estimate, Household, Statement }
+import ./building { Apartment, Building, Problem, Wall }
+import ./sketches { Sketch }
+import ./units { Kwh, Money }
+import ./walls { Basis, Transfer }
+
+// Rounds a fraction that isn't negative. A half goes to the even number.
+fn rounded(numerator: i128, denominator: i128) -> Int {
+  (down, left) = (numerator / denominator, numerator % denominator)
+  is_up = 2 * left > denominator or (2 * left == denominator and down % 2 == 1)
+  Int(if is_up { down + 1 } else { down })
+}
+
+// Rounds each share down, and hands out what's left by who lost the most, the earliest first.
+fn apportioned(total: Int, weights: [Int]) -> List<Int> {
+  if total == 0 { return weights.map(_ => 0) }
+
+  whole = i128(weights.sum())
+  var shares = weights.map(weight => Int(i128(total) * weight / whole))
+  var lost = weights.map(weight => i128(total) * weight % whole)
+  while shares.sum() < total {
+    var most = 0
+    for at in 0..lost.size {
+      if lost[at] > lost[most] { most = at }
+    }
+
+    shares[most] += 1
+    lost[most] = -1
+  }
+
+  shares
+}
+
+fn positive_sum(amounts: [Int]) -> Int { amounts.sum(amount => max(amount, 0)) }
+
+// Scales the positive amounts to add up to the total, and the negative ones to its opposite.
+fn scaled(amounts: [Int], total: Int) -> List<Int> {
+  ups = apportioned(total, amounts.map(amount => max(amount, 0)))
+  downs = apportioned(total, amounts.map(amount => max(-amount, 0)))
+  List.filled_by(amounts.size, at => if amounts[at] > 0 { ups[at] } else { -downs[at] })
+}
+
+fn heating_months(building: Building) -> List<Int> {
+  List
+    .filled_by(building.months.size, at => Int(at))
+    .filter(at => building.months[at].outdoor_c < building.rules.heating_below_c)
+}
+
+// The generated years have no century among them.
+fn hours(building: Building, at: Int) -> Int {
+  month = building.months[at].month
+  february = if month.year % 4 == 0 { 29 } else { 28 }
+  [31, february, 31, 30, 31, 30, 31, 31, 30, 31, 30, 31][month.month - 1] * 24
+}
+
+fn degree_hours(building: Building, at: Int) -> Int {
+  (building.rules.comfort_c.units - building.months[at].outdoor_c.units) * hours(building, at)
+}
+
+fn estimate(building: Building, home: Apartment, gap: Int) -> Int {
+  heating = heating_months(building)
+  if not heating.has(gap) { return 0 }
+
+  has_history = heating.any(at => home.heat_kwh[at] is not none)
+  var used = i128(0), need = i128(0)
+  for source in building.apartments {
+    if has_history and source.name != home.name { continue }
+    for at in heating {
+      used += (source.heat_kwh[at] else continue).units
+      need += degree_hours(building, at) * source.area_m2.units
+    }
+  }
+
+  if need == 0 { fail Problem.nothing_to_estimate_from(home.name) }
+  wanted = used * degree_hours(building, gap) * home.area_m2.units
+  if 2 * wanted > 2_000_000_001 * need { fail Problem.estimate_too_large(home.name) }
+  rounded(wanted, need)
+}
+
+fn transfer(building: Building, wall: Wall) -> Transfer {
+  first = building.apartments.first_where(home => home.name == wall.between.0) else panic("valid")
+  second = building.apartments.first_where(home => home.name == wall.between.1) else panic("valid")
+  var warmer_by = 0, measured = 0, heating = 0
+  for at in heating_months(building) {
+    heating += hours(building, at)
+    here = first.indoor_c[at] else continue
+    there = second.indoor_c[at] else continue
+    warmer_by += (here.units - there.units) * hours(building, at)
+    measured += hours(building, at)
+  }
+
+  // A conductance is in millionths, and a temperature in hundredths.
+  heat = i128(wall.w_per_k.units) * warmer_by.abs() * heating
+  watt_hours = if measured == 0 { 0 } else { rounded(heat, i128(measured) * 1_000_000 * 100) }
+  basis: Basis = if measured == heating {
+    :measured
+  } else if measured == 0 {
+    :unknown
+  } else {
+    :estimated
+  }
+
+  (from, to) = if warmer_by < 0 { (second, first) } else { (first, second) }
+  Transfer { from: from.name, to: to.name, kwh: Kwh.units(watt_hours), basis }
+}
+
+fn drawn_by(home: Apartment, transfers: [Transfer]) -> Int {
+  transfers.filter(each => each.to == home.name).sum(each => each.kwh.units)
+    - transfers.filter(each => each.from == home.name).sum(each => each.kwh.units)
+}
+
+fn heat_saved(building: Building) -> List<Int> {
+  outside = building.apartments.map(home => home.outside_w_per_k.units)
+  average = apportioned(outside.sum(), building.apartments.map(home => home.area_m2.units))
+  shelter = List.filled_by(outside.size, at => average[at] - outside[at])
+  cold = heating_months(building).sum(at => degree_hours(building, at))
+  scaled(shelter, rounded(i128(positive_sum(shelter)) * cold, 1_000_000 * 100))
+}
+
+// The percentage is in hundredths.
+fn priced(heat: [Int], percent: Int, cost: Int, metered: Int) -> List<Int> {
+  if metered == 0 { return heat.map(_ => 0) }
+
+  paid_for = min(positive_sum(heat), metered)
+  scaled(heat, rounded(i128(cost) * paid_for * percent, i128(metered) * 100_00))
+}
+
+fn statement_of(building: Building) -> Statement {
+  (rules, homes) = (building.rules, building.apartments)
+  var estimates = List<List<Estimate>>(), metered = List<Int>()
+  for home in homes {
+    var listed = List<Estimate>(), total = 0
+    for at, given in home.heat_kwh {
+      if given is some(kwh) {
+        total += kwh.units
+      } else {
+        guess = estimate(building, home, at)
+        listed.push(Estimate { month: building.months[at].month, kwh: Kwh.units(guess) })
+        total += guess
+      }
+    }
+
+    estimates.push(listed)
+    metered.push(total)
+  }
+
+  transfers = building.walls.map(wall => transfer(building, wall))
+  drawn = homes.map(home => drawn_by(home, transfers))
+  saved = heat_saved(building)
+
+  areas = homes.map(home => home.area_m2.units)
+  area_cost = rounded(i128(building.bill.units) * rules.area_percent.units, 100_00)
+  heat_cost = building.bill.units - area_cost
+  by_area = apportioned(area_cost, areas)
+  by_heat = apportioned(heat_cost, if metered.sum() == 0 { areas } else { metered })
+  neighbors = priced(drawn, rules.neighbor_percent.units, heat_cost, metered.sum())
+  exposure = priced(saved, rules.exposure_percent.units, heat_cost, metered.sum())
+
+  caps = List.filled_by(homes.size, at => match rules.cap {
+    :amount(amount) => amount.units
+    :percent_of_metered_share(percent) => (by_area[at] + by_heat[at]) * percent.units / 100_00
+  })
+
+  held = List.filled_by(homes.size, at => {
+    max(max(min(neighbors[at] + exposure[at], caps[at]), -caps[at]), -by_heat[at])
+  })
+
+  adjustments = scaled(held, min(positive_sum(held), positive_sum(held.map(cents => -cents))))
+
+  households = List.filled_by(homes.size, at => Household {
+    name: homes[at].name,
+    metered_kwh: Kwh.units(metered[at]),
+    estimates: estimates[at],
+    drawn_kwh: Kwh.units(drawn[at]),
+    sheltered_kwh: Kwh.units(saved[at]),
+    area_part: Money.units(by_area[at]),
+    metered_share: Money.units(by_area[at] + by_heat[at]),
+    for_neighbors: Money.units(neighbors[at]),
+    for_exposure: Money.units(exposure[at]),
+    for_limits: Money.units(adjustments[at] - neighbors[at] - exposure[at]),
+    adjustment: Money.units(adjustments[at]),
+    final_share: Money.units(by_area[at] + by_heat[at] + adjustments[at]),
+    cap: Money.units(caps[at]),
+  })
+
+  Statement { bill: building.bill, households, transfers }
+}
+
+fn refusal_of(building: Building) -> Problem? {
+  _ = billing.divide(building) catch problem { return problem }
+  none
+}
+
+fn expect_model(building: Building) {
+  expected = statement_of(building) catch problem {
+    expect refusal_of(building) == problem
+    return
+  }
+
+  expect billing.divide(building) == expected
+}
+
+test "any building's statement is exactly the model's" (sketch: Sketch) {
+  expect_model(sketch.building())
+}
+
+test "an ordinary building's statement is exactly the model's" (seed: u64) {
+  expect_model(sketches.ordinary(seed))
+}
+
+// Without this, a change to the generator could leave the test above comparing zeros.
+test "ordinary buildings reach each way in which the limits can act" {
+  var is_free = false, is_charge_capped = false, is_credit_capped = false, is_floored = false
+  for seed in 0..40 {
+    homes = statement_of(sketches.ordinary(u64(seed))).households catch _ { continue }
+    if homes.count(home => home.adjustment != 0) < 10 { continue }
+
+    if homes.all(home => home.for_limits == 0) { is_free = true }
+    for home in homes {
+      wanted = home.for_neighbors + home.for_exposure
+      if wanted > home.cap { is_charge_capped = true }
+      if -wanted > home.cap { is_credit_capped = true }
+      if home.metered_share + wanted < home.area_part { is_floored = true }
+    }
+  }
+
+  expect is_free and is_charge_capped and is_credit_capped and is_floored
+}

@@ -1,0 +1,117 @@
+// Generates buildings of many sizes.
+import random
+import ./building { Apartment, Building, Cap, Month, Rules }
+import ./samples
+import ./units { Amount, Conductance, FloorArea, Kwh, MonthlyHeat, Money, Portion, Temperature }
+
+// Any values that the input allows, in a shape that's always a valid building.
+pub data Sketch {
+  bill: Amount,
+  rules: Rules,
+  outdoor_c: List<Temperature> where 1 <= it.size <= 14,
+  homes: List<HomeSketch> where 1 <= it.size <= 12,
+  walls: List<WallSketch> where it.size <= 28,
+}
+
+pub data HomeSketch {
+  area_m2: FloorArea,
+  outside_w_per_k: SmallConductance,
+  heat_kwh: [MonthlyHeat?; 14],
+  indoor_c: [Temperature?; 14],
+}
+
+pub data WallSketch { first: u8, second: u8, w_per_k: SmallConductance }
+
+// Forty of these stay within the building's total.
+pub type SmallConductance = Conductance where it <= 250_000
+
+pub fn Sketch.building(self) -> Building {
+  (month_count, home_count) = (@outdoor_c.size, @homes.size)
+  Building {
+    bill: @bill,
+    rules: @rules,
+    months: List.filled_by(month_count, at => nth_month(at, @outdoor_c[at])),
+    apartments: List.filled_by(home_count, at => Apartment {
+      name: "{at}",
+      area_m2: @homes[at].area_m2,
+      outside_w_per_k: @homes[at].outside_w_per_k,
+      heat_kwh: copy @homes[at].heat_kwh[..month_count],
+      indoor_c: copy @homes[at].indoor_c[..month_count],
+    }),
+    walls: @walls
+      .map(
+        wall => samples.wall(
+          "{wall.first % home_count}",
+          "{wall.second % home_count}",
+          wall.w_per_k,
+        )
+      )
+      .filter(wall => wall.between.0 != wall.between.1),
+  }
+}
+
+// A sketch's values lean toward the ends of their ranges, where most adjustments are zero or
+// capped. These are like a real building's, with up to 40 apartments and 30 months, listed in any
+// order.
+pub fn ordinary(seed: u64) -> Building {
+  var rng = random.new(seed)
+  var months = List<Month>()
+  for at in 0..1 + rng.below(30) { months.push(nth_month(at, Temperature(rng.below(25) - 5))) }
+  rng.shuffle(edit months)
+
+  count = 1 + rng.below(40)
+  cap: Cap = if rng.below(2) == 0 {
+    :percent_of_metered_share(Portion(rng.below(101)))
+  } else {
+    :amount(Amount(Money.units(rng.below(150_00 * months.size))))
+  }
+
+  var building = Building {
+    bill: Amount(Money.units(rng.below(100_00 * count * months.size))),
+    rules: Rules {
+      ..samples.rules(),
+      area_percent: Portion(rng.below(71)),
+      neighbor_percent: Portion(rng.below(101)),
+      exposure_percent: Portion(rng.below(101)),
+      cap,
+    },
+    months,
+    apartments: [],
+    walls: [],
+  }
+
+  for at in 0..count {
+    building.apartments.push(ordinary_home("{at}", building.months.size, edit rng))
+    for _ in 0..min(at, 3) {
+      sides = ["{at}", "{rng.below(at)}"]
+      first = rng.below(2)
+      building.walls.push(samples.wall(sides[first], sides[1 - first], Conductance(rng.below(60))))
+    }
+  }
+
+  building
+}
+
+// Some households keep their heating off, and some have a dead meter or sensor.
+fn ordinary_home(name: Str, month_count: Int, edit rng: random.Rng) -> Apartment {
+  gap_percents = [0, 0, 10, 10, 50, 100]
+  meter_gaps = gap_percents[rng.below(6)]
+  sensor_gaps = gap_percents[rng.below(6)]
+  most_watt_hours = if rng.below(8) == 0 { 0 } else { 600_000 }
+
+  var home = samples.apartment(name, [], FloorArea(30 + 10 * rng.below(10)))
+  home.outside_w_per_k = Conductance(5 + rng.below(40))
+  for _ in 0..month_count {
+    heat = MonthlyHeat(Kwh.units(rng.below(most_watt_hours + 1)))
+    indoor = Temperature(units.Celsius.units(17_00 + 10 * rng.below(60)))
+    home.heat_kwh.push(if rng.below(100) < meter_gaps { none } else { heat })
+    home.indoor_c.push(if rng.below(100) < sensor_gaps { none } else { indoor })
+  }
+
+  home
+}
+
+// The fourth month is a leap February.
+fn nth_month(at: Int, outdoor_c: Temperature) -> Month {
+  samples.month("{2027 + (at + 10) / 12}-{((at + 10) % 12 + 1).zero_pad(2)}", outdoor_c)
+}
