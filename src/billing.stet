@@ -8,7 +8,7 @@ import ./meters
 import ./pricing { Price }
 import ./season
 import ./shares
-import ./units { Kwh, Money, portion_of }
+import ./units { Kwh, Money, is_nearest, portion_of }
 import ./walls { Transfer }
 
 pub data Statement is Json {
@@ -53,6 +53,30 @@ pub fn divide(building: Building) -> Statement {
           and is_within(building.rules.cap, household.adjustment.units, household.metered_share)
           and 0 <= household.area_part <= household.final_share
       }
+  }
+
+  // The statement shows the bill and the agreed cap, and its columns add up, across and down.
+  claim if succeeds {
+    result.bill == building.bill and every household in result.households {
+      is_agreed_cap(household.cap, building.rules.cap, household.metered_share)
+        and household.adjustment.units == wanted_cents(household) + household.for_limits.units
+    }
+  }
+
+  claim if succeeds {
+    result.households.sum(household => household.for_neighbors.units) == 0
+      and result.households.sum(household => household.for_exposure.units) == 0
+      and result.households.sum(household => household.for_limits.units) == 0
+      and result.households.sum(household => household.adjustment.units) == 0
+  }
+
+  // The area parts add up to the agreed portion of the bill.
+  claim if succeeds {
+    is_nearest(
+      area_cents(result.households),
+      building.bill.units * building.rules.area_percent.units,
+      100_00,
+    )
   }
 
   // The limits only ever shrink an adjustment.
@@ -151,6 +175,8 @@ fn limit_of(cap: Cap, area_part: Money, heat_part: Money) -> Limit {
       == (is_within(cap, cents, area_part + heat_part) and cents >= -heat_part.units)
   }
 
+  claim is_agreed_cap(result.charge, cap, area_part + heat_part)
+
   most: Money = match cap {
     :amount(amount) => amount
     :percent_of_metered_share(portion) => portion_of(area_part + heat_part, portion, :down)
@@ -176,6 +202,19 @@ spec fn is_within(cap: Cap, adjustment: Int, metered_share: Money) -> Bool {
     :amount(amount) => cents <= amount.units
     :percent_of_metered_share(percent) => cents * 100_00 <= metered_share.units * percent.units
   }
+}
+
+// A percentage is rounded down to the cent.
+spec fn is_agreed_cap(shown: Money, cap: Cap, metered_share: Money) -> Bool {
+  match cap {
+    :amount(amount) => shown == amount
+    :percent_of_metered_share(percent) =>
+      shown.units == metered_share.units * percent.units / 100_00
+  }
+}
+
+spec fn area_cents(households: [Household]) -> Int {
+  households.sum(household => household.area_part.units)
 }
 
 // The amount has the same sign as the one that it came from, or is zero, and is no larger.

@@ -30,6 +30,11 @@ pub fn portion_of(amount: Money, portion: Portion, rounding: Round) -> Money {
   amount.mul_div(portion.units, 100_00, rounding) else panic("a portion is at most the whole")
 }
 
+// The value is the fraction, rounded to the nearest whole number. A half may go either way.
+pub spec fn is_nearest(value: Int, numerator: Int, denominator: Int) -> Bool {
+  -denominator <= 2 * (value * denominator - numerator) <= denominator
+}
+
 expect portion_of(200.05, 30, :half_even) == 60.02
 expect portion_of(200.05, 30, :down) == 60.01
 expect portion_of(200.05, 100, :down) == 200.05
