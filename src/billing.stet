@@ -7,7 +7,7 @@ import ./exposure
 import ./meters
 import ./pricing { Price }
 import ./season
-import ./shares
+import ./shares { is_share }
 import ./units { Kwh, Money, is_nearest, portion_of }
 import ./walls { Transfer }
 
@@ -77,6 +77,28 @@ pub fn divide(building: Building) -> Statement {
       building.bill.units * building.rules.area_percent.units,
       100_00,
     )
+  }
+
+  // That portion goes by floor area, and the rest by the meters, or by floor area if none moved.
+  claim if succeeds {
+    every at, household in result.households {
+      is_area_share(household.area_part.units, area_cents(result.households), building, at)
+    }
+  }
+
+  claim if succeeds {
+    every at, household in result.households {
+      if metered_watt_hours(result.households) == 0 {
+        is_area_share(heat_cents(household), heat_cost(result), building, at)
+      } else {
+        is_share(
+          heat_cents(household),
+          heat_cost(result),
+          household.metered_kwh.units,
+          metered_watt_hours(result.households),
+        )
+      }
+    }
   }
 
   // The limits only ever shrink an adjustment.
@@ -215,6 +237,25 @@ spec fn is_agreed_cap(shown: Money, cap: Cap, metered_share: Money) -> Bool {
 
 spec fn area_cents(households: [Household]) -> Int {
   households.sum(household => household.area_part.units)
+}
+
+spec fn is_area_share(cents: Int, total: Int, building: Building, at: Int) -> Bool {
+  areas = building.apartments.map(apartment => apartment.area_m2.units)
+  0 <= at < areas.size and is_share(cents, total, areas[at], areas.sum())
+}
+
+// What the household pays for its own meter's heat.
+spec fn heat_cents(household: Household) -> Int {
+  household.metered_share.units - household.area_part.units
+}
+
+// The meters' part of the bill.
+spec fn heat_cost(statement: Statement) -> Int {
+  statement.bill.units - area_cents(statement.households)
+}
+
+spec fn metered_watt_hours(households: [Household]) -> Int {
+  households.sum(household => household.metered_kwh.units)
 }
 
 // The amount has the same sign as the one that it came from, or is zero, and is no larger.

@@ -10,6 +10,10 @@ pub fn split<D: Decimal>(total: D, weights: [Int]) -> List<D> {
     if weight == 0 { result[at].units == 0 }
   }
 
+  claim every at, weight in weights {
+    is_share(result[at].units, total.units, weight, weights.sum())
+  }
+
   claim if total.units <= weights.sum() {
     every at, weight in weights { result[at].units <= weight }
   }
@@ -37,4 +41,9 @@ pub fn balance<D: Decimal>(amounts: [Int], total: D) -> List<D> {
   ups = split(total, amounts.map(amount => max(amount, 0)))
   downs = split(total, amounts.map(amount => max(-amount, 0)))
   List.filled_by(amounts.size, at => ups[at] - downs[at])
+}
+
+// The share is `weight / whole` of the total, rounded up or down to a whole number.
+pub spec fn is_share(share: Int, total: Int, weight: Int, whole: Int) -> Bool {
+  (share - 1) * whole < total * weight < (share + 1) * whole
 }
