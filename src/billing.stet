@@ -8,7 +8,7 @@ import ./meters
 import ./pricing { Price }
 import ./season
 import ./shares { is_share }
-import ./units { Kwh, Money, is_nearest, portion_of }
+import ./units { Kwh, Money, MonthlyHeat, is_nearest, portion_of }
 import ./walls { Transfer }
 
 pub data Statement is Json {
@@ -101,6 +101,13 @@ pub fn divide(building: Building) -> Statement {
     }
   }
 
+  // Every reading is billed as it was given, and every gap is listed with its estimate.
+  claim if succeeds {
+    every at, household in result.households {
+      is_accounted_for(household, building.apartments[at].heat_kwh, building.months)
+    }
+  }
+
   // The limits only ever shrink an adjustment.
   claim if succeeds {
     every household in result.households {
@@ -184,6 +191,12 @@ pub fn divide(building: Building) -> Statement {
 
   proof columns_add_up(households, area_parts, heat_parts, adjustments)
   prove every at, household in households {
+    is_accounted_for(household, apartments[at].heat_kwh, building.months)
+  } by {
+    accounts_for_readings(household, readings[at], apartments[at].heat_kwh, building.months)
+  }
+
+  prove every at, household in households {
     if has_room(rules.cap, household) { -limits[at].credit <= wanted[at] <= limits[at].charge }
   }
 
@@ -208,8 +221,21 @@ fn limit_of(cap: Cap, area_part: Money, heat_part: Money) -> Limit {
 }
 
 fn estimates_among(readings: [meters.Reading], months: [Month]) -> List<Estimate> {
+  require months.size == readings.size
+  claim lists_estimates(result, readings, months)
+
   var estimates = List<Estimate>()
   for at, reading in readings {
+    invariant estimates.map(estimate => estimate.month)
+      == range_list(0, at)
+        .filter(done => readings[done].is_estimate)
+        .map(done => months[done].month)
+    invariant estimates.sum(estimate => estimate.kwh.units)
+      == readings[..at].sum(done => if done.is_estimate { done.kwh.units } else { 0 })
+    invariant if readings.all(each => not each.is_estimate or each.kwh >= 0) {
+      estimates.all(estimate => estimate.kwh >= 0)
+    }
+
     if reading.is_estimate {
       estimates.push(Estimate { month: months[at].month, kwh: reading.kwh })
     }
@@ -258,6 +284,23 @@ spec fn metered_watt_hours(households: [Household]) -> Int {
   households.sum(household => household.metered_kwh.units)
 }
 
+// The estimates are for just the months with no reading, and they're all that's added to the
+// readings.
+spec fn is_accounted_for(household: Household, given: [MonthlyHeat?], months: [Month]) -> Bool {
+  given.size == months.size
+    and household.estimates.map(estimate => estimate.month) == months_with_gaps(given, months)
+    and household.estimates.all(estimate => estimate.kwh >= 0)
+    and household.metered_kwh.units
+      == given.sum(reading => (reading else 0).units)
+        + household.estimates.sum(estimate => estimate.kwh.units)
+}
+
+spec fn months_with_gaps(given: [MonthlyHeat?], months: [Month]) -> [YearMonth] {
+  range_list(0, min(given.size, months.size))
+    .filter(at => given[at] is none)
+    .map(at => months[at].month)
+}
+
 // The amount has the same sign as the one that it came from, or is zero, and is no larger.
 spec fn is_shrunk(amount: Int, from: Int) -> Bool { min(from, 0) <= amount <= max(from, 0) }
 
@@ -290,4 +333,33 @@ proof fn columns_add_up(
   claim households.sum(household => household.final_share.units)
     == households.sum(household => household.metered_share.units)
       + adjustments.sum(amount => amount.units)
+}
+
+spec fn lists_estimates(
+  estimates: [Estimate],
+  readings: [meters.Reading],
+  months: [Month],
+) -> Bool {
+  months.size == readings.size
+    and estimates.map(estimate => estimate.month)
+      == range_list(0, readings.size)
+        .filter(at => readings[at].is_estimate)
+        .map(at => months[at].month)
+    and estimates.sum(estimate => estimate.kwh.units)
+      == readings.sum(reading => if reading.is_estimate { reading.kwh.units } else { 0 })
+    and if readings.all(reading => not reading.is_estimate or reading.kwh >= 0) {
+      estimates.all(estimate => estimate.kwh >= 0)
+    }
+}
+
+proof fn accounts_for_readings(
+  household: Household,
+  readings: [meters.Reading],
+  given: [MonthlyHeat?],
+  months: [Month],
+) {
+  require meters.is_faithful(readings, given),
+    lists_estimates(household.estimates, readings, months)
+  require household.metered_kwh.units == readings.sum(reading => reading.kwh.units)
+  claim is_accounted_for(household, given, months)
 }

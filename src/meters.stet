@@ -32,13 +32,14 @@ pub fn fill_gaps(apartments: [Apartment], demands: [Demand]) -> List<List<Readin
   filled
 }
 
-// Every reading that was given is kept as it is, and every gap is marked as an estimate.
+// Every reading that was given is kept as it is, and every gap is marked as an estimate, which
+// can't be negative.
 pub spec fn is_faithful(readings: [Reading], given: [MonthlyHeat?]) -> Bool {
   readings.size == given.size and every at, reading in readings {
     if given[at] is some(kwh) {
       reading.kwh == kwh and not reading.is_estimate
     } else {
-      reading.is_estimate
+      reading.is_estimate and reading.kwh >= 0
     }
   }
 }
