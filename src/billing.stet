@@ -38,6 +38,10 @@ pub data Estimate is Json { month: YearMonth, kwh: Kwh }
 
 // Divides the bill, or fails with a building.Problem.
 pub fn divide(building: Building) -> Statement {
+  // An invalid building is refused. A valid one is only refused over a gap in a heating month.
+  claim if succeeds { building.is_valid() }
+  claim if building.is_valid() and is_fully_metered(building) { succeeds }
+
   // The shares add up to the bill, both before and after the adjustments.
   claim if succeeds {
     result.households.sum(household => household.final_share.units) == building.bill.units
@@ -148,6 +152,10 @@ pub fn divide(building: Building) -> Statement {
   building.validate()
   (rules, apartments) = (building.rules, building.apartments)
   demands = season.demands(building.months, rules)
+  prove if is_fully_metered(building) {
+    apartments.all(apartment => meters.is_fully_read(apartment, demands))
+  }
+
   readings = meters.fill_gaps(apartments, demands)
   metered = readings.map(months => months.sum(reading => reading.kwh))
   transfers = walls.transfers(building.walls, apartments, demands)
@@ -190,6 +198,9 @@ pub fn divide(building: Building) -> Statement {
   })
 
   proof columns_add_up(households, area_parts, heat_parts, adjustments)
+  prove area_cents(households) == area_cost.units
+  prove metered_watt_hours(households) == price.metered.units
+  prove metered.map(heat => heat.units).sum() == price.metered.units
   prove every at, household in households {
     is_accounted_for(household, apartments[at].heat_kwh, building.months)
   } by {
@@ -242,6 +253,15 @@ fn estimates_among(readings: [meters.Reading], months: [Month]) -> List<Estimate
   }
 
   estimates
+}
+
+spec fn is_fully_metered(building: Building) -> Bool {
+  every apartment in building.apartments {
+    every at in 0..min(apartment.heat_kwh.size, building.months.size) {
+      apartment.heat_kwh[at] is not none
+        or building.months[at].outdoor_c >= building.rules.heating_below_c
+    }
+  }
 }
 
 spec fn is_within(cap: Cap, adjustment: Int, metered_share: Money) -> Bool {

@@ -80,16 +80,27 @@ pub fn parse(source: [u8]) -> Building { json.decode_strict<Building>(source) }
 
 // Fails with a Problem if the building's parts don't fit together.
 pub fn Building.validate(self) {
+  claim succeeds == @is_valid()
+
   if @months.is_empty() { fail Problem.no_months }
   if @apartments.is_empty() { fail Problem.no_apartments }
 
   var months = Set<YearMonth>()
-  for entry in @months {
+  for at, entry in @months {
+    invariant every month: YearMonth {
+      months.has(month) == @months[..at].any(done => done.month == month)
+    }
+
+    invariant has_distinct_months(@months[..at])
+
     if not months.add(entry.month) { fail Problem.repeated_month(entry.month) }
   }
 
   var names = Set<Text>()
-  for apartment in @apartments {
+  for at, apartment in @apartments {
+    invariant every name: Text { names.has(name) == has_name(@apartments[..at], name) }
+    invariant has_distinct_names(@apartments[..at])
+
     if not names.add(apartment.name) { fail Problem.repeated_apartment(apartment.name) }
     if apartment.heat_kwh.size != @months.size {
       fail Problem.wrong_reading_count(apartment.name, "heat_kwh")
@@ -110,4 +121,38 @@ pub fn Building.validate(self) {
   conductance = @walls.sum(wall => i128(wall.w_per_k.units))
     + @apartments.sum(apartment => i128(apartment.outside_w_per_k.units))
   if conductance > max_conductance.units { fail Problem.too_much_conductance }
+}
+
+pub spec fn Building.is_valid(self) -> Bool {
+  @months.size > 0
+    and @apartments.size > 0
+    and has_distinct_months(@months)
+    and has_distinct_names(@apartments)
+    and every apartment in @apartments {
+      apartment.heat_kwh.size == @months.size and apartment.indoor_c.size == @months.size
+    }
+    and every wall in @walls {
+      has_name(@apartments, wall.between.0)
+        and has_name(@apartments, wall.between.1)
+        and wall.between.0 != wall.between.1
+    }
+    and @walls.sum(wall => wall.w_per_k.units)
+        + @apartments.sum(apartment => apartment.outside_w_per_k.units)
+      <= max_conductance.units
+}
+
+spec fn has_distinct_months(months: [Month]) -> Bool {
+  every at, entry in months {
+    every earlier in 0..at { months[earlier].month != entry.month }
+  }
+}
+
+pub spec fn has_distinct_names(apartments: [Apartment]) -> Bool {
+  every at, apartment in apartments {
+    every earlier in 0..at { apartments[earlier].name != apartment.name }
+  }
+}
+
+pub spec fn has_name(apartments: [Apartment], name: Str) -> Bool {
+  any apartment in apartments { apartment.name == name }
 }

@@ -18,6 +18,8 @@ pub fn fill_gaps(apartments: [Apartment], demands: [Demand]) -> List<List<Readin
       and every at, apartment in apartments { is_faithful(result[at], apartment.heat_kwh) }
   }
 
+  claim if apartments.all(apartment => is_fully_read(apartment, demands)) { succeeds }
+
   habits = apartments.map(apartment => habit_of(apartment, demands))
   common = Habit {
     watt_hours: habits.sum(habit => habit.watt_hours),
@@ -44,8 +46,16 @@ pub spec fn is_faithful(readings: [Reading], given: [MonthlyHeat?]) -> Bool {
   }
 }
 
+// The meter was read in every heating month.
+pub spec fn is_fully_read(apartment: Apartment, demands: [Demand]) -> Bool {
+  every at in 0..min(apartment.heat_kwh.size, demands.size) {
+    apartment.heat_kwh[at] is not none or demands[at].hours == 0
+  }
+}
+
 fn fill(apartment: Apartment, demands: [Demand], habit: Habit) -> List<Reading> {
   claim if succeeds { is_faithful(result, apartment.heat_kwh) }
+  claim if is_fully_read(apartment, demands) { succeeds }
 
   var readings = List<Reading>()
   for at, given in apartment.heat_kwh {

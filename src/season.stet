@@ -1,4 +1,5 @@
 // How long and how hard the building had to be heated in each month.
+import time
 import ./building { Month, Rules }
 
 // Both numbers are 0 outside the heating months, when any warmth is the sun's and nobody bought it.
@@ -11,6 +12,9 @@ pub data Demand {
 
 // Returns the demand of each month, in the same order.
 pub fn demands(months: [Month], rules: Rules) -> List<Demand> {
+  claim result.size == months.size
+  claim every at, month in months { result[at].hours == heating_hours(month, rules) }
+
   months.map(month => demand_in(month, rules))
 }
 
@@ -19,4 +23,13 @@ fn demand_in(month: Month, rules: Rules) -> Demand {
 
   hours = month.month.last_day().day * 24
   Demand { hours, degree_hours: hours * (rules.comfort_c - month.outdoor_c).units }
+}
+
+// All of a heating month's hours, and none of any other month's.
+pub spec fn heating_hours(month: Month, rules: Rules) -> Int {
+  if month.outdoor_c < rules.heating_below_c {
+    24 * time.month_length(month.month.year, month.month.month)
+  } else {
+    0
+  }
 }
