@@ -149,6 +149,18 @@ pub fn divide(building: Building) -> Statement {
     }
   }
 
+  // Each transfer's size and direction follow from the temperatures in the heating months.
+  claim if succeeds {
+    every at, wall in building.walls {
+      walls.is_walls_flow(result.transfers[at], wall, building.apartments, heating_hours(building))
+    }
+  }
+
+  // Nobody is debited for heat from a neighbor who was never warmer.
+  claim if succeeds {
+    every transfer in result.transfers { not walls.is_uphill(transfer, building.apartments) }
+  }
+
   building.validate()
   (rules, apartments) = (building.rules, building.apartments)
   demands = season.demands(building.months, rules)
@@ -159,6 +171,7 @@ pub fn divide(building: Building) -> Statement {
   readings = meters.fill_gaps(apartments, demands)
   metered = readings.map(months => months.sum(reading => reading.kwh))
   transfers = walls.transfers(building.walls, apartments, demands)
+  prove walls.hours_of(demands) == heating_hours(building)
   drawn = walls.heat_drawn(apartments, transfers)
   sheltered = exposure.heat_saved(apartments, demands)
 
@@ -262,6 +275,10 @@ spec fn is_fully_metered(building: Building) -> Bool {
         or building.months[at].outdoor_c >= building.rules.heating_below_c
     }
   }
+}
+
+spec fn heating_hours(building: Building) -> [Int] {
+  building.months.map(month => season.heating_hours(month, building.rules))
 }
 
 spec fn is_within(cap: Cap, adjustment: Int, metered_share: Money) -> Bool {

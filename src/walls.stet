@@ -1,8 +1,8 @@
 // Estimates the heat that passes between apartments in the heating months.
 import json { Json }
-import ./building { Apartment, Wall }
+import ./building { Apartment, Wall, has_distinct_names }
 import ./season { Demand }
-import ./units { Conductance, Kwh, units_per_watt_hour }
+import ./units { Conductance, Kwh, is_nearest, units_per_watt_hour }
 
 // The heat that passed through one wall over the season. It's a single number, which is credited to
 // `from` and debited to `to`.
@@ -17,6 +17,16 @@ pub fn transfers(walls: [Wall], apartments: [Apartment], demands: [Demand]) -> L
   claim every at, wall in walls { joins(result[at], wall.between.0, wall.between.1) }
   claim every at, wall in walls {
     if is_level(wall, apartments) { result[at].kwh == 0 }
+  }
+
+  claim if has_distinct_names(apartments) {
+    every at, wall in walls {
+      is_walls_flow(result[at], wall, apartments, hours_of(demands))
+    }
+  }
+
+  claim if has_distinct_names(apartments) {
+    every transfer in result { not is_uphill(transfer, apartments) }
   }
 
   var positions = Map<Text, Size>()
@@ -41,10 +51,24 @@ pub fn transfers(walls: [Wall], apartments: [Apartment], demands: [Demand]) -> L
 fn transfer(first: Apartment, second: Apartment, wall: Conductance, demands: [Demand]) -> Transfer {
   claim joins(result, first.name, second.name)
   claim if are_equally_warm(first, second) { result.kwh == 0 }
+  claim if first.name != second.name { is_flow(result, first, second, wall, hours_of(demands)) }
+  claim if result.kwh > 0 and first.name != second.name {
+    if result.from == first.name {
+      was_ever_warmer(first, second)
+    } else {
+      was_ever_warmer(second, first)
+    }
+  }
 
+  spec hours = hours_of(demands)
   var heating_hours = 0, measured_hours = 0, degree_hours = 0
   for at, demand in demands {
     invariant if are_equally_warm(first, second) { degree_hours == 0 }
+    invariant if degree_hours > 0 { was_ever_warmer(first, second) }
+    invariant if degree_hours < 0 { was_ever_warmer(second, first) }
+    invariant heating_hours == hours[..at].sum()
+    invariant measured_hours == hours_compared(first, second, hours[..at])
+    invariant degree_hours == warmer_by(first, second, hours[..at])
 
     heating_hours += demand.hours
     if first.indoor_c[at] is some(here) and second.indoor_c[at] is some(there) {
@@ -119,3 +143,93 @@ spec fn are_equally_warm(first: Apartment, second: Apartment) -> Bool {
     if first.indoor_c[at] is some(here) and second.indoor_c[at] is some(there) { here == there }
   }
 }
+
+// Heat went to a neighbor from an apartment that was never the warmer of the two.
+pub spec fn is_uphill(transfer: Transfer, apartments: [Apartment]) -> Bool {
+  transfer.kwh > 0 and transfer.from != transfer.to and any from in apartments {
+    any to in apartments {
+      from.name == transfer.from and to.name == transfer.to and not was_ever_warmer(from, to)
+    }
+  }
+}
+
+spec fn was_ever_warmer(first: Apartment, second: Apartment) -> Bool {
+  any at in 0..min(first.indoor_c.size, second.indoor_c.size) {
+    first.indoor_c[at] is some(here) and second.indoor_c[at] is some(there) and here > there
+  }
+}
+
+// The transfer is the flow between the two apartments that the wall names.
+pub spec fn is_walls_flow(
+  transfer: Transfer,
+  wall: Wall,
+  apartments: [Apartment],
+  hours: [Int],
+) -> Bool {
+  every first in apartments {
+    every second in apartments {
+      if first.name == wall.between.0
+          and second.name == wall.between.1
+          and first.name != second.name {
+        is_flow(transfer, first, second, wall.w_per_k, hours)
+      }
+    }
+  }
+}
+
+// To the nearest watt-hour, what the first side sent is the conductance, times how much warmer it
+// was on average, times all of the heating hours. The basis says how many of them were measured.
+spec fn is_flow(
+  transfer: Transfer,
+  first: Apartment,
+  second: Apartment,
+  wall: Conductance,
+  hours: [Int],
+) -> Bool {
+  compared = hours_compared(first, second, hours)
+  is_basis = match transfer.basis {
+    :measured => compared == hours.sum()
+    :estimated => 0 < compared < hours.sum()
+    :unknown => 0 == compared < hours.sum()
+  }
+
+  // A conductance is in millionths, and a temperature in hundredths.
+  is_basis
+    and if compared == 0 {
+      transfer.kwh == 0
+    } else {
+      is_nearest(
+        sent_by(transfer, first.name),
+        wall.units * warmer_by(first, second, hours) * hours.sum(),
+        compared * 1_000_000 * 100,
+      )
+    }
+}
+
+// The watt-hours that left one side of the wall. They're negative if heat came to it.
+pub spec fn sent_by(transfer: Transfer, name: Str) -> Int {
+  if transfer.from == name { transfer.kwh.units } else { -transfer.kwh.units }
+}
+
+// The hours of the months in which both temperatures were measured.
+spec fn hours_compared(first: Apartment, second: Apartment, hours: [Int]) -> Int {
+  range_list(0, hours.size)
+    .sum(at => if difference(first, second, at) is none { 0 } else { hours[at] })
+}
+
+// Those hours times how much warmer the first side was.
+spec fn warmer_by(first: Apartment, second: Apartment, hours: [Int]) -> Int {
+  range_list(0, hours.size).sum(at => (difference(first, second, at) else 0) * hours[at])
+}
+
+spec fn difference(first: Apartment, second: Apartment, month: Int) -> Int? {
+  if 0 <= month < min(first.indoor_c.size, second.indoor_c.size)
+      and first.indoor_c[month] is some(here)
+      and second.indoor_c[month] is some(there) {
+    here.units - there.units
+  } else {
+    none
+  }
+}
+
+pub spec fn hours_of(demands: [Demand]) -> [Int] { demands.map(demand => demand.hours) }
