@@ -127,6 +127,27 @@ pub fn divide(building: Building) -> Statement {
     }
   }
 
+  // The heat from neighbors, and the heat saved by shelter, are paid for at the meters' price.
+  claim if succeeds {
+    pricing.is_priced(
+      result.households.map(household => household.for_neighbors.units),
+      result.households.map(household => household.drawn_kwh.units),
+      building.rules.neighbor_percent,
+      heat_cost(result),
+      metered_watt_hours(result.households),
+    )
+  }
+
+  claim if succeeds {
+    pricing.is_priced(
+      result.households.map(household => household.for_exposure.units),
+      result.households.map(household => household.sheltered_kwh.units),
+      building.rules.exposure_percent,
+      heat_cost(result),
+      metered_watt_hours(result.households),
+    )
+  }
+
   // Nothing is cut unless someone is over a limit.
   claim if succeeds
       and result.households.all(household => has_room(building.rules.cap, household)) {
@@ -138,6 +159,12 @@ pub fn divide(building: Building) -> Statement {
     every household in result.households {
       household.drawn_kwh.units == walls.net_drawn(result.transfers, household.name)
     }
+  }
+
+  // No heat is made or lost, by the walls or by the allowances for exposure.
+  claim if succeeds {
+    result.households.sum(household => household.drawn_kwh.units) == 0
+      and result.households.sum(household => household.sheltered_kwh.units) == 0
   }
 
   // Each wall has one transfer between its two sides, which is zero if their temperatures are
@@ -172,6 +199,7 @@ pub fn divide(building: Building) -> Statement {
   metered = readings.map(months => months.sum(reading => reading.kwh))
   transfers = walls.transfers(building.walls, apartments, demands)
   prove walls.hours_of(demands) == heating_hours(building)
+  prove walls.are_inside(transfers, apartments)
   drawn = walls.heat_drawn(apartments, transfers)
   sheltered = exposure.heat_saved(apartments, demands)
 
@@ -211,6 +239,13 @@ pub fn divide(building: Building) -> Statement {
   })
 
   proof columns_add_up(households, area_parts, heat_parts, adjustments)
+  prove households.map(household => household.for_neighbors.units)
+    == for_neighbors.map(amount => amount.units)
+  prove households.map(household => household.for_exposure.units)
+    == for_exposure.map(amount => amount.units)
+  prove households.map(household => household.drawn_kwh.units) == drawn.map(kwh => kwh.units)
+  prove households.map(household => household.sheltered_kwh.units)
+    == sheltered.map(kwh => kwh.units)
   prove area_cents(households) == area_cost.units
   prove metered_watt_hours(households) == price.metered.units
   prove metered.map(heat => heat.units).sum() == price.metered.units

@@ -31,6 +31,7 @@ pub fn balance<D: Decimal>(amounts: [Int], total: D) -> List<D> {
     (amount > 0 or result[at].units <= 0) and (amount < 0 or result[at].units >= 0)
   }
 
+  claim is_scaled(result.map(share => share.units), amounts, total.units)
   claim if total.units <= amounts.sum(amount => max(amount, 0))
       and total.units <= amounts.sum(amount => max(-amount, 0)) {
     every at, amount in amounts { min(amount, 0) <= result[at].units <= max(amount, 0) }
@@ -40,10 +41,62 @@ pub fn balance<D: Decimal>(amounts: [Int], total: D) -> List<D> {
 
   ups = split(total, amounts.map(amount => max(amount, 0)))
   downs = split(total, amounts.map(amount => max(-amount, 0)))
-  List.filled_by(amounts.size, at => ups[at] - downs[at])
+  balanced = List.filled_by(amounts.size, at => ups[at] - downs[at])
+  proof sides_are_scaled(
+    balanced.map(share => share.units),
+    ups.map(share => share.units),
+    downs.map(share => share.units),
+    amounts,
+    total.units,
+  )
+  balanced
 }
 
 // The share is `weight / whole` of the total, rounded up or down to a whole number.
 pub spec fn is_share(share: Int, total: Int, weight: Int, whole: Int) -> Bool {
   (share - 1) * whole < total * weight < (share + 1) * whole
+}
+
+// Each side of the amounts, positive and negative, has been scaled in proportion to add up to the
+// total.
+pub spec fn is_scaled(shares: [Int], amounts: [Int], total: Int) -> Bool {
+  shares.size == amounts.size
+    and positive_sum(shares) == total
+    and negative_sum(shares) == total
+    and every at, amount in amounts {
+      if amount > 0 {
+        is_share(shares[at], total, amount, positive_sum(amounts))
+      } else if amount < 0 {
+        is_share(-shares[at], total, -amount, negative_sum(amounts))
+      } else {
+        shares[at] == 0
+      }
+    }
+}
+
+pub spec fn positive_sum(amounts: [Int]) -> Int { amounts.sum(amount => max(amount, 0)) }
+
+// How far the negative amounts together are below zero.
+pub spec fn negative_sum(amounts: [Int]) -> Int { amounts.sum(amount => max(-amount, 0)) }
+
+proof fn sides_are_scaled(shares: [Int], ups: [Int], downs: [Int], amounts: [Int], total: Int) {
+  require shares.size == amounts.size, ups.size == amounts.size, downs.size == amounts.size
+  require ups.sum() == total, downs.sum() == total
+  require every at, amount in amounts {
+    shares[at] == ups[at] - downs[at]
+      and ups[at] >= 0
+      and downs[at] >= 0
+      and (amount > 0 or ups[at] == 0)
+      and (amount < 0 or downs[at] == 0)
+  }
+
+  require every at, amount in amounts {
+    is_share(ups[at], total, max(amount, 0), positive_sum(amounts))
+  }
+
+  require every at, amount in amounts {
+    is_share(downs[at], total, max(-amount, 0), negative_sum(amounts))
+  }
+
+  claim is_scaled(shares, amounts, total)
 }

@@ -1,6 +1,6 @@
 // Estimates the heat that passes between apartments in the heating months.
 import json { Json }
-import ./building { Apartment, Wall, has_distinct_names }
+import ./building { Apartment, Wall, has_distinct_names, has_name }
 import ./season { Demand }
 import ./units { Conductance, Kwh, is_nearest, units_per_watt_hour }
 
@@ -101,6 +101,10 @@ pub fn heat_drawn(apartments: [Apartment], transfers: [Transfer]) -> List<Kwh> {
     result[at].units == net_drawn(transfers, apartment.name)
   }
 
+  claim if has_distinct_names(apartments) and are_inside(transfers, apartments) {
+    result.sum(heat => heat.units) == 0
+  }
+
   var drawn = Map<Text, Kwh>()
   for at, transfer in transfers {
     invariant every name: Text {
@@ -111,6 +115,12 @@ pub fn heat_drawn(apartments: [Apartment], transfers: [Transfer]) -> List<Kwh> {
     drawn.get_or_insert(transfer.from, 0) -= transfer.kwh
   }
 
+  prove if has_distinct_names(apartments) and are_inside(transfers, apartments) {
+    apartments.sum(apartment => net_drawn(transfers, apartment.name)) == 0
+  } by {
+    drawn_heat_cancels(apartments, transfers)
+  }
+
   apartments.map(apartment => drawn.get(apartment.name) else 0)
 }
 
@@ -118,6 +128,13 @@ pub fn heat_drawn(apartments: [Apartment], transfers: [Transfer]) -> List<Kwh> {
 pub spec fn net_drawn(transfers: [Transfer], name: Str) -> Int {
   transfers.sum(transfer => if transfer.to == name { transfer.kwh.units } else { 0 })
     - transfers.sum(transfer => if transfer.from == name { transfer.kwh.units } else { 0 })
+}
+
+// Both ends of every transfer are among the apartments.
+pub spec fn are_inside(transfers: [Transfer], apartments: [Apartment]) -> Bool {
+  every transfer in transfers {
+    has_name(apartments, transfer.from) and has_name(apartments, transfer.to)
+  }
 }
 
 // The transfer is between the two apartments, in either direction.
@@ -233,3 +250,29 @@ spec fn difference(first: Apartment, second: Apartment, month: Int) -> Int? {
 }
 
 pub spec fn hours_of(demands: [Demand]) -> [Int] { demands.map(demand => demand.hours) }
+
+proof fn drawn_heat_cancels(apartments: [Apartment], transfers: [Transfer]) {
+  require has_distinct_names(apartments), are_inside(transfers, apartments)
+  claim apartments.sum(apartment => net_drawn(transfers, apartment.name)) == 0
+
+  if transfers.last() is some(last) {
+    earlier = transfers[..transfers.size - 1]
+    drawn_heat_cancels(apartments, earlier)
+    counts_once(apartments, last.to, last.kwh.units)
+    counts_once(apartments, last.from, last.kwh.units)
+    prove every apartment in apartments {
+      net_drawn(transfers, apartment.name)
+        == net_drawn(earlier, apartment.name)
+          + (if apartment.name == last.to { last.kwh.units } else { 0 })
+          - (if apartment.name == last.from { last.kwh.units } else { 0 })
+    }
+  }
+}
+
+proof fn counts_once(apartments: [Apartment], name: Str, amount: Int) {
+  require has_distinct_names(apartments)
+  claim apartments.sum(apartment => if apartment.name == name { amount } else { 0 })
+    == if has_name(apartments, name) { amount } else { 0 }
+
+  if apartments.size > 0 { counts_once(apartments[..apartments.size - 1], name, amount) }
+}
