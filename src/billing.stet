@@ -154,6 +154,15 @@ pub fn divide(building: Building) -> Statement {
     every household in result.households { household.adjustment.units == wanted_cents(household) }
   }
 
+  // If someone is, they're held at their limit, and then only the larger side shrinks, in
+  // proportion.
+  claim if succeeds {
+    capping.is_matched(
+      result.households.map(household => household.adjustment.units),
+      result.households.map(household => held_cents(household)),
+    )
+  }
+
   // Each transfer is debited to one household and credited equally to the other.
   claim if succeeds {
     every household in result.households {
@@ -246,6 +255,9 @@ pub fn divide(building: Building) -> Statement {
   prove households.map(household => household.drawn_kwh.units) == drawn.map(kwh => kwh.units)
   prove households.map(household => household.sheltered_kwh.units)
     == sheltered.map(kwh => kwh.units)
+  prove households.map(household => household.adjustment.units)
+    == adjustments.map(amount => amount.units)
+  prove households.map(household => held_cents(household)) == capping.held_cents(wanted, limits)
   prove area_cents(households) == area_cost.units
   prove metered_watt_hours(households) == price.metered.units
   prove metered.map(heat => heat.units).sum() == price.metered.units
@@ -270,6 +282,7 @@ fn limit_of(cap: Cap, area_part: Money, heat_part: Money) -> Limit {
   }
 
   claim is_agreed_cap(result.charge, cap, area_part + heat_part)
+  claim result.credit == min(result.charge, heat_part)
 
   most: Money = match cap {
     :amount(amount) => amount
@@ -379,6 +392,16 @@ spec fn is_shrunk(amount: Int, from: Int) -> Bool { min(from, 0) <= amount <= ma
 // The adjustment before any limit.
 spec fn wanted_cents(household: Household) -> Int {
   household.for_neighbors.units + household.for_exposure.units
+}
+
+// The adjustment within the household's own limits: its cap, and what it paid for heat.
+spec fn held_cents(household: Household) -> Int {
+  cents = wanted_cents(household)
+  if cents >= 0 {
+    min(cents, household.cap.units)
+  } else {
+    -min(-cents, min(household.cap.units, heat_cents(household)))
+  }
 }
 
 spec fn has_room(cap: Cap, household: Household) -> Bool {

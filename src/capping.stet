@@ -1,5 +1,5 @@
 // Holds the adjustments within their limits, while keeping their sum at zero.
-import ./shares
+import ./shares { is_scaled, negative_sum, positive_sum }
 import ./units { Money }
 
 // The most that one household may be charged, and the most that it may be credited.
@@ -20,11 +20,28 @@ pub fn apply(wanted: [Money], limits: [Limit]) -> List<Money> {
     result == wanted
   }
 
+  // Once someone is over a limit, no more is cut than it takes to make the two sides match.
+  claim is_matched(result.map(amount => amount.units), held_cents(wanted, limits))
+
   held = List.filled_by(wanted.size, at => wanted[at].clamp(-limits[at].credit, limits[at].charge))
+  prove held.map(amount => amount.units) == held_cents(wanted, limits)
+  prove held.sum(amount => amount.units)
+    == positive_sum(held_cents(wanted, limits)) - negative_sum(held_cents(wanted, limits))
   if held.sum(amount => amount.units) == 0 { return held }
 
   cents = held.map(amount => amount.units)
   charges = cents.sum(amount => max(amount, 0))
   credits = cents.sum(amount => max(-amount, 0))
   shares.balance(cents, Money.units(min(charges, credits)))
+}
+
+// The smaller of the two sides, charges or credits, is kept whole. The other is scaled to match it.
+pub spec fn is_matched(cents: [Int], held: [Int]) -> Bool {
+  is_scaled(cents, held, min(positive_sum(held), negative_sum(held)))
+}
+
+// Each adjustment, cut back to its own limit.
+pub spec fn held_cents(wanted: [Money], limits: [Limit]) -> [Int] {
+  range_list(0, min(wanted.size, limits.size))
+    .map(at => max(-limits[at].credit.units, min(wanted[at].units, limits[at].charge.units)))
 }
