@@ -127,6 +127,15 @@ pub fn divide(building: Building) -> Statement {
     }
   }
 
+  // An exposed apartment is never charged for exposure, nor a sheltered one credited.
+  claim if succeeds {
+    every at, household in result.households {
+      exposure.is_on_its_side(household.sheltered_kwh, building.apartments[at], building.apartments)
+        and (household.sheltered_kwh > 0 or household.for_exposure <= 0)
+        and (household.sheltered_kwh < 0 or household.for_exposure >= 0)
+    }
+  }
+
   // The heat from neighbors, and the heat saved by shelter, are paid for at the meters' price.
   claim if succeeds {
     pricing.is_priced(

@@ -11,11 +11,17 @@ import ./units { Kwh, WattsPerKelvin, units_per_watt_hour }
 pub fn heat_saved(apartments: [Apartment], demands: [Demand]) -> List<Kwh> {
   claim result.size == apartments.size
   claim result.sum(heat => heat.units) == 0
+  claim every at, apartment in apartments { is_on_its_side(result[at], apartment, apartments) }
 
   outside = apartments.sum(apartment => WattsPerKelvin(apartment.outside_w_per_k))
   average = shares.split(outside, apartments.map(apartment => apartment.area_m2.units))
   shelter =
     List.filled_by(apartments.size, at => (average[at] - apartments[at].outside_w_per_k).units)
+
+  prove every at, apartment in apartments {
+    (excess_loss(apartment, apartments) < 0 or shelter[at] <= 0)
+      and (excess_loss(apartment, apartments) > 0 or shelter[at] >= 0)
+  }
 
   degree_hours = demands.sum(demand => Int(demand.degree_hours))
   watt_hours = shelter
@@ -23,4 +29,17 @@ pub fn heat_saved(apartments: [Apartment], demands: [Demand]) -> List<Kwh> {
       .mul_div(degree_hours, units_per_watt_hour, :half_even)
     else panic("the building's total conductance was validated")
   shares.balance(shelter, Kwh.units(watt_hours))
+}
+
+// Only an apartment that's more sheltered than the average owes, and only a more exposed one is
+// owed.
+pub spec fn is_on_its_side(saved: Kwh, apartment: Apartment, apartments: [Apartment]) -> Bool {
+  (saved <= 0 or excess_loss(apartment, apartments) < 0)
+    and (saved >= 0 or excess_loss(apartment, apartments) > 0)
+}
+
+// This is positive if the apartment has more outside W/K for its floor area than the building has.
+spec fn excess_loss(apartment: Apartment, apartments: [Apartment]) -> Int {
+  apartment.outside_w_per_k.units * apartments.sum(each => each.area_m2.units)
+    - apartments.sum(each => each.outside_w_per_k.units) * apartment.area_m2.units
 }
