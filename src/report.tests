@@ -1,5 +1,6 @@
 import ./building { Building }
 import ./samples
+import ./sketches
 
 fn report_of(building: Building) -> Text { text(billing.divide(building)) }
 
@@ -48,4 +49,97 @@ test "a name can't add a line or send a terminal a command" {
   building.apartments[1].name = "B\n\u{1b}[2J"
   expect report_of(building).lines().size == line_count
   expect not report_of(building).contains("\u{1b}")
+}
+
+// Returns the words of each row of the table that has this heading, or no rows if there's no such
+// table.
+fn rows_under(heading: Str, report: Str) -> List<List<Text>> {
+  var rows = List<List<Text>>(), is_inside = false
+  for line in report.lines() {
+    if is_inside and line.is_empty() { break }
+    if is_inside { rows.push(line.words().map(word => "{word}")) }
+    if line.contains(heading) { is_inside = true }
+  }
+
+  rows
+}
+
+fn with_sign<D: Decimal>(amount: D) -> Text {
+  (if amount.units > 0 { "+" } else { "" }) + amount.text()
+}
+
+test "the report's tables have every figure of the statement, each in its place" (seed: u64) {
+  statement = billing.divide(sketches.ordinary(seed)) catch :nothing_to_estimate_from(_) { return }
+  report = text(statement)
+
+  var shares: List<List<Text>> = statement.households.map(home => [
+    home.name,
+    "{home.metered_share}",
+    with_sign(home.for_neighbors),
+    with_sign(home.for_exposure),
+    with_sign(home.for_limits),
+    with_sign(home.adjustment),
+    "{home.final_share}",
+  ])
+  shares.push(["Total", "{statement.bill}", "0.00", "0.00", "0.00", "0.00", "{statement.bill}"])
+  expect rows_under("Final share", report) == shares
+
+  heat: List<List<Text>> = statement.households.map(home => [
+    home.name,
+    "{home.metered_kwh}",
+    with_sign(home.drawn_kwh),
+    with_sign(home.sheltered_kwh),
+  ])
+  expect rows_under("Saved by shelter", report) == heat
+
+  walls: List<List<Text>> = statement.transfers.map(each => [
+    each.from,
+    each.to,
+    "{each.kwh}",
+    match each.basis {
+      :measured => "measured"
+      :estimated => "partly"
+      :unknown => "unknown,"
+    },
+  ])
+  expect rows_under("Temperatures", report).map(row => copy row[..4]) == walls
+}
+
+test "the report tells each household of every estimate, and of its own limit" (seed: u64) {
+  statement = billing.divide(sketches.ordinary(seed)) catch :nothing_to_estimate_from(_) { return }
+  report = text(statement)
+  lines = report.lines()
+  for home in statement.households {
+    var expected = home.estimates.map(
+      each => "{home.name}: no meter reading for {each.month}, estimated at {each.kwh} kWh."
+    )
+
+    wanted = home.for_neighbors + home.for_exposure
+    for_heat = home.metered_share - home.area_part
+    if wanted > home.cap or (wanted < -home.cap and home.cap <= for_heat) {
+      expected.push(
+        "{home.name}: an adjustment of {with_sign(wanted)} would exceed the cap of {home.cap}."
+      )
+    } else if wanted < -for_heat {
+      expected.push(
+        "{home.name}: a credit of {-wanted} would exceed the {for_heat} that it paid for heat."
+      )
+    }
+
+    expect lines.filter(line => line.starts_with("{home.name}: ")).map(line => "{line}") == expected
+  }
+
+  expect report.contains("When a limit is reached")
+    == statement.households.any(home => home.for_limits != 0)
+}
+
+test "a household that's exactly at a limit isn't told that it's over" {
+  var building = samples.pair()
+  building.rules.cap = :amount(144)
+  expect notes(billing.divide(building)) == ""
+
+  building.rules.cap = :amount(500)
+  building.apartments[0].heat_kwh = [144]
+  building.apartments[1].heat_kwh = [556]
+  expect notes(billing.divide(building)) == ""
 }
