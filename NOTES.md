@@ -3,18 +3,24 @@
 ## Open questions for the owner
 SPEC.md leaves these open. Each says what the program does until the owners say otherwise.
 
-1. **Is the cap an amount or a percentage?** The owners choose either. It limits credits as well as
+1. **In rule 6, larger than what?** The rule holds against my Neighbors and Exposure amounts, before
+   any limit. It doesn't hold between two caps. Say that A draws 72.00 of heat from C, B draws 720.00,
+   and C's credit stops at the 100.00 that it paid for heat. With no cap in reach, A pays 9.09. A cap
+   of 100.00 cuts B back, and A then pays 41.86. Matching the two sides once before the cap, and again
+   after it, would keep everyone at or under what they'd pay with no cap. But it would change bills,
+   and often pay less to those who gave heat, so the method stays as README.md gives it.
+2. **Is the cap an amount or a percentage?** The owners choose either. It limits credits as well as
    charges. A percentage is of the household's metered share, so it's smallest for the household
    that turns its heating off. An amount suits that case better.
-2. **Who bears what the cap cuts off?** Heat is always credited and debited equally, wall by wall.
+3. **Who bears what the cap cuts off?** Heat is always credited and debited equally, wall by wall.
    Money is capped household by household. If the cap then leaves less to collect than to pay out,
    every credit in the building shrinks in proportion, and the other way round for charges. So
    the loss is shared, and doesn't all fall on a capped household's own neighbors.
-3. **What about an apartment whose temperature was never measured?** Its walls transfer nothing, and
+4. **What about an apartment whose temperature was never measured?** Its walls transfer nothing, and
    the statement says so. Nobody is charged without evidence, but a household could escape a charge
    by removing its sensor for the whole season.
-4. **What is a meter reading?** The heat used in one month, in kWh, and not the meter's running total.
-5. **Can a credit exceed what a household paid for heat?** No. Sunshine can make an unheated
+5. **What is a meter reading?** The heat used in one month, in kWh, and not the meter's running total.
+6. **Can a credit exceed what a household paid for heat?** No. Sunshine can make an unheated
    apartment the warmer one, and it would otherwise be paid for heat that it never bought.
 
 ## Rules that must always hold

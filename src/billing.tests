@@ -1,4 +1,4 @@
-import ./building { Rules }
+import ./building { Apartment, Rules }
 import ./samples
 
 fn metered_shares(building: Building) -> List<Money> {
@@ -78,4 +78,23 @@ test "a corner gets the agreed portion of its extra loss, and the cap applies to
   corner = divide(building).households[1]
   expect (corner.for_neighbors, corner.for_exposure, corner.for_limits) == (144, -36, 0)
   expect final_shares(building) == [742, 258]
+}
+
+// NOTES.md asks the owner about this. A draws 72.00 of heat from C, and B draws 720.00.
+test "a lower cap can leave more of a charge standing, though never more than the heat was worth" {
+  var building = samples.pair()
+  building.rules.area_percent = 0
+  building.apartments = [
+    Apartment { ..samples.apartment("A", [450]), indoor_c: [20] },
+    Apartment { ..samples.apartment("B", [450]), indoor_c: [20] },
+    Apartment { ..samples.apartment("C", [100]), indoor_c: [21] },
+  ]
+  building.walls = [samples.wall("A", "C", 100), samples.wall("B", "C", 1000)]
+
+  // C's credit stops at the 100.00 that it paid for heat, whichever the cap.
+  building.rules.cap = :amount(1000)
+  expect divide(building).households.map(home => home.adjustment) == [9.09, 90.91, -100]
+
+  building.rules.cap = :amount(100)
+  expect divide(building).households.map(home => home.adjustment) == [41.86, 58.14, -100]
 }
