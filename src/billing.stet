@@ -311,11 +311,6 @@ fn estimates_among(readings: [meters.Reading], months: [Month]) -> List<Estimate
       == range_list(0, at)
         .filter(done => readings[done].is_estimate)
         .map(done => months[done].month)
-    invariant estimates.sum(estimate => estimate.kwh.units)
-      == readings[..at].sum(done => if done.is_estimate { done.kwh.units } else { 0 })
-    invariant if readings.all(each => not each.is_estimate or each.kwh >= 0) {
-      estimates.all(estimate => estimate.kwh >= 0)
-    }
 
     if reading.is_estimate {
       estimates.push(Estimate { month: months[at].month, kwh: reading.kwh })

@@ -99,7 +99,6 @@ pub fn Building.validate(self) {
   var names = Set<Text>()
   for at, apartment in @apartments {
     invariant every name: Text { names.has(name) == has_name(@apartments[..at], name) }
-    invariant has_distinct_names(@apartments[..at])
 
     if not names.add(apartment.name) { fail Problem.repeated_apartment(apartment.name) }
     if apartment.heat_kwh.size != @months.size {

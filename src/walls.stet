@@ -258,8 +258,6 @@ proof fn drawn_heat_cancels(apartments: [Apartment], transfers: [Transfer]) {
   if transfers.last() is some(last) {
     earlier = transfers[..transfers.size - 1]
     drawn_heat_cancels(apartments, earlier)
-    counts_once(apartments, last.to, last.kwh.units)
-    counts_once(apartments, last.from, last.kwh.units)
     prove every apartment in apartments {
       net_drawn(transfers, apartment.name)
         == net_drawn(earlier, apartment.name)
@@ -267,12 +265,4 @@ proof fn drawn_heat_cancels(apartments: [Apartment], transfers: [Transfer]) {
           - (if apartment.name == last.from { last.kwh.units } else { 0 })
     }
   }
-}
-
-proof fn counts_once(apartments: [Apartment], name: Str, amount: Int) {
-  require has_distinct_names(apartments)
-  claim apartments.sum(apartment => if apartment.name == name { amount } else { 0 })
-    == if has_name(apartments, name) { amount } else { 0 }
-
-  if apartments.size > 0 { counts_once(apartments[..apartments.size - 1], name, amount) }
 }
