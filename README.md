@@ -78,22 +78,59 @@ fn main() {
 ```
 
 ## What's proved, and what's tested
-These are proved of every statement that `billing.divide` returns:
+These are proved of every statement that `billing.divide` returns.
+
+**The bill**
 - The final shares add up to the bill to the cent, and so do the metered shares.
-- No final share differs from its metered share by more than the cap.
-- Nobody pays less than the floor area's part on their statement, which is never negative.
-- The limits only shrink an adjustment, and change nothing unless someone is over one.
+- The area parts add up to the agreed portion of the bill, to the nearest cent. Each is within a cent
+  of its floor area's share of that. The rest goes by the meters in the same way, or by floor area if
+  none moved.
+- Nobody pays less than their area part, which is never negative.
+- A household's Neighbors, Exposure and Limits amounts add up to its adjustment. Each of those four
+  columns adds up to zero.
+
+**Readings**
+- A household's metered heat is exactly the readings that were given, plus its listed estimates. There's
+  one estimate for each month with no reading and none for any other, and none is negative.
+
+**Heat**
 - Each wall has one transfer, between the two apartments that it names. A household's heat from
   neighbors is exactly the transfers to it, less those from it, so credits and debits are equal.
-- A wall transfers nothing if its two sides were equally warm whenever both were measured.
+- A transfer has the direction and size that step 3 gives, to the nearest watt-hour, and says truly
+  whether its temperatures were measured in all of the heating months, in some or in none.
+- A wall transfers nothing if its two sides were equally warm whenever both were measured, and no heat
+  goes from a side that was never the warmer one.
+
+**Money for heat**
+- The Neighbors charges add up to the agreed portion of the heat drawn, at the meters' price and to the
+  nearest cent, counting no more heat than was metered. Each charge or credit is within a cent of its
+  heat's share of that. The same holds for Exposure, given the heat saved by shelter on the statement.
 - A household that gave its neighbors more heat than it drew is never charged under Neighbors, and
   one that drew more is never credited there.
+- An apartment with more outside W/K than the average for its floor area is never charged under
+  Exposure, and one with less is never credited there.
 
-It's also proved that filling the gaps keeps every reading that was given, and marks every other one
-as an estimate. Carrying those readings into the statement is only tested.
+**Limits**
+- The cap on the statement is the agreed one, and no final share differs from its metered share by more.
+- An adjustment is between zero and the household's Neighbors and Exposure amounts together, and equals
+  them unless someone is over a limit. That doesn't compare one cap with another, and a lower cap can
+  leave more of a charge standing (the first question in NOTES.md).
+- No more is cut than step 5 says. Once each household is held to its own limits, the smaller side,
+  charges or credits, is kept whole, and the other shrinks in proportion, each to within a cent.
 
-The sizes of the area parts, estimates, flows, allowances and charges are only tested, by worked
-examples and against a separate model on generated buildings. So are the direction of a flow, which
-buildings are refused, reading JSON, and the printed report. Ranges are checked as the input is read.
-Overflow is checked at run time, and a test runs the largest numbers over 120,000 months. Another
-runs 10,000 apartments over ten years, which takes well under a second.
+It's also proved that a building whose parts don't fit together, such as one with a repeated name or a
+wall to nowhere, gets no statement, and that no other is refused if its meters were read in every
+heating month.
+
+**Only tested:**
+- The sizes of the estimates and of the heat saved by shelter, who gets an odd cent, which way a half is
+  rounded, when a gap can't be estimated, and the reason given for a refusal. Worked examples cover
+  these, and whole statements have to equal a separate, exact model's, on generated buildings of up to
+  40 apartments and 30 months. A second model, which doesn't round, checks that rounding moves no
+  adjustment in a four-apartment building by more than 12 cents.
+- Reading and writing JSON, the printed report and the exit codes. On generated buildings, the report
+  has to show each household's and wall's figures, and every estimate. A script runs this page's examples.
+
+**Checked at run time:** the ranges, as the input is read, and overflow. The proofs don't rule out a
+panic. A test runs the largest numbers over 120,000 months, and another runs 10,000 apartments over ten
+years, which takes well under a second.
