@@ -126,8 +126,8 @@ heating month.
 - The sizes of the estimates and of the heat saved by shelter, who gets an odd cent, which way a half is
   rounded, when a gap can't be estimated, and the reason given for a refusal. Worked examples cover
   these, and whole statements have to equal a separate, exact model's, on generated buildings of up to
-  40 apartments and 30 months. A second model, which doesn't round, checks that rounding moves no
-  adjustment in a four-apartment building by more than 12 cents.
+  40 apartments and 30 months. A second model, which doesn't round, is compared on buildings of four
+  apartments, where an adjustment may differ from it by 12 cents.
 - Reading and writing JSON, the printed report and the exit codes. On generated buildings, the report
   has to show each household's and wall's figures, and every estimate. A script runs this page's examples.
 
