@@ -80,8 +80,8 @@ test "a corner gets the agreed portion of its extra loss, and the cap applies to
   expect final_shares(building) == [742, 258]
 }
 
-// NOTES.md asks the owner about this. A draws 72.00 of heat from C, and B draws 720.00.
-test "a lower cap can leave more of a charge standing, though never more than the heat was worth" {
+// A draws 72.00 of heat from C, and B draws 720.00.
+test "capping one household doesn't raise another's charge" {
   var building = samples.pair()
   building.rules.area_percent = 0
   building.apartments = [
@@ -95,6 +95,11 @@ test "a lower cap can leave more of a charge standing, though never more than th
   building.rules.cap = :amount(1000)
   expect divide(building).households.map(home => home.adjustment) == [9.09, 90.91, -100]
 
+  // Nobody is over this cap, so it changes nothing.
   building.rules.cap = :amount(100)
-  expect divide(building).households.map(home => home.adjustment) == [41.86, 58.14, -100]
+  expect divide(building).households.map(home => home.adjustment) == [9.09, 90.91, -100]
+
+  // B and C are held to 50.00, and the 59.09 of charges shrink to match C's credit.
+  building.rules.cap = :amount(50)
+  expect divide(building).households.map(home => home.adjustment) == [7.69, 42.31, -50]
 }
