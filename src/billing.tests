@@ -1,5 +1,6 @@
 import ./building { Apartment, Rules }
 import ./samples
+import ./sketches
 
 fn metered_shares(building: Building) -> List<Money> {
   divide(building).households.map(household => household.metered_share)
@@ -102,4 +103,33 @@ test "capping one household doesn't raise another's charge" {
   // B and C are held to 50.00, and the 59.09 of charges shrink to match C's credit.
   building.rules.cap = :amount(50)
   expect divide(building).households.map(home => home.adjustment) == [7.69, 42.31, -50]
+}
+
+// A cap only protects. Whatever it is, each household's adjustment is between zero and the one that
+// it would get with no cap, and if all of those are within the cap then it changes nothing.
+fn expect_cap_only_shrinks(building: Building) {
+  no_cap = Rules { ..building.rules, cap: :amount(1_000_000_000_000) }
+  free = divide(Building { ..building, rules: no_cap }) catch :nothing_to_estimate_from(_)
+      | :estimate_too_large(_) {
+    return
+  }
+
+  uncapped = free.households.map(home => home.adjustment)
+
+  var is_anyone_over = false
+  households = divide(building).households
+  for at, home in households {
+    expect min(uncapped[at], 0) <= home.adjustment <= max(uncapped[at], 0)
+    if uncapped[at].abs() > home.cap { is_anyone_over = true }
+  }
+
+  if not is_anyone_over { expect households.map(home => home.adjustment) == uncapped }
+}
+
+test "in any building, a cap only shrinks adjustments" (sketch: sketches.Sketch) {
+  expect_cap_only_shrinks(sketch.building())
+}
+
+test "in an ordinary building, a cap only shrinks adjustments" (seed: u64) {
+  expect_cap_only_shrinks(sketches.ordinary(seed))
 }
