@@ -3,12 +3,10 @@
 ## Open questions for the owner
 SPEC.md leaves these open. Each says what the program does until the owners say otherwise.
 
-1. **In rule 6, larger than what?** The rule holds against my Neighbors and Exposure amounts, before
-   any limit. It doesn't hold between two caps. Say that A draws 72.00 of heat from C, B draws 720.00,
-   and C's credit stops at the 100.00 that it paid for heat. With no cap in reach, A pays 9.09. A cap
-   of 100.00 cuts B back, and A then pays 41.86. Matching the two sides once before the cap, and again
-   after it, would keep everyone at or under what they'd pay with no cap. But it would change bills,
-   and often pay less to those who gave heat, so the method stays as README.md gives it.
+1. **May a lower cap cost me more than a higher one?** Never more than no cap would, which is rule 6.
+   But of charges of 10.00, 100.00 and 100.00 against credits of 170.00 and 40.00, the first shrinks to
+   6.67 under a cap of 100.00, and only to 8.89 under one of 40.00. That comes of sharing the cut in
+   proportion (question 3).
 2. **Is the cap an amount or a percentage?** The owners choose either. It limits credits as well as
    charges. A percentage is of the household's metered share, so it's smallest for the household
    that turns its heating off. An amount suits that case better.
@@ -31,7 +29,7 @@ SPEC.md leaves these open. Each says what the program does until the owners say 
    readings are missing.
 5. I always pay at least my floor area's part, so nobody is paid to live here.
 6. The cap only ever shrinks my adjustment. Capping someone else never turns my credit into a
-   charge, or makes my charge larger.
+   charge, or makes my charge larger than it would be with no cap.
 7. A reading that my meter gave is never replaced by an estimate, and I'm told of every estimate.
 
 ## Other rules

@@ -54,8 +54,9 @@ at most a million, a temperature within ±100 °C, and all walls together at mos
    stands in. The colder side pays the warmer one.
 4. **Exposure.** An apartment with more outside W/K than the building's average for its floor area is
    credited that excess times the degree-hours. Those with less than the average pay for it.
-5. **Limits.** Each household's net adjustment is cut back to the cap, and a credit also to what the
-   household paid for heat. If charges and credits then differ, the larger side shrinks in proportion.
+5. **Limits.** First, each net credit is cut back to what the household paid for heat, and the charges
+   shrink in proportion to match. That's the adjustment with no cap, `uncapped` in the JSON. Then each is
+   cut back to the cap. If charges and credits then differ, the larger side shrinks in proportion.
 
 [NOTES.md](NOTES.md) has the finer rules, and the choices that the owners should confirm.
 
@@ -113,10 +114,11 @@ These are proved of every statement that `billing.divide` returns.
 **Limits**
 - The cap on the statement is the agreed one, and no final share differs from its metered share by more.
 - An adjustment is between zero and the household's Neighbors and Exposure amounts together, and equals
-  them unless someone is over a limit. That doesn't compare one cap with another, and a lower cap can
-  leave more of a charge standing (the first question in NOTES.md).
-- No more is cut than step 5 says. Once each household is held to its own limits, the smaller side,
-  charges or credits, is kept whole, and the other shrinks in proportion, each to within a cent.
+  them unless someone is over a limit.
+- It's also between zero and the household's `uncapped` amount, and equals that unless someone's is over
+  the cap. That a run with no cap gives those same amounts is proved to within a cent, and tested exactly.
+- No more is cut than step 5 says. After each of its two cuts, the smaller side, charges or credits, is
+  kept whole, and the other shrinks in proportion, each to within a cent.
 
 It's also proved that a building whose parts don't fit together, such as one with a repeated name or a
 wall to nowhere, gets no statement, and that no other is refused if its meters were read in every

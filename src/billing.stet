@@ -31,6 +31,7 @@ pub data Household is Json {
   adjustment: Money,  // The sum of the amounts above whose names begin with "for".
   final_share: Money,
   cap: Money,
+  uncapped: Money,  // The adjustment that it would get if there were no cap.
 }
 
 // Stands in for a month's missing meter reading.
@@ -163,13 +164,32 @@ pub fn divide(building: Building) -> Statement {
     every household in result.households { household.adjustment.units == wanted_cents(household) }
   }
 
-  // If someone is, they're held at their limit, and then only the larger side shrinks, in
-  // proportion.
+  // A credit stops at what was paid for heat, and the charges shrink in proportion to match. That
+  // gives the adjustments with no cap.
+  claim if succeeds {
+    capping.is_matched(
+      result.households.map(household => household.uncapped.units),
+      result.households.map(household => floored_cents(household)),
+    )
+  }
+
+  // Those are held to the cap, and then only the larger side shrinks, in proportion.
   claim if succeeds {
     capping.is_matched(
       result.households.map(household => household.adjustment.units),
-      result.households.map(household => held_cents(household)),
+      result.households.map(household => capped_cents(household)),
     )
+  }
+
+  // The cap never makes anyone's adjustment larger, and does nothing unless someone is over it.
+  claim if succeeds {
+    every household in result.households {
+      is_shrunk(household.adjustment.units, from: household.uncapped.units)
+    }
+  }
+
+  claim if succeeds and result.households.all(household => is_under_cap(household)) {
+    every household in result.households { household.adjustment == household.uncapped }
   }
 
   // Each transfer is debited to one household and credited equally to the other.
@@ -236,9 +256,17 @@ pub fn divide(building: Building) -> Statement {
   for_neighbors = price.charges_for(drawn, rules.neighbor_percent)
   for_exposure = price.charges_for(sheltered, rules.exposure_percent)
   wanted = List.filled_by(apartments.size, at => for_neighbors[at] + for_exposure[at])
-  limits =
-    List.filled_by(apartments.size, at => limit_of(rules.cap, area_parts[at], heat_parts[at]))
-  adjustments = capping.apply(wanted, limits)
+
+  // A credit stops at what the household paid for heat, so that it still pays its area's part. This
+  // is settled before the cap, or capping one charge would leave more for the others to pay.
+  floors = List.filled_by(apartments.size, at => Limit {
+    charge: max(wanted[at], 0),
+    credit: heat_parts[at],
+  })
+
+  uncapped = capping.apply(wanted, floors)
+  caps = List.filled_by(apartments.size, at => cap_on(rules.cap, area_parts[at] + heat_parts[at]))
+  adjustments = capping.apply(uncapped, caps)
 
   households = List.filled_by(apartments.size, at => Household {
     name: apartments[at].name,
@@ -253,7 +281,8 @@ pub fn divide(building: Building) -> Statement {
     for_limits: adjustments[at] - wanted[at],
     adjustment: adjustments[at],
     final_share: area_parts[at] + heat_parts[at] + adjustments[at],
-    cap: limits[at].charge,
+    cap: caps[at].charge,
+    uncapped: uncapped[at],
   })
 
   proof columns_add_up(households, area_parts, heat_parts, adjustments)
@@ -266,7 +295,10 @@ pub fn divide(building: Building) -> Statement {
     == sheltered.map(kwh => kwh.units)
   prove households.map(household => household.adjustment.units)
     == adjustments.map(amount => amount.units)
-  prove households.map(household => held_cents(household)) == capping.held_cents(wanted, limits)
+  prove households.map(household => household.uncapped.units)
+    == uncapped.map(amount => amount.units)
+  prove households.map(household => floored_cents(household)) == capping.held_cents(wanted, floors)
+  prove households.map(household => capped_cents(household)) == capping.held_cents(uncapped, caps)
   prove area_cents(households) == area_cost.units
   prove metered_watt_hours(households) == price.metered.units
   prove metered.map(heat => heat.units).sum() == price.metered.units
@@ -277,28 +309,33 @@ pub fn divide(building: Building) -> Statement {
   }
 
   prove every at, household in households {
-    if has_room(rules.cap, household) { -limits[at].credit <= wanted[at] <= limits[at].charge }
+    if has_room(rules.cap, household) {
+      -floors[at].credit <= wanted[at] <= floors[at].charge
+        and -caps[at].credit <= wanted[at] <= caps[at].charge
+    }
+  }
+
+  prove every at, household in households {
+    if is_under_cap(household) { -caps[at].credit <= uncapped[at] <= caps[at].charge }
   }
 
   Statement { bill: building.bill, households, transfers }
 }
 
-// A credit stops at what the household paid for heat, so that it still pays its area's part.
-fn limit_of(cap: Cap, area_part: Money, heat_part: Money) -> Limit {
+fn cap_on(cap: Cap, metered_share: Money) -> Limit {
   claim every cents: Int {
-    (-result.credit.units <= cents <= result.charge.units)
-      == (is_within(cap, cents, area_part + heat_part) and cents >= -heat_part.units)
+    (-result.credit.units <= cents <= result.charge.units) == is_within(cap, cents, metered_share)
   }
 
-  claim is_agreed_cap(result.charge, cap, area_part + heat_part)
-  claim result.credit == min(result.charge, heat_part)
+  claim is_agreed_cap(result.charge, cap, metered_share)
+  claim result.credit == result.charge
 
   most: Money = match cap {
     :amount(amount) => amount
-    :percent_of_metered_share(portion) => portion_of(area_part + heat_part, portion, :down)
+    :percent_of_metered_share(portion) => portion_of(metered_share, portion, :down)
   }
 
-  Limit { charge: most, credit: min(most, heat_part) }
+  Limit { charge: most, credit: most }
 }
 
 fn estimates_among(readings: [meters.Reading], months: [Month]) -> List<Estimate> {
@@ -398,14 +435,18 @@ spec fn wanted_cents(household: Household) -> Int {
   household.for_neighbors.units + household.for_exposure.units
 }
 
-// The adjustment within the household's own limits: its cap, and what it paid for heat.
-spec fn held_cents(household: Household) -> Int {
-  cents = wanted_cents(household)
-  if cents >= 0 {
-    min(cents, household.cap.units)
-  } else {
-    -min(-cents, min(household.cap.units, heat_cents(household)))
-  }
+// The same, with a credit cut back to what the household paid for heat.
+spec fn floored_cents(household: Household) -> Int {
+  max(wanted_cents(household), -heat_cents(household))
+}
+
+// The adjustment that it would get with no cap, cut back to its cap.
+spec fn capped_cents(household: Household) -> Int {
+  max(-household.cap.units, min(household.uncapped.units, household.cap.units))
+}
+
+spec fn is_under_cap(household: Household) -> Bool {
+  -household.cap.units <= household.uncapped.units <= household.cap.units
 }
 
 spec fn has_room(cap: Cap, household: Household) -> Bool {

@@ -120,6 +120,7 @@ fn expect_cap_only_shrinks(building: Building) {
   households = divide(building).households
   for at, home in households {
     expect min(uncapped[at], 0) <= home.adjustment <= max(uncapped[at], 0)
+    expect home.uncapped == uncapped[at]
     if uncapped[at].abs() > home.cap { is_anyone_over = true }
   }
 

@@ -42,6 +42,11 @@ fn scaled(amounts: [Int], total: Int) -> List<Int> {
   List.filled_by(amounts.size, at => if amounts[at] > 0 { ups[at] } else { -downs[at] })
 }
 
+// Scales the larger side, positive or negative, down to the smaller.
+fn matched(amounts: [Int]) -> List<Int> {
+  scaled(amounts, min(positive_sum(amounts), positive_sum(amounts.map(cents => -cents))))
+}
+
 fn heating_months(building: Building) -> List<Int> {
   List
     .filled_by(building.months.size, at => Int(at))
@@ -163,11 +168,10 @@ fn statement_of(building: Building) -> Statement {
     :percent_of_metered_share(percent) => (by_area[at] + by_heat[at]) * percent.units / 100_00
   })
 
-  held = List.filled_by(homes.size, at => {
-    max(max(min(neighbors[at] + exposure[at], caps[at]), -caps[at]), -by_heat[at])
-  })
-
-  adjustments = scaled(held, min(positive_sum(held), positive_sum(held.map(cents => -cents))))
+  uncapped =
+    matched(List.filled_by(homes.size, at => max(neighbors[at] + exposure[at], -by_heat[at])))
+  adjustments =
+    matched(List.filled_by(homes.size, at => max(min(uncapped[at], caps[at]), -caps[at])))
 
   households = List.filled_by(homes.size, at => Household {
     name: homes[at].name,
@@ -183,6 +187,7 @@ fn statement_of(building: Building) -> Statement {
     adjustment: Money.units(adjustments[at]),
     final_share: Money.units(by_area[at] + by_heat[at] + adjustments[at]),
     cap: Money.units(caps[at]),
+    uncapped: Money.units(uncapped[at]),
   })
 
   Statement { bill: building.bill, households, transfers }
@@ -220,8 +225,8 @@ test "ordinary buildings reach each way in which the limits can act" {
     if homes.all(home => home.for_limits == 0) { is_free = true }
     for home in homes {
       wanted = home.for_neighbors + home.for_exposure
-      if wanted > home.cap { is_charge_capped = true }
-      if -wanted > home.cap { is_credit_capped = true }
+      if home.uncapped > home.cap { is_charge_capped = true }
+      if -home.uncapped > home.cap { is_credit_capped = true }
       if home.metered_share + wanted < home.area_part { is_floored = true }
     }
   }

@@ -132,7 +132,7 @@ fn money(building: Building, statement: Statement) -> (List<F64>, List<F64>) {
   passed = max(metered, households.sum(home => max(F64(home.drawn_kwh), 0.0)))
   saved = max(metered, households.sum(home => max(F64(home.sheltered_kwh), 0.0)))
 
-  var shares = List<F64>(), held = List<F64>()
+  var shares = List<F64>(), floored = List<F64>(), caps = List<F64>()
   for at, home in households {
     by_area = area_fraction(building, building.apartments[at])
     heat_part = heat_cost * (if metered > 0.0 { F64(home.metered_kwh) / metered } else { by_area })
@@ -150,24 +150,28 @@ fn money(building: Building, statement: Statement) -> (List<F64>, List<F64>) {
       :percent_of_metered_share(percent) => shares[at] * F64(percent) / 100.0
     }
 
-    held.push(max(min(wanted, cap), -min(cap, heat_part)))
+    floored.push(max(wanted, -heat_part))
+    caps.push(cap)
   }
 
-  charges = held.sum(amount => max(amount, 0.0))
-  credits = held.sum(amount => max(-amount, 0.0))
+  uncapped = matched(floored)
+  (shares, matched(List.filled_by(caps.size, at => max(min(uncapped[at], caps[at]), -caps[at]))))
+}
+
+// Scales the larger side, charges or credits, down to the smaller.
+fn matched(amounts: [F64]) -> List<F64> {
+  charges = amounts.sum(amount => max(amount, 0.0))
+  credits = amounts.sum(amount => max(-amount, 0.0))
   moved = min(charges, credits)
-  (
-    shares,
-    held.map(amount => {
-      if amount > 0.0 {
-        amount * moved / charges
-      } else if amount < 0.0 {
-        amount * moved / credits
-      } else {
-        0.0
-      }
-    }),
-  )
+  amounts.map(amount => {
+    if amount > 0.0 {
+      amount * moved / charges
+    } else if amount < 0.0 {
+      amount * moved / credits
+    } else {
+      0.0
+    }
+  })
 }
 
 fn is_near<D: Decimal>(actual: D, expected: F64, within_units: Int) -> Bool {

@@ -90,7 +90,7 @@ fn notes(statement: Statement) -> Text {
       lines.add("{name}: no meter reading for {estimate.month}, estimated at {estimate.kwh} kWh.\n")
     }
 
-    if limit_note(household) is some(note) { lines.add("{name}: {note}.\n") }
+    for note in limit_notes(household) { lines.add("{name}: {note}.\n") }
   }
 
   if statement.households.any(household => household.for_limits != 0) {
@@ -103,15 +103,21 @@ fn notes(statement: Statement) -> Text {
 }
 
 // Says which of its own limits a household ran into, if any.
-fn limit_note(household: Household) -> Text? {
-  wanted = household.for_neighbors + household.for_exposure
+fn limit_notes(household: Household) -> List<Text> {
+  var reached = List<Text>()
+  credit = -(household.for_neighbors + household.for_exposure)
   paid_for_heat = household.metered_share - household.area_part
-  if -wanted > paid_for_heat and paid_for_heat < household.cap {
-    return "a credit of {-wanted} would exceed the {paid_for_heat} that it paid for heat"
+  if credit > paid_for_heat {
+    reached.push("a credit of {credit} would exceed the {paid_for_heat} that it paid for heat")
   }
 
-  if wanted.abs() <= household.cap { return none }
-  "an adjustment of {signed(wanted)} would exceed the cap of {household.cap}"
+  if household.uncapped.abs() > household.cap {
+    reached.push(
+      "an adjustment of {signed(household.uncapped)} would exceed the cap of {household.cap}"
+    )
+  }
+
+  reached
 }
 
 fn signed<D: Decimal>(amount: D) -> Text {

@@ -33,6 +33,22 @@ test "a credit that stops at what was paid for heat is explained" {
   ]
 }
 
+test "the cap is only mentioned if what's left after a credit has stopped is still over it" {
+  var building = samples.pair()
+  building.apartments[0].heat_kwh = [10]
+  building.apartments[1].heat_kwh = [690]
+  building.rules.cap = :amount(10)
+  expect not report_of(building).contains("the cap of")
+
+  building.rules.cap = :amount(5)
+  expect notes(billing.divide(building)).lines() == [
+    "A: a credit of 144.00 would exceed the 10.00 that it paid for heat.",
+    "A: an adjustment of -10.00 would exceed the cap of 5.00.",
+    "B: an adjustment of +10.00 would exceed the cap of 5.00.",
+    "When a limit is reached, other adjustments may shrink too, so that the bill adds up.",
+  ]
+}
+
 test "a bill with no metered heat says so" {
   var building = samples.pair()
   building.apartments[0].heat_kwh = [0]
@@ -116,13 +132,15 @@ test "the report tells each household of every estimate, and of its own limit" (
 
     wanted = home.for_neighbors + home.for_exposure
     for_heat = home.metered_share - home.area_part
-    if wanted > home.cap or (wanted < -home.cap and home.cap <= for_heat) {
-      expected.push(
-        "{home.name}: an adjustment of {with_sign(wanted)} would exceed the cap of {home.cap}."
-      )
-    } else if wanted < -for_heat {
+    if wanted < -for_heat {
       expected.push(
         "{home.name}: a credit of {-wanted} would exceed the {for_heat} that it paid for heat."
+      )
+    }
+
+    if home.uncapped > home.cap or home.uncapped < -home.cap {
+      expected.push(
+        "{home.name}: an adjustment of {with_sign(home.uncapped)} would exceed the cap of {home.cap}."
       )
     }
 
