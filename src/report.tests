@@ -23,6 +23,15 @@ test "estimated readings and temperatures are pointed out" {
   expect report_of(building).contains("0.000  unknown, so nothing is transferred")
 }
 
+test "a bill with no heating months doesn't say that temperatures were measured" {
+  var building = samples.pair()
+  building.months = [samples.month("2026-07", 19)]
+  for edit apartment in building.apartments { apartment.indoor_c = [none] }
+
+  expect report_of(building).lines().last()
+    == "A     B   0.000  no heating months, so nothing is transferred"
+}
+
 test "a credit that stops at what was paid for heat is explained" {
   var building = samples.pair()
   building.apartments[0].heat_kwh = [10]
