@@ -205,7 +205,7 @@ spec fn is_flow(
 ) -> Bool {
   compared = hours_compared(first, second, hours)
   is_basis = match transfer.basis {
-    :measured => compared == hours.sum()
+    :measured => 0 < compared == hours.sum()
     :estimated => 0 < compared < hours.sum()
     :unknown => 0 == compared < hours.sum()
   }
