@@ -98,7 +98,8 @@ These are proved of every statement that `billing.divide` returns.
 - Each wall has one transfer, between the two apartments that it names. A household's heat from
   neighbors is exactly the transfers to it, less those from it, so credits and debits are equal.
 - A transfer has the direction and size that step 3 gives, to the nearest watt-hour, and says truly
-  whether its temperatures were measured in all of the heating months, in some or in none.
+  whether its temperatures were measured in all of the heating months, in some or in none, or that
+  there were no heating months.
 - A wall transfers nothing if its two sides were equally warm whenever both were measured, and no heat
   goes from a side that was never the warmer one.
 

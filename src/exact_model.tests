@@ -99,7 +99,9 @@ fn transfer(building: Building, wall: Wall) -> Transfer {
   // A conductance is in millionths, and a temperature in hundredths.
   heat = i128(wall.w_per_k.units) * warmer_by.abs() * heating
   watt_hours = if measured == 0 { 0 } else { rounded(heat, i128(measured) * 1_000_000 * 100) }
-  basis: Basis = if measured == heating {
+  basis: Basis = if heating_months(building).is_empty() {
+    :no_heating_months
+  } else if measured == heating {
     :measured
   } else if measured == 0 {
     :unknown

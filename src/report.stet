@@ -74,6 +74,7 @@ fn transfers_table(transfers: [Transfer]) -> Text {
       :measured => "measured"
       :estimated => "partly estimated"
       :unknown => "unknown, so nothing is transferred"
+      :no_heating_months => "no heating months, so nothing is transferred"
     }
 
     rows.push([transfer.from, transfer.to, "{transfer.kwh}", basis])

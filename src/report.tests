@@ -125,6 +125,7 @@ test "the report's tables have every figure of the statement, each in its place"
       :measured => "measured"
       :estimated => "partly"
       :unknown => "unknown,"
+      :no_heating_months => "no"
     },
   ])
   expect rows_under("Temperatures", report).map(row => copy row[..4]) == walls

@@ -8,8 +8,9 @@ import ./units { Conductance, Kwh, is_nearest, units_per_watt_hour }
 // `from` and debited to `to`.
 pub data Transfer is Json { from: Text, to: Text, kwh: Kwh where it >= 0, basis: Basis }
 
-// Whether both temperatures were known in all of the heating months, in some, or in none.
-pub type Basis = measured | estimated | unknown
+// Whether both temperatures were known in all of the heating months, in some, or in none, or else
+// that the bill has no heating months.
+pub type Basis = measured | estimated | unknown | no_heating_months
 
 // Returns a transfer for each wall of a valid building, in the same order.
 pub fn transfers(walls: [Wall], apartments: [Apartment], demands: [Demand]) -> List<Transfer> {
@@ -90,6 +91,7 @@ fn transfer(first: Apartment, second: Apartment, wall: Conductance, demands: [De
 }
 
 fn basis_of(measured_hours: Int, heating_hours: Int) -> Basis {
+  if heating_hours == 0 { return :no_heating_months }
   if measured_hours == heating_hours { return :measured }
   if measured_hours > 0 { :estimated } else { :unknown }
 }
@@ -208,6 +210,7 @@ spec fn is_flow(
     :measured => 0 < compared == hours.sum()
     :estimated => 0 < compared < hours.sum()
     :unknown => 0 == compared < hours.sum()
+    :no_heating_months => hours.sum() == 0
   }
 
   // A conductance is in millionths, and a temperature in hundredths.
