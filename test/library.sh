@@ -19,3 +19,49 @@ fn main() {
 END
 stet run < "$project/example/building.json" > printed
 echo 181.27 | diff - printed
+
+# A caller can also build the input without JSON, name each part of the statement, and tell why a
+# building was refused.
+cat > src/main.stet <<'END'
+import time { YearMonth }
+import heat/shared_walls {
+  Apartment, Basis, Building, Cap, Estimate, Household, Kwh, Money, Month, Problem, Rules, Statement,
+  Transfer, Wall,
+}
+
+fn pair() -> Building {
+  Building {
+    bill: 1000,
+    rules: Rules {
+      area_percent: 30,
+      comfort_c: 20,
+      heating_below_c: 12,
+      neighbor_percent: 100,
+      exposure_percent: 0,
+      cap: Cap.amount(100),
+    },
+    months: [Month { month: YearMonth { year: 2026, month: 4 }, outdoor_c: 10 }],
+    apartments: [
+      Apartment { name: "A", area_m2: 50, outside_w_per_k: 0, heat_kwh: [350], indoor_c: [21] },
+      Apartment { name: "B", area_m2: 50, outside_w_per_k: 0, heat_kwh: [none], indoor_c: [19] },
+    ],
+    walls: [Wall { between: ("A", "B"), w_per_k: 100 }],
+  }
+}
+
+fn main() {
+  statement: Statement = shared_walls.divide(pair())
+  household: Household = statement.households[1]
+  estimate: Estimate = household.estimates[0]
+  transfer: Transfer = statement.transfers[0]
+  pays: Money = household.final_share
+  drew: Kwh = transfer.kwh
+  Console.print("{pays} {estimate.kwh} {drew} {transfer.basis == Basis.measured}")
+
+  _ = shared_walls.divide(Building { ..pair(), months: [] }) catch problem {
+    Console.print("{problem == Problem.no_months}: {problem}")
+  }
+}
+END
+stet run > printed
+printf '%s\n' '600.00 350.000 144.000 true' 'true: there are no months' | diff - printed
