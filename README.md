@@ -61,17 +61,17 @@ at most a million, a temperature within ±100 °C, and all walls together at mos
 [NOTES.md](NOTES.md) has the finer rules, and the choices that the owners should confirm.
 
 ## The library
-`billing.divide` takes a `building.Building`, which you can parse or build yourself. It returns a
-`billing.Statement`, or fails with a `building.Problem`. It reads no files. Save this as
-src/pays.stet, and run `stet run src/pays.stet < example/building.json`:
+`shared_walls.divide` takes a `Building`, which you can parse or build yourself. It returns a `Statement`,
+or fails with a `Problem`. It reads no files. [shared_walls.stet](shared_walls.stet) lists the types.
+In your own project, run `stet add DIR heat/shared_walls`, where DIR is this folder. Then save this as
+src/main.stet, and run `stet run < DIR/example/building.json`:
 
 ```stet
 import io
-import ./billing
-import ./building
+import heat/shared_walls
 
 fn main() {
-  statement = billing.divide(building.parse(io.read_stdin()))
+  statement = shared_walls.divide(shared_walls.parse(io.read_stdin()))
   for household in statement.households {
     Console.print("{household.name} pays {household.final_share}")
   }
@@ -79,7 +79,7 @@ fn main() {
 ```
 
 ## What's proved, and what's tested
-These are proved of every statement that `billing.divide` returns.
+These are proved of every statement that `divide` returns.
 
 **The bill**
 - The final shares add up to the bill to the cent, and so do the metered shares.

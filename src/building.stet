@@ -79,7 +79,7 @@ pub Problem is Shown {
 pub fn parse(source: [u8]) -> Building { json.decode_strict<Building>(source) }
 
 // Fails with a Problem if the building's parts don't fit together.
-pub fn Building.validate(self) {
+pub fn Building.validate(self) fails Problem {
   claim succeeds == @is_valid()
 
   if @months.is_empty() { fail Problem.no_months }

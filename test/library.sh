@@ -8,19 +8,7 @@ stet new caller tool empty > /dev/null
 cd caller
 stet add "$project" heat/shared_walls
 
-cat > src/main.stet <<'END'
-import io
-import heat/shared_walls
-
-fn main() {
-  statement = shared_walls.divide(shared_walls.parse(io.read_stdin()))
-  Console.print("{statement.households[1].final_share}")
-}
-END
-stet run < "$project/example/building.json" > printed
-echo 181.27 | diff - printed
-
-# A caller can also build the input without JSON, name each part of the statement, and tell why a
+# A caller can build the input without JSON, name each part of the statement, and tell why a
 # building was refused.
 cat > src/main.stet <<'END'
 import time { YearMonth }

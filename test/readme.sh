@@ -11,13 +11,11 @@ test -s shown
 "$PROGRAM" "$building" > report
 head -n "$(wc -l < shown)" report | diff shown -
 
-# The library example runs beside the command, and in its place, where package.stet's limits apply.
+# The library example runs in a project of its own.
+stet new caller tool empty > /dev/null
+cd caller
+stet add "$project" heat/shared_walls
+sed -n '/^```stet$/,/^```$/p' "$project/README.md" | grep -v '^```' > src/main.stet
+stet run < "$building" > printed
 printf '%s\n' '1 West pays 312.09' '1 Middle pays 181.27' '1 East pays 298.32' 'Top pays 468.32' > paid
-mkdir src
-cp "$project/package.stet" .
-cp "$project"/src/*.stet src
-for program in src/pays.stet src/main.stet; do
-  sed -n '/^```stet$/,/^```$/p' "$project/README.md" | grep -v '^```' > "$program"
-  stet run "$program" < "$building" > printed
-  diff paid printed
-done
+diff paid printed
