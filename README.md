@@ -117,7 +117,7 @@ These are proved of every statement that `divide` returns.
 - An adjustment is between zero and the household's Neighbors and Exposure amounts together, and equals
   them unless someone is over a limit.
 - It's also between zero and the household's `uncapped` amount, and equals that unless someone's is over
-  the cap. That a run with no cap gives those same amounts is proved to within a cent, and tested exactly.
+  the cap. That a run with no cap gives just those amounts is only tested.
 - No more is cut than step 5 says. After each of its two cuts, the smaller side, charges or credits, is
   kept whole, and the other shrinks in proportion, each to within a cent.
 
@@ -132,7 +132,8 @@ heating month.
   40 apartments and 30 months. A second model, which doesn't round, is compared on buildings of four
   apartments, where an adjustment may differ from it by 12 cents.
 - Reading and writing JSON, the printed report and the exit codes. On generated buildings, the report
-  has to show each household's and wall's figures, and every estimate. A script runs this page's examples.
+  has to show each household's and wall's figures, and every estimate. Scripts run this page's examples,
+  and call the library from another project.
 
 **Checked at run time:** the ranges, as the input is read, and overflow. The proofs don't rule out a
 panic. A test runs the largest numbers over 120,000 months, and another runs 10,000 apartments over ten
