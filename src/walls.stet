@@ -261,6 +261,8 @@ proof fn drawn_heat_cancels(apartments: [Apartment], transfers: [Transfer]) {
   if transfers.last() is some(last) {
     earlier = transfers[..transfers.size - 1]
     drawn_heat_cancels(apartments, earlier)
+
+    // The last transfer adds to one apartment just what it takes from another.
     prove every apartment in apartments {
       net_drawn(transfers, apartment.name)
         == net_drawn(earlier, apartment.name)
