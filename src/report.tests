@@ -171,3 +171,14 @@ test "a household that's exactly at a limit isn't told that it's over" {
   building.apartments[1].heat_kwh = [556]
   expect notes(billing.divide(building)) == ""
 }
+
+test "a note leaves out a name's direction mark, as the tables do" {
+  var building = samples.pair()
+  building.walls = []
+  building.months.push(samples.month("2026-11"))
+  building.apartments = [samples.apartment("דירה 1\u{200f}", [100, none])]
+
+  expect report_of(building).lines().last()
+    == "דירה 1: no meter reading for 2026-11, estimated at 100.000 kWh."
+  expect not report_of(building).contains("\u{fffd}")
+}
