@@ -1,4 +1,4 @@
-import ./building { Building }
+import ./building { Apartment, Building }
 import ./samples
 import ./sketches
 
@@ -181,4 +181,42 @@ test "a note leaves out a name's direction mark, as the tables do" {
   expect report_of(building).lines().last()
     == "דירה 1: no meter reading for 2026-11, estimated at 100.000 kWh."
   expect not report_of(building).contains("\u{fffd}")
+}
+
+// The second household gets every kind of note: it has a gap, and its credit is over both limits.
+fn report_with_every_note(name: Str) -> Text {
+  var building = samples.pair()
+  building.rules.cap = :amount(1)
+  building.months.push(samples.month("2026-11", 0))
+  building.apartments = [
+    Apartment { ..samples.apartment("A", [1000, 2000]), indoor_c: [15, 15] },
+    Apartment { ..samples.apartment(name, [10, none]), indoor_c: [25, none] },
+  ]
+  building.apartments[1].outside_w_per_k = 200
+  building.walls = [samples.wall("A", name, 1)]
+  report_of(building)
+}
+
+// Whatever the first table makes of a name, the rest of the report has to make the same of it.
+fn expect_one_spelling(name: Str) {
+  lines = report_with_every_note("<{name}>").lines()
+  (before, _) = lines[4].cut_last('>')
+  shown = "{before}>"
+
+  expected = report_with_every_note("<B>").lines().filter(line => line.starts_with("<B>: "))
+  expect expected.size == 3
+  expect lines.filter(line => line.starts_with("{shown}: ")).map(line => "{line}")
+    == expected.map(line => shown + line.trim_prefix("<B>"))
+  expect lines.count(line => line.contains(shown)) == 3 + expected.size  // There are three tables.
+}
+
+test "every note shows any name just as the tables do" (name: Text) { expect_one_spelling(name) }
+
+test "every note shows each invisible character just as the tables do" {
+  for code in 0..=0x10_ffff {
+    c = Char.of(u32(code)) else continue
+    if c.is_unsafe_to_print() or unicode.category(c).label == "Cf" {
+      expect_one_spelling("a{c}b{c}")
+    }
+  }
 }
