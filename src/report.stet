@@ -1,5 +1,4 @@
 // Lays out a statement for people to read.
-import printf
 import unicode
 import ./billing { Household, Statement }
 import ./walls { Transfer }
@@ -86,7 +85,7 @@ fn transfers_table(transfers: [Transfer]) -> Text {
 fn notes(statement: Statement) -> Text {
   var lines = ""
   for household in statement.households {
-    name = printf.replace_control_chars(household.name)
+    name = as_in_tables(household.name)
     for estimate in household.estimates {
       lines.add("{name}: no meter reading for {estimate.month}, estimated at {estimate.kwh} kWh.\n")
     }
@@ -102,6 +101,9 @@ fn notes(statement: Statement) -> Text {
 
   lines
 }
+
+// Makes a name safe to print by laying it out as a table's only cell, so that the two can't differ.
+fn as_in_tables(name: Str) -> Text { unicode.format_table([[name]], [:left]).trim_suffix("\n") }
 
 // Says which of its own limits a household ran into, if any.
 fn limit_notes(household: Household) -> List<Text> {
