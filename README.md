@@ -38,6 +38,7 @@ Start from [example/building.json](example/building.json). Every field is requir
 | `apartments` | Each `name` and `area_m2`, and `outside_w_per_k` for all its outside surfaces together. |
 | | `heat_kwh` used and mean `indoor_c`, with an entry for each month and `null` for a gap. |
 | `walls` | Each shared wall, floor or ceiling: the two names it's `between`, and its `w_per_k`. |
+| | List each once. If two apartments share several, name the pair in one order, or it's refused. |
 
 A surface's W/K is its area times its U-value. Numbers are exact decimals, with up to 3 places for kWh,
 6 for W/K and 2 for the rest. So that nothing overflows, a bill is at most 10¹², an area or a reading

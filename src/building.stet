@@ -52,6 +52,7 @@ pub type Problem =
   | wrong_reading_count(apartment: Text, field: Text)
   | unknown_apartment(Text)
   | wall_to_itself(apartment: Text)
+  | wall_from_both_sides(first: Text, second: Text)
   | too_much_conductance
   | nothing_to_estimate_from(apartment: Text)
   | estimate_too_large(apartment: Text)
@@ -66,6 +67,9 @@ pub Problem is Shown {
       :wrong_reading_count(name, field) => "{field} of {name} needs one entry for each month"
       :unknown_apartment(name) => "a wall names {name}, which isn't one of the apartments"
       :wall_to_itself(name) => "a wall has {name} on both sides"
+      :wall_from_both_sides(first, second) =>
+        "the wall between {first} and {second} is listed from both sides: list each wall once, "
+          + "and name the pair in one order if they share several"
       :too_much_conductance => "the shared and outside walls add up to more than {max_conductance.text().without_trailing_zeros()} W/K"
       :nothing_to_estimate_from(name) =>
         "can't fill the gaps in heat_kwh of {name}: no meter was read in any heating month"
@@ -110,11 +114,14 @@ pub fn Building.validate(self) fails Problem {
     }
   }
 
+  var pairs = Set<(Text, Text)>()
   for wall in @walls {
     (first, second) = wall.between
     if not names.has(first) { fail Problem.unknown_apartment(first) }
     if not names.has(second) { fail Problem.unknown_apartment(second) }
     if first == second { fail Problem.wall_to_itself(first) }
+    if pairs.has((second, first)) { fail Problem.wall_from_both_sides(first, second) }
+    pairs.add((first, second))
   }
 
   conductance = @walls.sum(wall => i128(wall.w_per_k.units))
@@ -135,6 +142,7 @@ pub spec fn Building.is_valid(self) -> Bool {
         and has_name(@apartments, wall.between.1)
         and wall.between.0 != wall.between.1
     }
+    and has_no_reversed_walls(@walls)
     and @walls.sum(wall => wall.w_per_k.units)
         + @apartments.sum(apartment => apartment.outside_w_per_k.units)
       <= max_conductance.units
@@ -149,6 +157,14 @@ spec fn has_distinct_months(months: [Month]) -> Bool {
 pub spec fn has_distinct_names(apartments: [Apartment]) -> Bool {
   every at, apartment in apartments {
     every earlier in 0..at { apartments[earlier].name != apartment.name }
+  }
+}
+
+spec fn has_no_reversed_walls(walls: [Wall]) -> Bool {
+  every wall in walls {
+    every other in walls {
+      wall.between.0 != other.between.1 or wall.between.1 != other.between.0
+    }
   }
 }
 

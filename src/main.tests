@@ -1,5 +1,6 @@
 // These tests run the real command on a simulated machine.
 import server/scenarios { CommandResult, run_command, start_command }
+import ./samples
 
 const pair = """
   \{
@@ -97,5 +98,25 @@ test "a reader that goes away ends the command with 141" with scenarios {
     process = start_command("in")
     process.close_output()
     expect process.wait_for_exit(1m) == 141
+  })
+}
+
+fn run_on(given: building.Building, options: Str = "") -> CommandResult {
+  run_command(options, input: json.encode(given))
+}
+
+test "a wall that's listed from both sides is refused, but not twice from one" with scenarios {
+  with_tool(() => {
+    var given = samples.example()
+    given.walls.push(samples.wall("1 Middle", "1 West", 37.5))
+    stderr = "shared-walls: the wall between 1 Middle and 1 West is listed from both sides: "
+      + "list each wall once, and name the pair in one order if they share several\n"
+    expect run_on(given) == CommandResult { exit_code: 1, stderr }
+
+    given.walls[5] = samples.wall("1 West", "1 Middle", 37.5)
+    result = run_on(given)
+    expect result.exit_code == 0
+    expect result.stdout.lines().filter(line => line.starts_with("1 West  1 Middle"))
+      == ["1 West  1 Middle  167.078  measured", "1 West  1 Middle  164.880  measured"]
   })
 }

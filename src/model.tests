@@ -47,8 +47,10 @@ fn Sketch.building(self) -> Building {
       heat_kwh: copy @homes[at].heat_kwh[..],
       indoor_c: copy @homes[at].indoor_c[..],
     }),
-    walls: @walls.map(
-      wall => samples.wall("{wall.first}", "{(wall.first + wall.step) % 4}", wall.w_per_k)
+    walls: samples.in_one_order(
+      @walls.map(
+        wall => samples.wall("{wall.first}", "{(wall.first + wall.step) % 4}", wall.w_per_k)
+      )
     ),
   }
 }

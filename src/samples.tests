@@ -44,3 +44,22 @@ pub fn pair() -> Building {
     walls: [wall("A", "B", 100)],
   }
 }
+
+// Turns round each wall that reverses an earlier one, since a building with such a wall is refused.
+pub fn in_one_order(walls: [Wall]) -> List<Wall> {
+  var listed = List<Wall>()
+  for each in walls {
+    reversed = (each.between.1, each.between.0)
+    is_turned = listed.any(earlier => earlier.between == reversed)
+    listed.push(if is_turned { Wall { ..each, between: reversed } } else { each })
+  }
+
+  listed
+}
+
+const example_json: [u8] = embed "../example/building.json"
+
+// Its apartments are 1 West, 1 Middle, 1 East and Top.
+pub fn example() -> Building {
+  building.parse(example_json) catch _ { panic("it's valid") }
+}

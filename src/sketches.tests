@@ -38,15 +38,17 @@ pub fn Sketch.building(self) -> Building {
       heat_kwh: copy @homes[at].heat_kwh[..month_count],
       indoor_c: copy @homes[at].indoor_c[..month_count],
     }),
-    walls: @walls
-      .map(
-        wall => samples.wall(
-          "{wall.first % home_count}",
-          "{wall.second % home_count}",
-          wall.w_per_k,
+    walls: samples.in_one_order(
+      @walls
+        .map(
+          wall => samples.wall(
+            "{wall.first % home_count}",
+            "{wall.second % home_count}",
+            wall.w_per_k,
+          )
         )
-      )
-      .filter(wall => wall.between.0 != wall.between.1),
+        .filter(wall => wall.between.0 != wall.between.1)
+    ),
   }
 }
 
@@ -89,6 +91,7 @@ pub fn ordinary(seed: u64) -> Building {
     }
   }
 
+  building.walls = samples.in_one_order(building.walls)
   building
 }
 
