@@ -21,8 +21,10 @@ pub data Household is Json {
   name: Text,
   metered_kwh: Kwh,  // This includes the estimates.
   estimates: List<Estimate>,
-  drawn_kwh: Kwh,      // From the neighbors. It's negative for a household that warmed them.
-  sheltered_kwh: Kwh,  // Saved by being sheltered. It's negative for an exposed apartment.
+  meter_poorly_read: Bool,   // Its readings cover less than half of the season's degree-hours.
+  sensor_poorly_read: Bool,  // The same, of its temperatures.
+  drawn_kwh: Kwh,            // From the neighbors. It's negative for a household that warmed them.
+  sheltered_kwh: Kwh,        // Saved by being sheltered. It's negative for an exposed apartment.
   area_part: Money,
   metered_share: Money,  // The area's part and the meter's part together.
   for_neighbors: Money,  // Here and below, a negative amount is a credit.
@@ -272,6 +274,8 @@ pub fn divide(building: Building) -> Statement {
     name: apartments[at].name,
     metered_kwh: metered[at],
     estimates: estimates_among(readings[at], building.months),
+    meter_poorly_read: season.is_poorly_read(apartments[at].heat_kwh, demands),
+    sensor_poorly_read: season.is_poorly_read(apartments[at].indoor_c, demands),
     drawn_kwh: drawn[at],
     sheltered_kwh: sheltered[at],
     area_part: area_parts[at],

@@ -134,3 +134,33 @@ test "in any building, a cap only shrinks adjustments" (sketch: sketches.Sketch)
 test "in an ordinary building, a cap only shrinks adjustments" (seed: u64) {
   expect_cap_only_shrinks(sketches.ordinary(seed))
 }
+
+// Returns the names of the households whose meters, and of those whose sensors, are poorly read.
+fn poorly_read(building: Building) -> (List<Text>, List<Text>) {
+  homes = divide(building).households
+  (
+    homes.filter(home => home.meter_poorly_read).map(home => home.name),
+    homes.filter(home => home.sensor_poorly_read).map(home => home.name),
+  )
+}
+
+test "one gap in four months isn't poorly read" {
+  expect poorly_read(samples.example()) == ([], [])
+  expect final_shares(samples.example()) == [312.09, 181.27, 298.32, 468.32]
+}
+
+test "a poorly read sensor is marked, and changes no amount" {
+  var building = samples.example()
+  building.apartments[1].indoor_c = [21, none, none, none]
+  expect poorly_read(building) == ([], ["1 Middle"])
+  expect final_shares(building)[1] == 103.08
+}
+
+test "two months of four can fall on either side" {
+  var building = samples.example()
+  building.apartments[3].heat_kwh = [none, 600, 690, none]
+  expect poorly_read(building) == ([], [])
+
+  building.apartments[3].heat_kwh = [410, none, none, 555]
+  expect poorly_read(building) == (["Top"], [])
+}

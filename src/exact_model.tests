@@ -64,6 +64,13 @@ fn degree_hours(building: Building, at: Int) -> Int {
   (building.rules.comfort_c.units - building.months[at].outdoor_c.units) * hours(building, at)
 }
 
+// The months with a reading hold fewer degree-hours than those without.
+fn is_poorly_read<T>(building: Building, readings: [T?]) -> Bool {
+  heating = heating_months(building)
+  heating.filter(at => readings[at] is not none).sum(at => degree_hours(building, at))
+    < heating.filter(at => readings[at] is none).sum(at => degree_hours(building, at))
+}
+
 fn estimate(building: Building, home: Apartment, gap: Int) -> Int {
   heating = heating_months(building)
   if not heating.has(gap) { return 0 }
@@ -179,6 +186,8 @@ fn statement_of(building: Building) -> Statement {
     name: homes[at].name,
     metered_kwh: Kwh.units(metered[at]),
     estimates: estimates[at],
+    meter_poorly_read: is_poorly_read(building, homes[at].heat_kwh),
+    sensor_poorly_read: is_poorly_read(building, homes[at].indoor_c),
     drawn_kwh: Kwh.units(drawn[at]),
     sheltered_kwh: Kwh.units(saved[at]),
     area_part: Money.units(by_area[at]),

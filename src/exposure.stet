@@ -23,7 +23,7 @@ pub fn heat_saved(apartments: [Apartment], demands: [Demand]) -> List<Kwh> {
       and (excess_loss(apartment, apartments) > 0 or shelter[at] >= 0)
   }
 
-  degree_hours = demands.sum(demand => Int(demand.degree_hours))
+  degree_hours = season.total_degree_hours(demands)
   watt_hours = shelter
       .sum(amount => max(amount, 0))
       .mul_div(degree_hours, units_per_watt_hour, :half_even)

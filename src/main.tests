@@ -54,6 +54,8 @@ test "--json prints the library's statement" with scenarios {
     printed = run_command("in --json").stdout
     expect json.decode_strict<billing.Statement>(printed) == billing.divide(building.parse(pair))
     expect printed.contains(`"final_share": 650.00`)
+    expect printed.contains(`"meter_poorly_read": false`)
+    expect printed.contains(`"sensor_poorly_read": false`)
   })
 }
 

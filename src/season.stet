@@ -25,6 +25,18 @@ fn demand_in(month: Month, rules: Rules) -> Demand {
   Demand { hours, degree_hours: hours * (rules.comfort_c - month.outdoor_c).units }
 }
 
+pub fn total_degree_hours(demands: [Demand]) -> Int { demands.sum(demand => demand.degree_hours) }
+
+// Whether a meter's or a sensor's readings cover less than half of the season's degree-hours.
+pub fn is_poorly_read<T>(readings: [T?], demands: [Demand]) -> Bool {
+  var covered = 0
+  for at, reading in readings {
+    if reading is not none { covered += demands[at].degree_hours }
+  }
+
+  2 * covered < total_degree_hours(demands)
+}
+
 // All of a heating month's hours, and none of any other month's.
 pub spec fn heating_hours(month: Month, rules: Rules) -> Int {
   if month.outdoor_c < rules.heating_below_c {
