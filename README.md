@@ -46,8 +46,10 @@ at most a million, a temperature within ±100 °C, and all walls together at mos
 
 ## How the bill is divided
 1. **Gaps.** A missing meter reading is the household's own use in other heating months, scaled by
-   *degree-hours*: a month's hours times how far it was below `comfort_c` outdoors. With no such
-   reading, it's the building's use for that floor area.
+   *degree-hours*: a month's hours times how far it was below `comfort_c` outdoors. A meter or a sensor is
+   *poorly read* if its readings cover less than half of the heating months' degree-hours. A poorly read
+   meter's gap is instead the building's use for that floor area, less the month's part of the
+   household's heat from neighbors and saved by shelter (steps 3 and 4), and at least zero.
 2. **The metered share** is a part by floor area and a part by the meters. The meters' part also sets
    the price of a kWh.
 3. **Neighbors.** In heating months, a wall passes its W/K times the difference in temperature times

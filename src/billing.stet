@@ -231,17 +231,19 @@ pub fn divide(building: Building) -> Statement {
   building.validate()
   (rules, apartments) = (building.rules, building.apartments)
   demands = season.demands(building.months, rules)
-  prove if is_fully_metered(building) {
-    apartments.all(apartment => meters.is_fully_read(apartment, demands))
-  }
-
-  readings = meters.fill_gaps(apartments, demands)
-  metered = readings.map(months => months.sum(reading => reading.kwh))
   transfers = walls.transfers(building.walls, apartments, demands)
   prove walls.hours_of(demands) == heating_hours(building)
   prove walls.are_inside(transfers, apartments)
   drawn = walls.heat_drawn(apartments, transfers)
   sheltered = exposure.heat_saved(apartments, demands)
+
+  prove if is_fully_metered(building) {
+    apartments.all(apartment => meters.is_fully_read(apartment, demands))
+  }
+
+  spared = List.filled_by(apartments.size, at => drawn[at] + sheltered[at])
+  readings = meters.fill_gaps(apartments, demands, spared)
+  metered = readings.map(months => months.sum(reading => reading.kwh))
 
   areas = apartments.map(apartment => apartment.area_m2.units)
   area_cost = portion_of(building.bill, rules.area_percent, :half_even)

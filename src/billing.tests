@@ -160,7 +160,61 @@ test "two months of four can fall on either side" {
   var building = samples.example()
   building.apartments[3].heat_kwh = [none, 600, 690, none]
   expect poorly_read(building) == ([], [])
+  expect estimates(building)[3] == [471.330, 561.774]
+  expect final_shares(building)[3] == 475.61
 
   building.apartments[3].heat_kwh = [410, none, none, 555]
   expect poorly_read(building) == (["Top"], [])
+  expect estimates(building)[3] == [560.882, 621.192]
+  expect final_shares(building)[3] == 456.34
+}
+
+fn estimates(building: Building) -> List<List<Kwh>> {
+  divide(building).households.map(home => home.estimates.map(estimate => estimate.kwh))
+}
+
+test "one reading doesn't stand for a season" {
+  var building = samples.example()
+  building.apartments[3].heat_kwh = [0, none, none, none]
+  expect poorly_read(building) == (["Top"], [])
+  expect estimates(building) == [[], [], [385.270], [479.342, 530.884, 439.937]]
+  expect final_shares(building) == [358.26, 189.52, 341.09, 371.13]
+}
+
+test "a meter that was never read isn't also billed for the heat from its neighbors" {
+  var building = samples.example()
+  building.apartments[1].heat_kwh = [none, none, none, none]
+  expect estimates(building)[1] == [61.205, 79.484, 88.031, 72.950]
+  expect final_shares(building) == [299.43, 225.01, 286.44, 449.12]
+
+  building.rules.neighbor_percent = 0
+  building.rules.exposure_percent = 100
+  expect estimates(building)[1] == [61.205, 79.484, 88.031, 72.950]
+}
+
+// Two equally cold months, in which B is 2 degrees colder than A.
+fn winter_pair(take heat_kwh: List<MonthlyHeat?>, w_per_k: units.Conductance) -> Building {
+  Building {
+    bill: 300,
+    rules: Rules { ..samples.rules(), area_percent: 0, cap: :amount(300) },
+    months: [samples.month("2025-12", 0), samples.month("2026-01", 0)],
+    apartments: [
+      Apartment { ..samples.apartment("A", [300, 300]), outside_w_per_k: 20, indoor_c: [21, 21] },
+      Apartment { ..samples.apartment("B", heat_kwh), outside_w_per_k: 20, indoor_c: [19, 19] },
+    ],
+    walls: [samples.wall("A", "B", w_per_k)],
+  }
+}
+
+test "a meter that was read for exactly half of the season sets its own estimates" {
+  expect estimates(winter_pair([100, none], 50)) == [[], [100]]
+  expect final_shares(winter_pair([100, none], 50)) == [169.20, 130.80]
+
+  expect estimates(winter_pair([none, none], 50)) == [[], [225.6, 225.6]]
+  expect final_shares(winter_pair([none, none], 50)) == [128.76, 171.24]
+}
+
+test "an estimate stops at zero, and is still listed" {
+  expect divide(winter_pair([none, none], 250)).households[1].drawn_kwh == 744
+  expect estimates(winter_pair([none, none], 250)) == [[], [0, 0]]
 }

@@ -71,11 +71,12 @@ fn is_poorly_read<T>(building: Building, readings: [T?]) -> Bool {
     < heating.filter(at => readings[at] is none).sum(at => degree_hours(building, at))
 }
 
-fn estimate(building: Building, home: Apartment, gap: Int) -> Int {
+// `spared` is the household's watt-hours from neighbors and saved by shelter, together.
+fn estimate(building: Building, home: Apartment, gap: Int, spared: Int) -> Int {
   heating = heating_months(building)
   if not heating.has(gap) { return 0 }
 
-  has_history = heating.any(at => home.heat_kwh[at] is not none)
+  has_history = not is_poorly_read(building, home.heat_kwh)
   var used = i128(0), need = i128(0)
   for source in building.apartments {
     if has_history and source.name != home.name { continue }
@@ -86,9 +87,13 @@ fn estimate(building: Building, home: Apartment, gap: Int) -> Int {
   }
 
   if need == 0 { fail Problem.nothing_to_estimate_from(home.name) }
-  wanted = used * degree_hours(building, gap) * home.area_m2.units
-  if 2 * wanted > 2_000_000_001 * need { fail Problem.estimate_too_large(home.name) }
-  rounded(wanted, need)
+
+  // This works out the whole season's use, as a fraction over `need`, and takes the month's part.
+  cold = heating.sum(at => degree_hours(building, at))
+  season_use = used * home.area_m2.units * cold - (if has_history { 0 } else { need * spared })
+  wanted = max(season_use, 0) * degree_hours(building, gap)
+  if 2 * wanted > 2_000_000_001 * need * cold { fail Problem.estimate_too_large(home.name) }
+  rounded(wanted, need * cold)
 }
 
 fn transfer(building: Building, wall: Wall) -> Transfer {
@@ -143,14 +148,18 @@ fn priced(heat: [Int], percent: Int, cost: Int, metered: Int) -> List<Int> {
 
 fn statement_of(building: Building) -> Statement {
   (rules, homes) = (building.rules, building.apartments)
+  transfers = building.walls.map(wall => transfer(building, wall))
+  drawn = homes.map(home => drawn_by(home, transfers))
+  saved = heat_saved(building)
+
   var estimates = List<List<Estimate>>(), metered = List<Int>()
-  for home in homes {
+  for place, home in homes {
     var listed = List<Estimate>(), total = 0
     for at, given in home.heat_kwh {
       if given is some(kwh) {
         total += kwh.units
       } else {
-        guess = estimate(building, home, at)
+        guess = estimate(building, home, at, drawn[place] + saved[place])
         listed.push(Estimate { month: building.months[at].month, kwh: Kwh.units(guess) })
         total += guess
       }
@@ -159,10 +168,6 @@ fn statement_of(building: Building) -> Statement {
     estimates.push(listed)
     metered.push(total)
   }
-
-  transfers = building.walls.map(wall => transfer(building, wall))
-  drawn = homes.map(home => drawn_by(home, transfers))
-  saved = heat_saved(building)
 
   areas = homes.map(home => home.area_m2.units)
   area_cost = rounded(i128(building.bill.units) * rules.area_percent.units, 100_00)

@@ -1,4 +1,5 @@
 // Fills the gaps in the meter readings, by how cold each missing month was.
+import big { Integer }
 import ./building { Apartment, Problem }
 import ./season { Demand }
 import ./units { Kwh, MonthlyHeat }
@@ -9,10 +10,15 @@ pub data Reading { kwh: Kwh, is_estimate: Bool }
 // covered. Their ratio says how much heat a household, or the whole building, tends to use.
 data Habit { watt_hours: i128 = 0, need: i128 = 0 }
 
+// The heat that neighbors and shelter spared a household over the season, and that season's
+// degree-hours. It's negative if they cost it heat.
+data Spared { kwh: Kwh, degree_hours: Int }
+
 // Returns each apartment's readings for each month. A gap follows the household's own habit, so one
-// that keeps its heating off isn't billed like its neighbors. A household with no reading in any
-// heating month is given the building's habit.
-pub fn fill_gaps(apartments: [Apartment], demands: [Demand]) -> List<List<Reading>> {
+// that keeps its heating off isn't billed like its neighbors. A poorly read meter is given the
+// building's habit, less the heat that its household was spared, which it pays for separately.
+pub fn fill_gaps(apartments: [Apartment], demands: [Demand], spared: [Kwh]) -> List<List<Reading>> {
+  require spared.size == apartments.size
   claim if succeeds {
     result.size == apartments.size
       and every at, apartment in apartments { is_faithful(result[at], apartment.heat_kwh) }
@@ -26,9 +32,14 @@ pub fn fill_gaps(apartments: [Apartment], demands: [Demand]) -> List<List<Readin
     need: habits.sum(habit => habit.need),
   }
 
+  degree_hours = season.total_degree_hours(demands)
   var filled = List<List<Reading>>()
   for at, apartment in apartments {
-    filled.push(fill(apartment, demands, if habits[at].need > 0 { habits[at] } else { common }))
+    if season.is_poorly_read(apartment.heat_kwh, demands) {
+      filled.push(fill(apartment, demands, common, less: Spared { kwh: spared[at], degree_hours }))
+    } else {
+      filled.push(fill(apartment, demands, habits[at], less: none))
+    }
   }
 
   filled
@@ -53,13 +64,13 @@ pub spec fn is_fully_read(apartment: Apartment, demands: [Demand]) -> Bool {
   }
 }
 
-fn fill(apartment: Apartment, demands: [Demand], habit: Habit) -> List<Reading> {
+fn fill(apartment: Apartment, demands: [Demand], habit: Habit, less: Spared?) -> List<Reading> {
   claim if succeeds { is_faithful(result, apartment.heat_kwh) }
   claim if is_fully_read(apartment, demands) { succeeds }
 
   var readings = List<Reading>()
   for at, given in apartment.heat_kwh {
-    kwh = given else estimate(apartment, demands[at], habit)
+    kwh = given else estimate(apartment, demands[at], habit, less)
     readings.push(Reading { kwh, is_estimate: given is none })
   }
 
@@ -82,15 +93,29 @@ fn need_of(apartment: Apartment, demand: Demand) -> Int {
   demand.degree_hours * apartment.area_m2.units
 }
 
-fn estimate(apartment: Apartment, demand: Demand, habit: Habit) -> MonthlyHeat {
+fn estimate(apartment: Apartment, demand: Demand, habit: Habit, less: Spared?) -> MonthlyHeat {
   if demand.hours == 0 { return 0 }
   if habit.need == 0 { fail Problem.nothing_to_estimate_from(apartment.name) }
 
-  watt_hours = habit.watt_hours.mul_div(need_of(apartment, demand), habit.need, :half_even)
-    else panic("the ranges of readings, areas and temperatures keep this within 128 bits")
+  rounded = if less is some(spared) {
+    use_less_spared(apartment, demand, habit, spared)
+  } else {
+    habit.watt_hours.mul_div(need_of(apartment, demand), habit.need, :half_even)
+  }
+
+  watt_hours = max(rounded else panic("the input's ranges keep this within 128 bits"), 0)
   if Int.of(watt_hours) is some(units) and MonthlyHeat.of(Kwh.units(units)) is some(kwh) {
     return kwh
   }
 
   fail Problem.estimate_too_large(apartment.name)
+}
+
+// Returns the month's watt-hours by the habit, less its part of the heat that was spared. To round
+// just once, the two are put over one denominator, which can take more than 128 bits.
+fn use_less_spared(apartment: Apartment, demand: Demand, habit: Habit, spared: Spared) -> i128? {
+  (used, need) = (Integer.from_i128(habit.watt_hours), Integer.from_i128(habit.need))
+  usual = used.mul_int(need_of(apartment, demand)).mul_int(spared.degree_hours)
+  part = need.mul_int(spared.kwh.units).mul_int(demand.degree_hours)
+  (try usual.sub(part).div_rounded(need.mul_int(spared.degree_hours), :half_even)).to_i128()
 }

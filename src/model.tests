@@ -63,13 +63,25 @@ fn degree_hours(building: Building, month: Int) -> F64 {
   F64(building.rules.comfort_c - building.months[month].outdoor_c) * month_hours[month]
 }
 
+// The watt-hours from neighbors and saved by shelter. An estimate takes these from the statement,
+// so this gets them from one that can't be refused, in which every meter reads 0.
+fn spared(building: Building, home: Apartment) -> Int {
+  apartments = building.apartments.map(each => Apartment { ..each, heat_kwh: [0, 0, 0] })
+  households = billing.divide(Building { ..building, apartments }).households
+  households.filter(it => it.name == home.name).sum(it => it.drawn_kwh + it.sheltered_kwh).units
+}
+
 // Returns none if the reading is missing and can't be estimated.
 fn reading(building: Building, home: Apartment, month: Int) -> F64? {
   if home.heat_kwh[month] is some(kwh) { return F64(kwh) }
   heating = heating_months(building)
   if not heating.has(month) { return 0.0 }
 
-  has_history = heating.any(other => home.heat_kwh[other] is not none)
+  season = heating.sum(other => need_in(building, home, other))
+  covered = heating
+    .filter(other => home.heat_kwh[other] is not none)
+    .sum(other => need_in(building, home, other))
+  has_history = covered >= season - covered
   var used = i128(0), need = i128(0)
   for source in building.apartments {
     if has_history and source.name != home.name { continue }
@@ -80,9 +92,12 @@ fn reading(building: Building, home: Apartment, month: Int) -> F64? {
   }
 
   // This is in whole numbers, since a float can fall on the wrong side of the largest reading.
-  scaled = used * need_in(building, home, month)
-  if need == 0 or 2 * scaled > 2_000_000_001 * need { return none }
-  F64(scaled) / F64(need) / 1000.0
+  less = if has_history { 0 } else { spared(building, home) }
+  cold = season / home.area_m2.units
+  scaled =
+    max(used * season - need * less, 0) * (need_in(building, home, month) / home.area_m2.units)
+  if need == 0 or 2 * scaled > 2_000_000_001 * need * cold { return none }
+  F64(scaled) / F64(need * cold) / 1000.0
 }
 
 fn need_in(building: Building, home: Apartment, month: Int) -> i128 {

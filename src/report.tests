@@ -189,7 +189,7 @@ fn report_with_every_note(name: Str) -> Text {
   building.rules.cap = :amount(1)
   building.months.push(samples.month("2026-11", 0))
   building.apartments = [
-    Apartment { ..samples.apartment("A", [1000, 2000]), indoor_c: [15, 15] },
+    Apartment { ..samples.apartment("A", [100, 200]), indoor_c: [15, 15] },
     Apartment { ..samples.apartment(name, [10, none]), indoor_c: [25, none] },
   ]
   building.apartments[1].outside_w_per_k = 200

@@ -73,6 +73,14 @@ def extreme_building(shared_w_per_k, outside_w_per_k):
     }
 
 
+def with_dead_meter(building):
+    """Kills the cold meter, and adds so many readings that estimating it takes over 128 bits."""
+    cold = building["apartments"][1]
+    building["apartments"] += [{**cold, "name": f"cold {at}"} for at in range(8)]
+    cold["heat_kwh"] = [None] * len(cold["heat_kwh"])
+    return building
+
+
 def cold_household(building):
     return divide(building)["households"][1]
 
@@ -82,3 +90,6 @@ assert any(home["for_limits"] != 0 for home in divide(large_building())["househo
 hours = 3_652_425 * 24
 assert cold_household(extreme_building(10**7, 0))["drawn_kwh"] == 10**7 * 200 * hours // 1000
 assert cold_household(extreme_building(0, 10**7))["adjustment"] > 0
+
+dead = cold_household(with_dead_meter(extreme_building(10**7, 0)))
+assert dead["meter_poorly_read"] and dead["metered_kwh"] == 0 and len(dead["estimates"]) == 120_000

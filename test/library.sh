@@ -45,6 +45,7 @@ fn main() {
   pays: Money = household.final_share
   drew: Kwh = transfer.kwh
   Console.print("{pays} {estimate.kwh} {drew} {transfer.basis == Basis.measured}")
+  Console.print("{household.meter_poorly_read} {household.sensor_poorly_read}")
 
   _ = shared_walls.divide(Building { ..pair(), months: [] }) catch problem {
     Console.print("{problem == Problem.no_months}: {problem}")
@@ -52,4 +53,4 @@ fn main() {
 }
 END
 stet run > printed
-printf '%s\n' '600.00 350.000 144.000 true' 'true: there are no months' | diff - printed
+printf '%s\n' '509.35 206.000 144.000 true' 'true false' 'true: there are no months' | diff - printed
