@@ -61,7 +61,16 @@ at most a million, a temperature within ±100 °C, and all walls together at mos
    shrink in proportion to match. That's the adjustment with no cap, `uncapped` in the JSON. Then each is
    cut back to the cap. If charges and credits then differ, the larger side shrinks in proportion.
 
-[NOTES.md](NOTES.md) has the finer rules, and the choices that the owners should confirm.
+[NOTES.md](NOTES.md) has the finer rules, and any question that's still open.
+
+## Before you send the bills
+Look for poorly read meters and sensors. The report has a note for each, before that household's others,
+and the JSON has `meter_poorly_read` and `sensor_poorly_read` for every household.
+
+An estimate is a guess, and the household may really have used more or less. A poorly read sensor changes
+no amount, because nobody is charged without evidence, so a household can still gain by a missing sensor.
+In the example, 1 Middle would save 76.26 by having none. The remedy is to enter temperatures that the
+owners agree on.
 
 ## The library
 `shared_walls.divide` takes a `Building`, which you can parse or build yourself. It returns a `Statement`,

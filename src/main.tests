@@ -122,3 +122,20 @@ test "a wall that's listed from both sides is refused, but not twice from one" w
       == ["1 West  1 Middle  167.078  measured", "1 West  1 Middle  164.880  measured"]
   })
 }
+
+test "the report leaves out a name's direction mark, and the JSON keeps it" with scenarios {
+  with_tool(() => {
+    name = "דירה 1\u{200f}"
+    given = building.parse(json.encode(samples.example()).replace("1 East", name))
+
+    printed = run_on(given).stdout
+    expect printed.ends_with(
+      "\n\nדירה 1: no meter reading for 2026-01, estimated at 385.270 kWh.\n"
+    )
+    expect not printed.contains("\u{fffd}") and not printed.contains("\u{200f}")
+
+    homes = json.decode_strict<billing.Statement>(run_on(given, "--json").stdout).households
+    expect homes[2].name == name
+    expect homes.map(home => home.final_share) == [312.09, 181.27, 298.32, 468.32]
+  })
+}

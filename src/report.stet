@@ -86,6 +86,7 @@ fn notes(statement: Statement) -> Text {
   var lines = ""
   for household in statement.households {
     name = as_in_tables(household.name)
+    for note in poorly_read_notes(household) { lines.add("{name}: {note}.\n") }
     for estimate in household.estimates {
       lines.add("{name}: no meter reading for {estimate.month}, estimated at {estimate.kwh} kWh.\n")
     }
@@ -104,6 +105,23 @@ fn notes(statement: Statement) -> Text {
 
 // Makes a name safe to print by laying it out as a table's only cell, so that the two can't differ.
 fn as_in_tables(name: Str) -> Text { unicode.format_table([[name]], [:left]).trim_suffix("\n") }
+
+fn poorly_read_notes(household: Household) -> List<Text> {
+  var thin = List<Text>()
+  if household.meter_poorly_read {
+    thin.push(
+      "its meter was read in too little of the season, so its gaps follow the building's use"
+    )
+  }
+
+  if household.sensor_poorly_read {
+    thin.push(
+      "its temperature was read in too little of the season, so its Neighbors amount is unreliable"
+    )
+  }
+
+  thin
+}
 
 // Says which of its own limits a household ran into, if any.
 fn limit_notes(household: Household) -> List<Text> {

@@ -2,6 +2,12 @@ import ./building { Apartment, Building }
 import ./samples
 import ./sketches
 
+const meter_note =
+  "its meter was read in too little of the season, so its gaps follow the building's use."
+
+const sensor_note =
+  "its temperature was read in too little of the season, so its Neighbors amount is unreliable."
+
 fn report_of(building: Building) -> Text { text(billing.divide(building)) }
 
 test "a bill with no estimates and no limits reached has no notes" {
@@ -131,12 +137,17 @@ test "the report's tables have every figure of the statement, each in its place"
   expect rows_under("Temperatures", report).map(row => copy row[..4]) == walls
 }
 
-test "the report tells each household of every estimate, and of its own limit" (seed: u64) {
+test "the report tells each household of thin readings, every estimate and its own limit" (
+  seed: u64,
+) {
   statement = billing.divide(sketches.ordinary(seed)) catch :nothing_to_estimate_from(_) { return }
   report = text(statement)
   lines = report.lines()
   for home in statement.households {
-    var expected = home.estimates.map(
+    var expected = List<Text>()
+    if home.meter_poorly_read { expected.push("{home.name}: {meter_note}") }
+    if home.sensor_poorly_read { expected.push("{home.name}: {sensor_note}") }
+    expected += home.estimates.map(
       each => "{home.name}: no meter reading for {each.month}, estimated at {each.kwh} kWh."
     )
 
@@ -183,7 +194,8 @@ test "a note leaves out a name's direction mark, as the tables do" {
   expect not report_of(building).contains("\u{fffd}")
 }
 
-// The second household gets every kind of note: it has a gap, and its credit is over both limits.
+// The second household gets every kind of note: its readings are thin, and its credit is over
+// both limits.
 fn report_with_every_note(name: Str) -> Text {
   var building = samples.pair()
   building.rules.cap = :amount(1)
@@ -204,7 +216,7 @@ fn expect_one_spelling(name: Str) {
   shown = "{before}>"
 
   expected = report_with_every_note("<B>").lines().filter(line => line.starts_with("<B>: "))
-  expect expected.size == 3
+  expect expected.size == 5
   expect lines.filter(line => line.starts_with("{shown}: ")).map(line => "{line}")
     == expected.map(line => shown + line.trim_prefix("<B>"))
   expect lines.count(line => line.contains(shown)) == 3 + expected.size  // There are three tables.
@@ -219,4 +231,25 @@ test "every note shows each invisible character just as the tables do" {
       expect_one_spelling("a{c}b{c}")
     }
   }
+}
+
+test "a poorly read meter or sensor has a note, before the household's others" {
+  var building = samples.example()
+  building.apartments[3].heat_kwh = [0, none, none, none]
+  expect notes(billing.divide(building)).lines() == [
+    "1 Middle: an adjustment of +133.15 would exceed the cap of 120.00.",
+    "1 East: no meter reading for 2026-01, estimated at 385.270 kWh.",
+    "Top: {meter_note}",
+    "Top: no meter reading for 2025-12, estimated at 479.342 kWh.",
+    "Top: no meter reading for 2026-01, estimated at 530.884 kWh.",
+    "Top: no meter reading for 2026-02, estimated at 439.937 kWh.",
+    "When a limit is reached, other adjustments may shrink too, so that the bill adds up.",
+  ]
+
+  building = samples.example()
+  building.apartments[1].indoor_c = [21, none, none, none]
+  expect notes(billing.divide(building)).lines() == [
+    "1 Middle: {sensor_note}",
+    "1 East: no meter reading for 2026-01, estimated at 385.270 kWh.",
+  ]
 }
