@@ -103,6 +103,10 @@ pub fn Building.validate(self) fails Problem {
   var names = Set<Text>()
   for at, apartment in @apartments {
     invariant every name: Text { names.has(name) == has_name(@apartments[..at], name) }
+    invariant has_distinct_names(@apartments[..at])
+    invariant every done in @apartments[..at] {
+      done.heat_kwh.size == @months.size and done.indoor_c.size == @months.size
+    }
 
     if not names.add(apartment.name) { fail Problem.repeated_apartment(apartment.name) }
     if apartment.heat_kwh.size != @months.size {
@@ -115,7 +119,16 @@ pub fn Building.validate(self) fails Problem {
   }
 
   var pairs = Set<(Text, Text)>()
-  for wall in @walls {
+  for at, wall in @walls {
+    invariant every pair: (Text, Text) {
+      pairs.has(pair) == @walls[..at].any(done => done.between == pair)
+    }
+
+    invariant has_no_reversed_walls(@walls[..at])
+    invariant every done in @walls[..at] {
+      names.has(done.between.0) and names.has(done.between.1) and done.between.0 != done.between.1
+    }
+
     (first, second) = wall.between
     if not names.has(first) { fail Problem.unknown_apartment(first) }
     if not names.has(second) { fail Problem.unknown_apartment(second) }
