@@ -115,6 +115,16 @@ pub fn divide(building: Building) -> Statement {
     }
   }
 
+  // A meter or a sensor is marked just if its readings cover less than half of the degree-hours.
+  claim if succeeds {
+    every at, household in result.households {
+      household.meter_poorly_read
+          != season.covers_half(building.apartments[at].heat_kwh, degree_hours(building))
+        and household.sensor_poorly_read
+          != season.covers_half(building.apartments[at].indoor_c, degree_hours(building))
+    }
+  }
+
   // The limits only ever shrink an adjustment.
   claim if succeeds {
     every household in result.households {
@@ -233,6 +243,7 @@ pub fn divide(building: Building) -> Statement {
   demands = season.demands(building.months, rules)
   transfers = walls.transfers(building.walls, apartments, demands)
   prove walls.hours_of(demands) == heating_hours(building)
+  prove season.degree_hours_of(demands) == degree_hours(building)
   prove walls.are_inside(transfers, apartments)
   drawn = walls.heat_drawn(apartments, transfers)
   sheltered = exposure.heat_saved(apartments, demands)
@@ -374,6 +385,10 @@ spec fn is_fully_metered(building: Building) -> Bool {
 
 spec fn heating_hours(building: Building) -> [Int] {
   building.months.map(month => season.heating_hours(month, building.rules))
+}
+
+spec fn degree_hours(building: Building) -> [Int] {
+  building.months.map(month => season.heating_degree_hours(month, building.rules))
 }
 
 spec fn is_within(cap: Cap, adjustment: Int, metered_share: Money) -> Bool {

@@ -14,6 +14,9 @@ pub data Demand {
 pub fn demands(months: [Month], rules: Rules) -> List<Demand> {
   claim result.size == months.size
   claim every at, month in months { result[at].hours == heating_hours(month, rules) }
+  claim every at, month in months {
+    result[at].degree_hours == heating_degree_hours(month, rules)
+  }
 
   months.map(month => demand_in(month, rules))
 }
@@ -29,8 +32,13 @@ pub fn total_degree_hours(demands: [Demand]) -> Int { demands.sum(demand => dema
 
 // Whether a meter's or a sensor's readings cover less than half of the season's degree-hours.
 pub fn is_poorly_read<T>(readings: [T?], demands: [Demand]) -> Bool {
+  require readings.size == demands.size
+  claim result != covers_half(readings, degree_hours_of(demands))
+
   var covered = 0
   for at, reading in readings {
+    invariant covered == covered_by(readings, degree_hours_of(demands)[..at])
+
     if reading is not none { covered += demands[at].degree_hours }
   }
 
@@ -44,4 +52,23 @@ pub spec fn heating_hours(month: Month, rules: Rules) -> Int {
   } else {
     0
   }
+}
+
+// Those hours times how far the outdoors was below the comfort temperature.
+pub spec fn heating_degree_hours(month: Month, rules: Rules) -> Int {
+  heating_hours(month, rules) * (rules.comfort_c.units - month.outdoor_c.units)
+}
+
+pub spec fn degree_hours_of(demands: [Demand]) -> [Int] {
+  demands.map(demand => demand.degree_hours)
+}
+
+// The degree-hours of the months that have a reading.
+pub spec fn covered_by<T: Exact>(readings: [T?], degree_hours: [Int]) -> Int {
+  range_list(0, degree_hours.size)
+    .sum(at => if at < readings.size and readings[at] is not none { degree_hours[at] } else { 0 })
+}
+
+pub spec fn covers_half<T: Exact>(readings: [T?], degree_hours: [Int]) -> Bool {
+  2 * covered_by(readings, degree_hours) >= degree_hours.sum()
 }
