@@ -1,7 +1,7 @@
 // The library's entry point, which divides a building's bill among its households.
 import json { Json }
 import time { YearMonth }
-import ./building { Building, Cap, Month }
+import ./building { Apartment, Building, Cap, Month }
 import ./capping { Limit }
 import ./exposure
 import ./meters
@@ -122,6 +122,14 @@ pub fn divide(building: Building) -> Statement {
           != season.covers_half(building.apartments[at].heat_kwh, degree_hours(building))
         and household.sensor_poorly_read
           != season.covers_half(building.apartments[at].indoor_c, degree_hours(building))
+    }
+  }
+
+  // Only a meter that covers half of them sets its own estimates. Any other's are the building's
+  // use, less the heat from neighbors and saved by shelter.
+  claim if succeeds {
+    every at, household in result.households {
+      has_right_estimates(household, building.apartments[at], building)
     }
   }
 
@@ -326,6 +334,12 @@ pub fn divide(building: Building) -> Statement {
   }
 
   prove every at, household in households {
+    has_right_estimates(household, apartments[at], building)
+  } by {
+    lists_right_estimates(household, readings[at], apartments[at], building)
+  }
+
+  prove every at, household in households {
     if has_room(rules.cap, household) {
       -floors[at].credit <= wanted[at] <= floors[at].charge
         and -caps[at].credit <= wanted[at] <= caps[at].charge
@@ -358,6 +372,7 @@ fn cap_on(cap: Cap, metered_share: Money) -> Limit {
 fn estimates_among(readings: [meters.Reading], months: [Month]) -> List<Estimate> {
   require months.size == readings.size
   claim lists_estimates(result, readings, months)
+  claim are_among(result, readings, months)
 
   var estimates = List<Estimate>()
   for at, reading in readings {
@@ -365,6 +380,7 @@ fn estimates_among(readings: [meters.Reading], months: [Month]) -> List<Estimate
       == range_list(0, at)
         .filter(done => readings[done].is_estimate)
         .map(done => months[done].month)
+    invariant are_among(estimates, readings, months)
 
     if reading.is_estimate {
       estimates.push(Estimate { month: months[at].month, kwh: reading.kwh })
@@ -440,6 +456,27 @@ spec fn is_accounted_for(household: Household, given: [MonthlyHeat?], months: [M
     and household.metered_kwh.units
       == given.sum(reading => (reading else 0).units)
         + household.estimates.sum(estimate => estimate.kwh.units)
+}
+
+spec fn has_right_estimates(
+  household: Household,
+  apartment: Apartment,
+  building: Building,
+) -> Bool {
+  spared = household.drawn_kwh.units + household.sheltered_kwh.units
+  every estimate in household.estimates {
+    any at, month in building.months {
+      month.month == estimate.month
+        and meters.is_estimate(
+          estimate.kwh.units,
+          apartment,
+          at,
+          spared,
+          building.apartments,
+          degree_hours(building),
+        )
+    }
+  }
 }
 
 spec fn months_with_gaps(given: [MonthlyHeat?], months: [Month]) -> [YearMonth] {
@@ -523,4 +560,30 @@ proof fn accounts_for_readings(
     lists_estimates(household.estimates, readings, months)
   require household.metered_kwh.units == readings.sum(reading => reading.kwh.units)
   claim is_accounted_for(household, given, months)
+}
+
+// Each estimate is the one that was made for its month.
+spec fn are_among(estimates: [Estimate], readings: [meters.Reading], months: [Month]) -> Bool {
+  months.size == readings.size and every estimate in estimates {
+    any at, reading in readings {
+      reading.is_estimate and reading.kwh == estimate.kwh and months[at].month == estimate.month
+    }
+  }
+}
+
+proof fn lists_right_estimates(
+  household: Household,
+  readings: [meters.Reading],
+  apartment: Apartment,
+  building: Building,
+) {
+  require are_among(household.estimates, readings, building.months)
+  require meters.are_estimated(
+    readings,
+    apartment,
+    household.drawn_kwh.units + household.sheltered_kwh.units,
+    building.apartments,
+    degree_hours(building),
+  )
+  claim has_right_estimates(household, apartment, building)
 }

@@ -1,27 +1,34 @@
 // Fills the gaps in the meter readings, by how cold each missing month was.
 import big { Integer }
 import ./building { Apartment, Problem }
-import ./season { Demand }
-import ./units { Kwh, MonthlyHeat }
+import ./season { Demand, covered_by, covers_half, degree_hours_of }
+import ./units { Kwh, MonthlyHeat, is_nearest }
 
 pub data Reading { kwh: Kwh, is_estimate: Bool }
 
 // The heat that meters recorded in heating months, and the degree-hours times floor area that it
 // covered. Their ratio says how much heat a household, or the whole building, tends to use.
-data Habit { watt_hours: i128 = 0, need: i128 = 0 }
+data Habit { watt_hours: i128 = 0, need: i128 = 0 } where watt_hours >= 0, need >= 0
 
 // The heat that neighbors and shelter spared a household over the season, and that season's
 // degree-hours. It's negative if they cost it heat.
-data Spared { kwh: Kwh, degree_hours: Int }
+data Spared { kwh: Kwh, degree_hours: Int where it > 0 }
 
 // Returns each apartment's readings for each month. A gap follows the household's own habit, so one
 // that keeps its heating off isn't billed like its neighbors. A poorly read meter is given the
 // building's habit, less the heat that its household was spared, which it pays for separately.
 pub fn fill_gaps(apartments: [Apartment], demands: [Demand], spared: [Kwh]) -> List<List<Reading>> {
   require spared.size == apartments.size
+  require apartments.all(apartment => apartment.heat_kwh.size == demands.size)
   claim if succeeds {
     result.size == apartments.size
       and every at, apartment in apartments { is_faithful(result[at], apartment.heat_kwh) }
+  }
+
+  claim if succeeds {
+    every at, apartment in apartments {
+      are_estimated(result[at], apartment, spared[at].units, apartments, degree_hours_of(demands))
+    }
   }
 
   claim if apartments.all(apartment => is_fully_read(apartment, demands)) { succeeds }
@@ -32,14 +39,43 @@ pub fn fill_gaps(apartments: [Apartment], demands: [Demand], spared: [Kwh]) -> L
     need: habits.sum(habit => habit.need),
   }
 
+  spec cold = degree_hours_of(demands)
+  prove common.watt_hours == building_use(apartments, cold)
+  prove common.need == building_need(apartments, cold)
+
   degree_hours = season.total_degree_hours(demands)
   var filled = List<List<Reading>>()
   for at, apartment in apartments {
-    if season.is_poorly_read(apartment.heat_kwh, demands) {
-      filled.push(fill(apartment, demands, common, less: Spared { kwh: spared[at], degree_hours }))
-    } else {
-      filled.push(fill(apartment, demands, habits[at], less: none))
+    invariant filled.size == at
+    invariant every done, earlier in filled {
+      is_faithful(earlier, apartments[done].heat_kwh)
+        and are_estimated(earlier, apartments[done], spared[done].units, apartments, cold)
     }
+
+    (habit, less): (Habit, Spared?) = if season.is_poorly_read(apartment.heat_kwh, demands) {
+      (common, Spared { kwh: spared[at], degree_hours })
+    } else {
+      (habits[at], none)
+    }
+
+    readings = fill(apartment, demands, habit, less)
+    prove every month, reading in readings {
+      if reading.is_estimate {
+        is_estimate(reading.kwh.units, apartment, month, spared[at].units, apartments, cold)
+      }
+    } by {
+      if reading.is_estimate and less is none {
+        area_cancels(
+          reading.kwh.units,
+          own_use(apartment, cold),
+          cold[month],
+          covered_by(apartment.heat_kwh, cold),
+          apartment.area_m2.units,
+        )
+      }
+    }
+
+    filled.push(readings)
   }
 
   filled
@@ -57,6 +93,77 @@ pub spec fn is_faithful(readings: [Reading], given: [MonthlyHeat?]) -> Bool {
   }
 }
 
+pub spec fn are_estimated(
+  readings: [Reading],
+  apartment: Apartment,
+  spared: Int,
+  apartments: [Apartment],
+  degree_hours: [Int],
+) -> Bool {
+  every month, reading in readings {
+    if reading.is_estimate {
+      is_estimate(reading.kwh.units, apartment, month, spared, apartments, degree_hours)
+    }
+  }
+}
+
+// To the nearest watt-hour, a gap follows the meter's own readings if they cover half of the
+// degree-hours. Otherwise it's the building's use, less the month's part of what the household was
+// spared, and at least zero.
+pub spec fn is_estimate(
+  watt_hours: Int,
+  apartment: Apartment,
+  month: Int,
+  spared: Int,
+  apartments: [Apartment],
+  degree_hours: [Int],
+) -> Bool {
+  cold = degree_hours.get(month) else return false
+  if cold == 0 { return watt_hours == 0 }
+  if covers_half(apartment.heat_kwh, degree_hours) {
+    return is_nearest(
+      watt_hours,
+      own_use(apartment, degree_hours) * cold,
+      covered_by(apartment.heat_kwh, degree_hours),
+    )
+  }
+
+  is_difference(
+    watt_hours,
+    building_use(apartments, degree_hours) * (cold * apartment.area_m2.units),
+    building_need(apartments, degree_hours),
+    spared * cold,
+    degree_hours.sum(),
+  )
+}
+
+// The value is the nearest whole number to a / b - c / d, or zero if that's negative.
+spec fn is_difference(value: Int, a: Int, b: Int, c: Int, d: Int) -> Bool {
+  b > 0 and d > 0 and is_nearest(value, max(a * d - c * b, 0), b * d)
+}
+
+// The watt-hours that a meter recorded in heating months.
+spec fn own_use(apartment: Apartment, degree_hours: [Int]) -> Int {
+  range_list(0, degree_hours.size).sum(at => {
+    if at < apartment.heat_kwh.size and degree_hours[at] > 0 {
+      (apartment.heat_kwh[at] else 0).units
+    } else {
+      0
+    }
+  })
+}
+
+spec fn building_use(apartments: [Apartment], degree_hours: [Int]) -> Int {
+  apartments.sum(apartment => own_use(apartment, degree_hours))
+}
+
+// The degree-hours times floor area that all of the meters' readings cover.
+spec fn building_need(apartments: [Apartment], degree_hours: [Int]) -> Int {
+  apartments.sum(
+    apartment => covered_by(apartment.heat_kwh, degree_hours) * apartment.area_m2.units
+  )
+}
+
 // The meter was read in every heating month.
 pub spec fn is_fully_read(apartment: Apartment, demands: [Demand]) -> Bool {
   every at in 0..min(apartment.heat_kwh.size, demands.size) {
@@ -65,11 +172,27 @@ pub spec fn is_fully_read(apartment: Apartment, demands: [Demand]) -> Bool {
 }
 
 fn fill(apartment: Apartment, demands: [Demand], habit: Habit, less: Spared?) -> List<Reading> {
+  require apartment.heat_kwh.size == demands.size
   claim if succeeds { is_faithful(result, apartment.heat_kwh) }
+  claim if succeeds {
+    every at, reading in result {
+      if reading.is_estimate {
+        follows(reading.kwh.units, apartment, demands[at], habit, less)
+      }
+    }
+  }
+
   claim if is_fully_read(apartment, demands) { succeeds }
 
   var readings = List<Reading>()
   for at, given in apartment.heat_kwh {
+    invariant readings.size == at
+    invariant every done, reading in readings {
+      if reading.is_estimate {
+        follows(reading.kwh.units, apartment, demands[done], habit, less)
+      }
+    }
+
     kwh = given else estimate(apartment, demands[at], habit, less)
     readings.push(Reading { kwh, is_estimate: given is none })
   }
@@ -78,8 +201,17 @@ fn fill(apartment: Apartment, demands: [Demand], habit: Habit, less: Spared?) ->
 }
 
 fn habit_of(apartment: Apartment, demands: [Demand]) -> Habit {
+  require apartment.heat_kwh.size == demands.size
+  claim result.watt_hours == own_use(apartment, degree_hours_of(demands))
+  claim result.need
+    == covered_by(apartment.heat_kwh, degree_hours_of(demands)) * apartment.area_m2.units
+
+  spec cold = degree_hours_of(demands)
   var habit = Habit {}
   for at, given in apartment.heat_kwh {
+    invariant habit.watt_hours == own_use(apartment, cold[..at])
+    invariant habit.need == covered_by(apartment.heat_kwh, cold[..at]) * apartment.area_m2.units
+
     if given is some(kwh) and demands[at].hours > 0 {
       habit.watt_hours += kwh.units
       habit.need += need_of(apartment, demands[at])
@@ -94,6 +226,9 @@ fn need_of(apartment: Apartment, demand: Demand) -> Int {
 }
 
 fn estimate(apartment: Apartment, demand: Demand, habit: Habit, less: Spared?) -> MonthlyHeat {
+  claim if succeeds { follows(result.units, apartment, demand, habit, less) }
+  claim if demand.hours == 0 { succeeds }
+
   if demand.hours == 0 { return 0 }
   if habit.need == 0 { fail Problem.nothing_to_estimate_from(apartment.name) }
 
@@ -118,4 +253,32 @@ fn use_less_spared(apartment: Apartment, demand: Demand, habit: Habit, spared: S
   usual = used.mul_int(need_of(apartment, demand)).mul_int(spared.degree_hours)
   part = need.mul_int(spared.kwh.units).mul_int(demand.degree_hours)
   (try usual.sub(part).div_rounded(need.mul_int(spared.degree_hours), :half_even)).to_i128()
+}
+
+spec fn follows(
+  watt_hours: Int,
+  apartment: Apartment,
+  demand: Demand,
+  habit: Habit,
+  less: Spared?,
+) -> Bool {
+  usual = habit.watt_hours * (demand.degree_hours * apartment.area_m2.units)
+  if demand.degree_hours == 0 { return watt_hours == 0 }
+  if less is some(spared) {
+    is_difference(
+      watt_hours,
+      usual,
+      habit.need,
+      spared.kwh.units * demand.degree_hours,
+      spared.degree_hours,
+    )
+  } else {
+    is_nearest(watt_hours, usual, habit.need)
+  }
+}
+
+proof fn area_cancels(value: Int, used: Int, cold: Int, covered: Int, area: Int) {
+  require area > 0
+  claim is_nearest(value, used * (cold * area), covered * area)
+    == is_nearest(value, used * cold, covered)
 }

@@ -8,7 +8,7 @@ pub data Demand {
   // The hours times how far the outdoors was below the comfort temperature, in hundredths of a
   // degree.
   degree_hours: Int where 0 <= it <= 31 * 24 * 200_00,
-}
+} where (hours == 0) == (degree_hours == 0)
 
 // Returns the demand of each month, in the same order.
 pub fn demands(months: [Month], rules: Rules) -> List<Demand> {
@@ -28,7 +28,11 @@ fn demand_in(month: Month, rules: Rules) -> Demand {
   Demand { hours, degree_hours: hours * (rules.comfort_c - month.outdoor_c).units }
 }
 
-pub fn total_degree_hours(demands: [Demand]) -> Int { demands.sum(demand => demand.degree_hours) }
+pub fn total_degree_hours(demands: [Demand]) -> Int {
+  claim result == degree_hours_of(demands).sum()
+
+  demands.sum(demand => demand.degree_hours)
+}
 
 // Whether a meter's or a sensor's readings cover less than half of the season's degree-hours.
 pub fn is_poorly_read<T>(readings: [T?], demands: [Demand]) -> Bool {
