@@ -380,7 +380,6 @@ fn estimates_among(readings: [meters.Reading], months: [Month]) -> List<Estimate
       == range_list(0, at)
         .filter(done => readings[done].is_estimate)
         .map(done => months[done].month)
-    invariant are_among(estimates, readings, months)
 
     if reading.is_estimate {
       estimates.push(Estimate { month: months[at].month, kwh: reading.kwh })

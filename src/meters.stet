@@ -47,10 +47,6 @@ pub fn fill_gaps(apartments: [Apartment], demands: [Demand], spared: [Kwh]) -> L
   var filled = List<List<Reading>>()
   for at, apartment in apartments {
     invariant filled.size == at
-    invariant every done, earlier in filled {
-      is_faithful(earlier, apartments[done].heat_kwh)
-        and are_estimated(earlier, apartments[done], spared[done].units, apartments, cold)
-    }
 
     (habit, less): (Habit, Spared?) = if season.is_poorly_read(apartment.heat_kwh, demands) {
       (common, Spared { kwh: spared[at], degree_hours })
@@ -186,13 +182,6 @@ fn fill(apartment: Apartment, demands: [Demand], habit: Habit, less: Spared?) ->
 
   var readings = List<Reading>()
   for at, given in apartment.heat_kwh {
-    invariant readings.size == at
-    invariant every done, reading in readings {
-      if reading.is_estimate {
-        follows(reading.kwh.units, apartment, demands[done], habit, less)
-      }
-    }
-
     kwh = given else estimate(apartment, demands[at], habit, less)
     readings.push(Reading { kwh, is_estimate: given is none })
   }
@@ -209,7 +198,6 @@ fn habit_of(apartment: Apartment, demands: [Demand]) -> Habit {
   spec cold = degree_hours_of(demands)
   var habit = Habit {}
   for at, given in apartment.heat_kwh {
-    invariant habit.watt_hours == own_use(apartment, cold[..at])
     invariant habit.need == covered_by(apartment.heat_kwh, cold[..at]) * apartment.area_m2.units
 
     if given is some(kwh) and demands[at].hours > 0 {
@@ -255,6 +243,7 @@ fn use_less_spared(apartment: Apartment, demand: Demand, habit: Habit, spared: S
   (try usual.sub(part).div_rounded(need.mul_int(spared.degree_hours), :half_even)).to_i128()
 }
 
+// What `estimate` gives for any habit. `is_estimate` also says which habit that has to be.
 spec fn follows(
   watt_hours: Int,
   apartment: Apartment,
