@@ -218,3 +218,29 @@ test "an estimate stops at zero, and is still listed" {
   expect divide(winter_pair([none, none], 250)).households[1].drawn_kwh == 744
   expect estimates(winter_pair([none, none], 250)) == [[], [0, 0]]
 }
+
+// Hands all that a meter recorded to the next apartment's meter, in each month that has both
+// readings. The building's use stays as it was.
+fn with_heat_moved(take building: Building, from: Int) -> Building {
+  to = (from + 1) % building.apartments.size
+  for at in 0..building.months.size {
+    mine = building.apartments[from].heat_kwh[at] else continue
+    theirs = building.apartments[to].heat_kwh[at] else continue
+    building.apartments[from].heat_kwh[at] = 0
+    building.apartments[to].heat_kwh[at] = MonthlyHeat(mine + theirs)
+  }
+
+  building
+}
+
+test "a poorly read meter's readings count for no more than anyone else's" (seed: u64) {
+  building = sketches.ordinary(seed)
+  homes = divide(building).households catch :nothing_to_estimate_from(_) { return }
+  if homes.size == 1 { return }  // It has nobody to hand its heat to.
+
+  for at, home in homes {
+    if home.meter_poorly_read {
+      expect divide(with_heat_moved(building, at)).households[at].estimates == home.estimates
+    }
+  }
+}
