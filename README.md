@@ -49,7 +49,8 @@ at most a million, a temperature within ±100 °C, and all walls together at mos
    *degree-hours*: a month's hours times how far it was below `comfort_c` outdoors. A meter or a sensor is
    *poorly read* if its readings cover less than half of the heating months' degree-hours. A poorly read
    meter's gap is instead the building's use for that floor area, less the month's part of the
-   household's heat from neighbors and saved by shelter (steps 3 and 4), and at least zero.
+   household's heat from neighbors and saved by shelter (steps 3 and 4), and at least zero. Outside the
+   heating months, a gap is zero.
 2. **The metered share** is a part by floor area and a part by the meters. The meters' part also sets
    the price of a kWh.
 3. **Neighbors.** In heating months, a wall passes its W/K times the difference in temperature times
@@ -105,6 +106,10 @@ These are proved of every statement that `divide` returns.
 **Readings**
 - A household's metered heat is exactly the readings that were given, plus its listed estimates. There's
   one estimate for each month with no reading and none for any other, and none is negative.
+- A meter or a sensor is marked as poorly read if its readings cover less than half of the heating months'
+  degree-hours, and otherwise it isn't.
+- Each estimate is what step 1 gives, to the nearest watt-hour, given the statement's heat from neighbors
+  and saved by shelter. So a poorly read meter's own readings count only as part of the building's use.
 
 **Heat**
 - Each wall has one transfer, between the two apartments that it names. A household's heat from
@@ -133,19 +138,20 @@ These are proved of every statement that `divide` returns.
 - No more is cut than step 5 says. After each of its two cuts, the smaller side, charges or credits, is
   kept whole, and the other shrinks in proportion, each to within a cent.
 
-It's also proved that a building whose parts don't fit together, such as one with a repeated name or a
-wall to nowhere, gets no statement, and that no other is refused if its meters were read in every
-heating month.
+It's also proved that a building whose parts don't fit together, such as one with a repeated name, a
+wall to nowhere or a wall that's listed from both sides, gets no statement, and that no other is refused
+if its meters were read in every heating month.
 
 **Only tested:**
-- The sizes of the estimates and of the heat saved by shelter, who gets an odd cent, which way a half is
-  rounded, when a gap can't be estimated, and the reason given for a refusal. Worked examples cover
+- The size of the heat saved by shelter, who gets an odd cent, which way a half is rounded, when a gap
+  can't be estimated, and the reason given for a refusal, with the wall that it names. Worked examples cover
   these, and whole statements have to equal a separate, exact model's, on generated buildings of up to
   40 apartments and 30 months. A second model, which doesn't round, is compared on buildings of four
   apartments, where an adjustment may differ from it by 12 cents.
 - Reading and writing JSON, the printed report and the exit codes. On generated buildings, the report
-  has to show each household's and wall's figures, and every estimate. Scripts run this page's examples,
-  and call the library from another project.
+  has to show each household's and wall's figures, every estimate and every poorly read meter or sensor,
+  and to spell a name in its notes as in its tables. Scripts run this page's examples, and call the
+  library from another project.
 
 **Checked at run time:** the ranges, as the input is read, and overflow. The proofs don't rule out a
 panic. A test runs the largest numbers over 120,000 months, and another runs 10,000 apartments over ten
