@@ -1,13 +1,7 @@
 # Notes
 
 ## Open questions for the owner
-Each says what the program does until the owners say otherwise.
-
-1. **What if a poorly read meter is the only one that was read?** The building's use comes from every
-   reading in a heating month, that meter's included. If there's no other, its few readings are the
-   building's use, so they still set everyone's estimates, its own too. The bill is divided, and every
-   household has the note about its meter. The other choice is to refuse it, which would be a new
-   reason to refuse an estimate.
+None.
 
 ## Rules that must always hold
 1. Our shares add up to the bill, to the cent.
@@ -20,8 +14,15 @@ Each says what the program does until the owners say otherwise.
    charge, or makes my charge larger than it would be with no cap.
 7. A reading that my meter gave is never replaced by an estimate, and I'm told of every estimate.
 8. My own readings set my estimates only if they cover at least half of the season's degree-hours.
-   Otherwise they only count toward the building's use, like anyone else's (but see question 1).
+   Otherwise they only count toward the building's use, like anyone else's, even if they're all
+   that it has.
 9. If my meter or sensor is poorly read, the statement says so, and otherwise it doesn't.
+
+Those are an apartment's rules. These are its occupants', and the vacancy counts as one of them:
+
+10. Our final shares add up to our apartment's, to the cent, and listing us changes no apartment's figures.
+11. Each of us pays at least our own area part, and has an adjustment within the apartment's cap, between
+    zero and our own `uncapped`.
 
 ## Other rules
 The owner has settled these:
@@ -31,6 +32,8 @@ The owner has settled these:
   that month's part, by degree-hours, of the household's kWh "From neighbors" and "Saved by shelter". A
   negative figure adds, and the owners' percentages play no part. It's rounded once, to the nearest
   watt-hour, with a half going to the even one. Below zero, it's zero.
+- If a poorly read meter is the only one that was read in any heating month, its readings are the
+  building's use, so they set everyone's estimates, its own too. The bill is still divided.
 - A poorly read sensor changes no amount, since nobody is charged without evidence. If a temperature was
   never measured, that apartment's walls transfer nothing.
 - The report has a note for a poorly read meter and then one for a poorly read sensor, before that
@@ -46,6 +49,13 @@ The owner has settled these:
 - If the cap leaves less to collect than to pay out, every credit in the building shrinks in proportion,
   and the other way round for charges. The loss doesn't all fall on a capped household's own neighbors.
 - So a lower cap may cost a household more than a higher one, though never more than no cap.
+- A building is refused if an occupant's `to` is before their `from`, if one has no day in the bill's
+  months, or if two in one apartment share any date, even one that the bill doesn't cover.
+- An occupant's odd cent or watt-hour goes to the share that lost most by rounding. In a tie, it goes to
+  the one who's listed first, whoever moved in first, and the vacancy comes last.
+- An occupant's heat from neighbors is rounded once for each wall, with a half going to the even
+  watt-hour. So the occupants' figures may miss the apartment's by rounding.
+- Every occupant has the apartment's whole cap, however short their stay, and even if it's a percentage.
 
 These are the program's own choices:
 - A cent that can't be split goes to the share that lost most by rounding. In a tie, it goes to the
