@@ -21,6 +21,7 @@ pub type Rules = building.Rules
 pub type Cap = building.Cap
 pub type Month = building.Month
 pub type Apartment = building.Apartment
+pub type Occupant = building.Occupant
 pub type Wall = building.Wall
 pub type Name = building.Name
 

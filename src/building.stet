@@ -1,6 +1,7 @@
 // What the manager supplies: the bill, the owners' rules, the apartments and their readings.
 import json { Json }
-import time { YearMonth }
+import time { Date, YearMonth }
+import ./calendar { Calendar }
 import ./units {
   Amount, Conductance, FloorArea, MonthlyHeat, Portion, Temperature, max_conductance,
 }
@@ -35,7 +36,12 @@ pub data Apartment is Json {
   outside_w_per_k: Conductance,  // Of its outside walls, windows, roof and ground floor together.
   heat_kwh: List<MonthlyHeat?>,  // The heat used in the month, and not the meter's running total.
   indoor_c: List<Temperature?>,  // The month's mean.
+  // With none it isn't split, and with an empty list it's vacant.
+  occupants: List<Occupant>? = none,
 }
+
+// Both dates are included, and `to` is none for someone who's staying.
+pub data Occupant is Json { name: Name, from: Date, to: Date?, paid: Amount }
 
 // A wall, floor or ceiling that two apartments share. Its conductance is its area times its
 // U-value.
@@ -54,6 +60,9 @@ pub type Problem =
   | wall_to_itself(apartment: Text)
   | wall_from_both_sides(first: Text, second: Text)
   | too_much_conductance
+  | occupant_leaves_before_arriving(apartment: Text, occupant: Text)
+  | occupant_outside_bill(apartment: Text, occupant: Text)
+  | occupants_overlap(apartment: Text, first: Text, second: Text, date: Date)
   | nothing_to_estimate_from(apartment: Text)
   | estimate_too_large(apartment: Text)
 
@@ -71,6 +80,12 @@ pub Problem is Shown {
         "the wall between {first} and {second} is listed from both sides: list each wall once, "
           + "and name the pair in one order if they share several"
       :too_much_conductance => "the shared and outside walls add up to more than {max_conductance.text().without_trailing_zeros()} W/K"
+      :occupant_leaves_before_arriving(apartment, name) =>
+        "the occupant {name} of {apartment} moves out before moving in"
+      :occupant_outside_bill(apartment, name) =>
+        "the occupant {name} of {apartment} has no day in the bill's months"
+      :occupants_overlap(apartment, first, second, date) =>
+        "the occupants {first} and {second} of {apartment} are both there on {date}"
       :nothing_to_estimate_from(name) =>
         "can't fill the gaps in heat_kwh of {name}: no meter was read in any heating month"
       :estimate_too_large(name) =>
@@ -140,7 +155,37 @@ pub fn Building.validate(self) fails Problem {
   conductance = @walls.sum(wall => i128(wall.w_per_k.units))
     + @apartments.sum(apartment => i128(apartment.outside_w_per_k.units))
   if conductance > max_conductance.units { fail Problem.too_much_conductance }
+
+  billed = Calendar(@months)
+  for apartment in @apartments {
+    if apartment.occupants is some(occupants) {
+      validate_occupants(apartment.name, occupants, billed)
+    }
+  }
 }
+
+fn validate_occupants(apartment: Str, occupants: [Occupant], billed: Calendar) fails Problem {
+  for occupant in occupants {
+    if occupant.is_gone_by(occupant.from) {
+      fail Problem.occupant_leaves_before_arriving(apartment, occupant.name)
+    }
+
+    if billed.months_of(occupant).is_empty() {
+      fail Problem.occupant_outside_bill(apartment, occupant.name)
+    }
+  }
+
+  // If any two share a date, then so do two who moved in one after the other.
+  arrivals = occupants.sorted_by(occupant => occupant.from)
+  for at in 1..arrivals.size {
+    (earlier, later) = (arrivals[at - 1], arrivals[at])
+    if not earlier.is_gone_by(later.from) {
+      fail Problem.occupants_overlap(apartment, earlier.name, later.name, later.from)
+    }
+  }
+}
+
+fn Occupant.is_gone_by(self, date: Date) -> Bool { @to is some(last) and last < date }
 
 pub spec fn Building.is_valid(self) -> Bool {
   @months.size > 0

@@ -139,3 +139,42 @@ test "the report leaves out a name's direction mark, and the JSON keeps it" with
     expect homes.map(home => home.final_share) == [312.09, 181.27, 298.32, 468.32]
   })
 }
+
+// Runs the command on the example, with these as Top's occupants.
+fn run_with_top(occupants: Str, options: Str = "") -> CommandResult {
+  top = `"name":"Top"`
+  source = json.encode(samples.example()).replace(top, top + `, "occupants": ` + occupants)
+  run_command(options, input: source)
+}
+
+const leases = """
+  [
+    \{"name": "Lease 5", "from": "2025-12-16", "to": null, "paid": 0},
+    \{"name": "Lease 4", "from": "2025-11-01", "to": "2025-12-15", "paid": 0.00}
+  ]
+  """
+
+fn lease_refusal(part: Str, replacement: Str) -> Text {
+  result = run_with_top(leases.replace(part, replacement))
+  expect result.exit_code == 1 and result.stdout == ""
+  result.stderr.trim_prefix("shared-walls: ").trim_suffix("\n")
+}
+
+test "a mistake in the occupants is refused, and the message says whose" with scenarios {
+  with_tool(() => {
+    expect run_with_top(leases).exit_code == 0
+    expect lease_refusal("2025-12-15", "2025-12-16")
+      == "the occupants Lease 4 and Lease 5 of Top are both there on 2025-12-16"
+
+    dates = `2025-11-01", "to": "2025-12-15`
+    expect lease_refusal(dates, `2025-12-15", "to": "2025-12-14`)
+      == "the occupant Lease 4 of Top moves out before moving in"
+    expect lease_refusal(dates, `2025-01-01", "to": "2025-10-31`)
+      == "the occupant Lease 4 of Top has no day in the bill's months"
+    expect lease_refusal("2025-12-15", "2025-11-31")
+      == `"apartments[3].occupants[1].to": must be a date, such as 2026-01-02`
+    expect lease_refusal("Lease 4", " ") == `"apartments[3].occupants[1].name": can't be blank`
+    expect lease_refusal("0.00", each("-0.01", "1000000000000.01"))
+      == `"apartments[3].occupants[1].paid": must be 0 to 1000000000000`
+  })
+}

@@ -1,7 +1,7 @@
 // Small buildings for the tests to start from.
-import time { YearMonth }
-import ./building { Apartment, Building, Month, Rules, Wall }
-import ./units { Conductance, FloorArea, MonthlyHeat, Temperature }
+import time { Date, YearMonth }
+import ./building { Apartment, Building, Month, Occupant, Rules, Wall }
+import ./units { Amount, Conductance, FloorArea, MonthlyHeat, Temperature }
 
 pub fn month(text: Str, outdoor_c: Temperature = 10) -> Month {
   Month { month: YearMonth.parse(text) else panic("a month"), outdoor_c }
@@ -29,6 +29,12 @@ pub fn apartment(
 
 pub fn wall(first: Str, second: Str, w_per_k: Conductance) -> Wall {
   Wall { between: (first, second), w_per_k }
+}
+
+pub fn date(text: Str) -> Date { Date.parse(text) else panic("a date") }
+
+pub fn occupant(name: Str, from: Str, to: Str? = none, paid: Amount = 0) -> Occupant {
+  Occupant { name, from: date(from), to: to.map(last => date(last)), paid }
 }
 
 // Two equal apartments in April. A heats, and B lives on the 144 kWh that come through the wall.
