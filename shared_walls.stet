@@ -6,6 +6,7 @@ pub module
 import json
 import ./src/billing
 import ./src/building
+import ./src/subdividing
 import ./src/units
 import ./src/walls
 
@@ -29,6 +30,7 @@ pub type Name = building.Name
 pub type Statement = billing.Statement
 pub type Household = billing.Household
 pub type Estimate = billing.Estimate
+pub type OccupantShare = subdividing.OccupantShare
 pub type Transfer = walls.Transfer
 pub type Basis = walls.Basis
 pub type Problem = building.Problem

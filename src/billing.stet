@@ -8,7 +8,9 @@ import ./meters
 import ./pricing { Price }
 import ./season
 import ./shares { is_share }
+import ./subdividing { OccupantShare }
 import ./units { Kwh, Money, MonthlyHeat, is_nearest, portion_of }
+import ./usage
 import ./walls { Transfer }
 
 pub data Statement is Json {
@@ -33,7 +35,8 @@ pub data Household is Json {
   adjustment: Money,  // The sum of the amounts above whose names begin with "for".
   final_share: Money,
   cap: Money,
-  uncapped: Money,  // The adjustment that it would get if there were no cap.
+  uncapped: Money,                      // The adjustment that it would get if there were no cap.
+  occupants: List<OccupantShare> = [],  // In the order given, and then any vacancy.
 }
 
 // Stands in for a month's missing meter reading.
@@ -290,6 +293,7 @@ pub fn divide(building: Building) -> Statement {
   uncapped = capping.apply(wanted, floors)
   caps = List.filled_by(apartments.size, at => cap_on(rules.cap, area_parts[at] + heat_parts[at]))
   adjustments = capping.apply(uncapped, caps)
+  usages = usage.by_apartment(building, demands, readings, sheltered)
 
   households = List.filled_by(apartments.size, at => Household {
     name: apartments[at].name,
@@ -308,6 +312,7 @@ pub fn divide(building: Building) -> Statement {
     final_share: area_parts[at] + heat_parts[at] + adjustments[at],
     cap: caps[at].charge,
     uncapped: uncapped[at],
+    occupants: subdividing.among(apartments[at].occupants else [], usages[at]),
   })
 
   proof columns_add_up(households, area_parts, heat_parts, adjustments)

@@ -69,3 +69,13 @@ const example_json: [u8] = embed "../example/building.json"
 pub fn example() -> Building {
   building.parse(example_json) catch _ { panic("it's valid") }
 }
+
+// The example, where 1 East stands empty for 25 days between two leases.
+pub fn example_with_leases() -> Building {
+  var leased = example()
+  leased.apartments[2].occupants = [
+    occupant("Lease 2", "2023-04-01", "2025-12-15", 120),
+    occupant("Lease 3", "2026-01-10", paid: 130),
+  ]
+  leased
+}
