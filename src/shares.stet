@@ -1,4 +1,5 @@
 // Divides amounts so that no cent is lost or made up.
+import ./units { Money }
 
 // Splits a total in proportion to the weights.
 pub fn split<D: Decimal>(total: D, weights: [Int]) -> List<D> {
@@ -19,6 +20,21 @@ pub fn split<D: Decimal>(total: D, weights: [Int]) -> List<D> {
   }
 
   total.split_by_weights(weights) else panic("no weight is negative, and one is positive")
+}
+
+// Splits a total just as `split` does, by weights that may not fit in an Int. The total times any
+// weight has to fit in 128 bits.
+pub fn split_wide(total: Money, weights: [i128]) -> List<Money> {
+  require total >= 0
+  require weights.all(weight => weight >= 0) and weights.sum() > 0
+
+  whole = weights.sum()
+  var cents = weights.map(weight => Int(total.units * weight / whole))
+  lost = weights.map(weight => total.units * weight % whole)
+  order = List.filled_by(weights.size, at => at).sorted_by(at => -lost[at])
+  odd_cents = total.units - cents.sum()
+  for at in order[..odd_cents] { cents[at] += 1 }
+  cents.map(share => Money.units(share))
 }
 
 // Returns amounts in proportion to the given ones, with the same signs, such that the positive ones
