@@ -8,7 +8,7 @@ import ./meters
 import ./pricing { Price }
 import ./season
 import ./shares { is_share }
-import ./subdividing { OccupantShare }
+import ./subdividing { Dues, OccupantShare }
 import ./units { Kwh, Money, MonthlyHeat, is_nearest, portion_of }
 import ./usage
 import ./walls { Transfer }
@@ -312,7 +312,19 @@ pub fn divide(building: Building) -> Statement {
     final_share: area_parts[at] + heat_parts[at] + adjustments[at],
     cap: caps[at].charge,
     uncapped: uncapped[at],
-    occupants: subdividing.among(apartments[at].occupants else [], usages[at]),
+    occupants: subdividing.among(
+      apartments[at].occupants else [],
+      usages[at],
+      Dues {
+        area_part: area_parts[at],
+        meter_part: heat_parts[at],
+        uncapped: uncapped[at],
+        adjustment: adjustments[at],
+        cap: caps[at].charge,
+      },
+      rules,
+      is_metered: price.metered > 0,
+    ),
   })
 
   proof columns_add_up(households, area_parts, heat_parts, adjustments)

@@ -1,4 +1,5 @@
-// Holds the adjustments within their limits, while keeping their sum at zero.
+// Holds the adjustments within their limits, while keeping their sum at zero, or for an apartment's
+// occupants at its own adjustment.
 import ./shares { is_scaled, negative_sum, positive_sum }
 import ./units { Money }
 
@@ -33,6 +34,25 @@ pub fn apply(wanted: [Money], limits: [Limit]) -> List<Money> {
   charges = cents.sum(amount => max(amount, 0))
   credits = cents.sum(amount => max(-amount, 0))
   shares.balance(cents, Money.units(min(charges, credits)))
+}
+
+// Cuts each adjustment back to one cap. If they then add up to more than the total, the charges
+// shrink in proportion until they match it, and if to less, the credits do. The total has to be
+// within the cap, and between zero and the sum of what's wanted.
+pub fn apply_to_total(wanted: [Money], cap: Money, total: Money) -> List<Money> {
+  held = wanted.map(amount => amount.clamp(-cap, cap))
+  excess = held.sum() - total
+  if excess == 0 { return held }
+
+  charges = held.map(amount => max(amount.units, 0))
+  credits = held.map(amount => max(-amount.units, 0))
+  if excess > 0 {
+    shrunk = shares.split(Money.units(charges.sum()) - excess, charges)
+    List.filled_by(held.size, at => if held[at] > 0 { shrunk[at] } else { held[at] })
+  } else {
+    shrunk = shares.split(Money.units(credits.sum()) + excess, credits)
+    List.filled_by(held.size, at => if held[at] < 0 { -shrunk[at] } else { held[at] })
+  }
 }
 
 // The smaller of the two sides, charges or credits, is kept whole. The other is scaled to match it.

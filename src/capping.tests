@@ -34,3 +34,17 @@ test "a lower cap can cut less from a small charge, which stays under what was w
   expect capped(wanted, 100) == [6.67, 66.67, 66.66, -100, -40]
   expect capped(wanted, 40) == [8.89, 35.56, 35.55, -40, -40]
 }
+
+test "adjustments that are within the cap and add up to the total are kept" {
+  expect apply_to_total([-5, 12, 0], cap: 12, total: 7) == [-5, 12, 0]
+}
+
+test "if they add up to more than the total, only the charges shrink" {
+  expect apply_to_total([40, -3, 10], cap: 20, total: 12) == [10, -3, 5]
+  expect apply_to_total([-40, 10, 10], cap: 20, total: -19.99) == [-20, 0.01, 0]
+}
+
+test "if they add up to less than the total, only the credits shrink" {
+  expect apply_to_total([-40, 3, -10], cap: 20, total: -12) == [-10, 3, -5]
+  expect apply_to_total([40, -10, -10], cap: 20, total: 19.99) == [20, -0.01, 0]
+}
