@@ -178,3 +178,26 @@ test "a mistake in the occupants is refused, and the message says whose" with sc
       == `"apartments[3].occupants[1].paid": must be 0 to 1000000000000`
   })
 }
+
+test "--json has every household's occupants, and null for the vacancy's name" with scenarios {
+  with_tool(() => {
+    printed = run_on(samples.example_with_leases(), "--json").stdout
+    homes = json.parse(printed).at("households").items().map(home => home.at("occupants"))
+    expect homes.map(occupants => occupants.items().count()) == [0, 0, 3, 0]
+    expect printed.words()
+      .list()
+      .join("")
+      .contains(
+        `{"name":null,"days":25,"metered_kwh":297.659,"drawn_kwh":-33.922,"sheltered_kwh":8.261,`
+          + `"area_part":18.56,"metered_share":70.96,"uncapped":-5.24,"adjustment":-5.24,`
+          + `"final_share":65.72,"paid":0.00,"balance":65.72}`
+      )
+  })
+}
+
+test "an empty list of occupants is a vacancy, and null is like no list" with scenarios {
+  with_tool(() => {
+    expect run_with_top("[]").stdout.contains("\nTop        (vacant)   120  ")
+    expect run_with_top("null") == run_on(samples.example())
+  })
+}

@@ -7,6 +7,7 @@ pub fn text(statement: Statement) -> Text {
   sections = [
     summary(statement),
     shares_table(statement.households),
+    occupants_table(statement.households),
     heat_table(statement.households),
     transfers_table(statement.transfers),
     notes(statement),
@@ -48,6 +49,33 @@ fn shares_row(label: Str, households: [Household]) -> List<Text> {
     signed(households.sum(household => household.adjustment)),
     "{households.sum(household => household.final_share)}",
   ]
+}
+
+fn occupants_table(households: [Household]) -> Text {
+  if households.all(household => household.occupants.is_empty()) { return "" }
+
+  var rows: List<List<Text>> = [
+    [
+      "Apartment", "Occupant", "Days", "Metered share", "Adjustment", "Final share", "Paid",
+      "Balance",
+    ],
+  ]
+  for household in households {
+    for occupant in household.occupants {
+      rows.push([
+        household.name,
+        occupant.name else "(vacant)",
+        "{occupant.days}",
+        "{occupant.metered_share}",
+        signed(occupant.adjustment),
+        "{occupant.final_share}",
+        "{occupant.paid}",
+        signed(occupant.balance),
+      ])
+    }
+  }
+
+  unicode.format_table(rows, [:left, :left, :right, :right, :right, :right, :right, :right])
 }
 
 fn heat_table(households: [Household]) -> Text {

@@ -253,3 +253,25 @@ test "a poorly read meter or sensor has a note, before the household's others" {
     "1 East: no meter reading for 2026-01, estimated at 385.270 kWh.",
   ]
 }
+
+test "the occupants' table comes after the first one, and nothing else changes" {
+  occupants = """
+    Apartment  Occupant  Days  Metered share  Adjustment  Final share    Paid  Balance
+    1 East     Lease 2     45         107.19       -6.29       100.90  120.00   -19.10
+    1 East     Lease 3     50         143.34      -11.64       131.70  130.00    +1.70
+    1 East     (vacant)    25          70.96       -5.24        65.72    0.00   +65.72
+    """
+  next_table = "Apartment  Metered kWh"
+  expect report_of(samples.example_with_leases())
+    == report_of(samples.example()).replace(next_table, "{occupants}\n\n{next_table}")
+}
+
+test "an occupant's name can't add a line or send a terminal a command" {
+  var building = samples.pair()
+  building.apartments[1].occupants = []
+  line_count = report_of(building).lines().size
+
+  building.apartments[1].occupants = [samples.occupant("X\n\u{1b}[2J", "2026-01-01")]
+  expect report_of(building).lines().size == line_count
+  expect not report_of(building).contains("\u{1b}")
+}
