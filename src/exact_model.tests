@@ -1,8 +1,10 @@
 // Compares whole statements, to the cent and the watt-hour, with a slow model of the method in
 // README.md and NOTES.md. It works in whole units, and calls none of the library.
+import time { Date }
 import ./billing { Estimate, Household, Statement }
-import ./building { Apartment, Building, Problem, Wall }
+import ./building { Apartment, Building, Occupant, Problem, Wall }
 import ./sketches { Sketch }
+import ./subdividing { OccupantShare }
 import ./units { Kwh, Money }
 import ./walls { Basis, Transfer }
 
@@ -15,9 +17,13 @@ fn rounded(numerator: i128, denominator: i128) -> Int {
 
 // Rounds each share down, and hands out what's left by who lost the most, the earliest first.
 fn apportioned(total: Int, weights: [Int]) -> List<Int> {
+  apportioned_widely(total, weights.map(weight => i128(weight)))
+}
+
+fn apportioned_widely(total: Int, weights: [i128]) -> List<Int> {
   if total == 0 { return weights.map(_ => 0) }
 
-  whole = i128(weights.sum())
+  whole = weights.sum()
   var shares = weights.map(weight => Int(i128(total) * weight / whole))
   var lost = weights.map(weight => i128(total) * weight % whole)
   while shares.sum() < total {
@@ -187,7 +193,7 @@ fn statement_of(building: Building) -> Statement {
   adjustments =
     matched(List.filled_by(homes.size, at => max(min(uncapped[at], caps[at]), -caps[at])))
 
-  households = List.filled_by(homes.size, at => Household {
+  var households = List.filled_by(homes.size, at => Household {
     name: homes[at].name,
     metered_kwh: Kwh.units(metered[at]),
     estimates: estimates[at],
@@ -206,7 +212,140 @@ fn statement_of(building: Building) -> Statement {
     uncapped: Money.units(uncapped[at]),
   })
 
+  for at, home in homes {
+    households[at].occupants = occupants_of(building, home, households[at], metered.sum() > 0)
+  }
+
   Statement { bill: building.bill, households, transfers }
+}
+
+// Returns the days of each occupant in each month, by asking who was there on every date. The
+// vacancy comes last, and is left out if it has none.
+fn days_there(building: Building, occupants: [Occupant]) -> List<List<Int>> {
+  var days = List.filled(occupants.size + 1, List.filled(building.months.size, 0))
+  for at, entry in building.months {
+    for day in 1..=hours(building, at) / 24 {
+      date = Date.of(entry.month.year, entry.month.month, day) else panic("a date")
+      who = occupants.find_where(each => each.from <= date <= (each.to else date))
+        else occupants.size
+      days[who][at] += 1
+    }
+  }
+
+  days.filter(months => months.sum() > 0)
+}
+
+// The watt-hours that an apartment drew through one wall, on the given days of each month.
+fn drawn_on(days: [Int], building: Building, home: Apartment, wall: Wall) -> Int {
+  other = if wall.between.0 == home.name { wall.between.1 } else { wall.between.0 }
+  neighbor = building.apartments.first_where(each => each.name == other) else panic("valid")
+  var differences = Map<Int, Int>()
+  for at in heating_months(building) {
+    differences[at] =
+      (neighbor.indoor_c[at] else continue).units - (home.indoor_c[at] else continue).units
+  }
+
+  if differences.is_empty() { return 0 }
+
+  // The mean is `usual` over `measured`, so every difference is put over that.
+  measured = differences.keys().sum(at => hours(building, at))
+  usual = differences.keys().sum(at => differences[at] * hours(building, at))
+  heat = heating_months(building).sum(at => {
+    difference = if differences.has(at) { differences[at] * measured } else { usual }
+    i128(wall.w_per_k.units) * difference * days[at] * 24
+  })
+
+  Int(heat.sign()) * rounded(heat.abs(), i128(measured) * 1_000_000 * 100)
+}
+
+fn metered_on(
+  days: [List<Int>],
+  building: Building,
+  home: Apartment,
+  household: Household,
+) -> List<Int> {
+  var metered = days.map(_ => 0)
+  for at, entry in building.months {
+    guess = household.estimates.first_where(each => each.month == entry.month)?.kwh
+    reading: Kwh = guess else home.heat_kwh[at] else panic("a gap has an estimate")
+    for who, part in apportioned(reading.units, days.map(months => months[at])) {
+      metered[who] += part
+    }
+  }
+
+  metered
+}
+
+// Holds the amounts to the cap, and then shrinks the charges or the credits to meet the total.
+fn held_to(total: Int, amounts: [Int], cap: Int) -> List<Int> {
+  var charges = amounts.map(cents => min(max(cents, 0), cap))
+  var credits = amounts.map(cents => min(max(-cents, 0), cap))
+  if charges.sum() - credits.sum() > total { charges = apportioned(total + credits.sum(), charges) }
+  if charges.sum() - credits.sum() < total { credits = apportioned(charges.sum() - total, credits) }
+  List.filled_by(amounts.size, at => charges[at] - credits[at])
+}
+
+fn occupants_of(
+  building: Building,
+  home: Apartment,
+  household: Household,
+  is_any_heat_metered: Bool,
+) -> List<OccupantShare> {
+  occupants = home.occupants else return []
+  days = days_there(building, occupants)
+  by_days = days.map(months => months.sum())
+
+  metered = metered_on(days, building, home, household)
+  own_walls =
+    building.walls.filter(wall => wall.between.0 == home.name or wall.between.1 == home.name)
+  drawn = days.map(months => own_walls.sum(wall => drawn_on(months, building, home, wall)))
+  cold = days.map(months => heating_months(building).sum(at => {
+    months[at] * 24 * (building.rules.comfort_c.units - building.months[at].outdoor_c.units)
+  }))
+
+  all_saved = household.sheltered_kwh.units
+  saved = apportioned(all_saved.abs(), cold).map(part => part * all_saved.sign())
+
+  meter_part = household.metered_share.units - household.area_part.units
+  by_area = apportioned(household.area_part.units, by_days)
+  by_meter = apportioned(meter_part, if metered.all(heat => heat == 0) { by_days } else { metered })
+
+  had = List.filled_by(
+    days.size,
+    who => max(
+      100_00 * i128(metered[who])
+        + building.rules.neighbor_percent.units * i128(drawn[who])
+        + building.rules.exposure_percent.units * i128(saved[who]),
+      0,
+    ),
+  )
+  for_heat = if had.all(heat => heat == 0) or not is_any_heat_metered {
+    apportioned(meter_part + household.uncapped.units, by_days)
+  } else {
+    apportioned_widely(meter_part + household.uncapped.units, had)
+  }
+
+  uncapped = List.filled_by(days.size, who => for_heat[who] - by_meter[who])
+  adjustments = held_to(household.adjustment.units, uncapped, household.cap.units)
+
+  List.filled_by(days.size, who => {
+    is_vacancy = who == occupants.size
+    paid = if is_vacancy { 0 } else { occupants[who].paid.units }
+    OccupantShare {
+      name: if is_vacancy { none } else { occupants[who].name },
+      days: by_days[who],
+      metered_kwh: Kwh.units(metered[who]),
+      drawn_kwh: Kwh.units(drawn[who]),
+      sheltered_kwh: Kwh.units(saved[who]),
+      area_part: Money.units(by_area[who]),
+      metered_share: Money.units(by_area[who] + by_meter[who]),
+      uncapped: Money.units(uncapped[who]),
+      adjustment: Money.units(adjustments[who]),
+      final_share: Money.units(by_area[who] + by_meter[who] + adjustments[who]),
+      paid: Money.units(paid),
+      balance: Money.units(by_area[who] + by_meter[who] + adjustments[who] - paid),
+    }
+  })
 }
 
 fn refusal_of(building: Building) -> Problem? {
@@ -231,7 +370,18 @@ test "an ordinary building's statement is exactly the model's" (seed: u64) {
   expect_model(sketches.ordinary(seed))
 }
 
-// Without this, a change to the generator could leave the test above comparing zeros.
+test "with occupants, any building's statement is exactly the model's" (sketch: Sketch, seed: u64) {
+  expect_model(sketches.with_occupants(sketch.building(), seed))
+}
+
+test "with occupants, an ordinary building's statement is exactly the model's" (
+  seed: u64,
+  moves: u64,
+) {
+  expect_model(sketches.with_occupants(sketches.ordinary(seed), moves))
+}
+
+// Without these, a change to the generator could leave the tests above comparing zeros.
 test "ordinary buildings reach each way in which the limits can act" {
   var is_free = false, is_charge_capped = false, is_credit_capped = false, is_floored = false
   for seed in 0..40 {
@@ -248,4 +398,26 @@ test "ordinary buildings reach each way in which the limits can act" {
   }
 
   expect is_free and is_charge_capped and is_credit_capped and is_floored
+}
+
+test "ordinary occupants reach each way in which the cap can act" {
+  var is_free = false, is_charge_shrunk = false, is_credit_shrunk = false, is_heat_zero = false
+  for seed in 0..20 {
+    building = sketches.with_occupants(sketches.ordinary(u64(seed)), u64(seed))
+    homes = statement_of(building).households catch _ { continue }
+    for home in homes {
+      if home.occupants.count(each => each.adjustment != 0) < 3 { continue }
+
+      if home.occupants.all(each => each.adjustment == each.uncapped) { is_free = true }
+      for each in home.occupants {
+        if 0 < each.adjustment < min(each.uncapped, home.cap) { is_charge_shrunk = true }
+        if max(each.uncapped, -home.cap) < each.adjustment < 0 { is_credit_shrunk = true }
+        if each.uncapped < 0 and each.metered_share + each.uncapped == each.area_part {
+          is_heat_zero = true
+        }
+      }
+    }
+  }
+
+  expect is_free and is_charge_shrunk and is_credit_shrunk and is_heat_zero
 }

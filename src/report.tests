@@ -275,3 +275,19 @@ test "an occupant's name can't add a line or send a terminal a command" {
   expect report_of(building).lines().size == line_count
   expect not report_of(building).contains("\u{1b}")
 }
+
+test "the occupants' table has a row for each occupant, with each figure in its place" (seed: u64) {
+  building = sketches.with_occupants(sketches.ordinary(seed), seed)
+  statement = billing.divide(building) catch :nothing_to_estimate_from(_) { return }
+  rows: List<List<Text>> = statement.households.flat_map(home => home.occupants.map(each => [
+    home.name,
+    each.name else "(vacant)",
+    "{each.days}",
+    "{each.metered_share}",
+    with_sign(each.adjustment),
+    "{each.final_share}",
+    "{each.paid}",
+    with_sign(each.balance),
+  ]))
+  expect rows_under("Balance", text(statement)) == rows
+}

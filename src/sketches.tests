@@ -1,6 +1,7 @@
 // Generates buildings of many sizes.
 import random
-import ./building { Apartment, Building, Cap, Month, Rules }
+import time { Date }
+import ./building { Apartment, Building, Cap, Month, Occupant, Rules }
 import ./samples
 import ./units { Amount, Conductance, FloorArea, Kwh, MonthlyHeat, Money, Portion, Temperature }
 
@@ -113,6 +114,51 @@ fn ordinary_home(name: Str, month_count: Int, edit rng: random.Rng) -> Apartment
 
   home
 }
+
+// Gives most of the apartments some occupants. In half of the buildings it also moves the months
+// apart, so that the bill skips every other one.
+pub fn with_occupants(take building: Building, seed: u64) -> Building {
+  var rng = random.new(seed)
+  if rng.below(2) == 0 {
+    start = nth_month(0, 0).month
+    for edit entry in building.months {
+      entry = nth_month(2 * start.months_until(entry.month), entry.outdoor_c)
+    }
+  }
+
+  for edit apartment in building.apartments {
+    if rng.below(4) > 0 { apartment.occupants = occupants(building.months, edit rng) }
+  }
+
+  building
+}
+
+// The stays are of a day to a few years, with or without days between them, and in any order.
+fn occupants(months: [Month], edit rng: random.Rng) -> List<Occupant> {
+  var listed = List<Occupant>(), from = later(samples.date("2027-10-20"), rng.below(25))
+  for _ in 0..rng.below(7) {
+    to = later(from, rng.below([1, 15, 60, 200, 1000][rng.below(5)]))
+    is_staying = rng.below(6) == 0
+    if months.any(
+      entry => from <= entry.month.last_day() and (is_staying or entry.month.first_day() <= to)
+    ) {
+      listed.push(Occupant {
+        name: "Lease{rng.below(5)}",
+        from,
+        to: if is_staying { none } else { to },
+        paid: Amount(Money.units(rng.below(500_00))),
+      })
+    }
+
+    if is_staying { break }
+    from = later(to, 1 + rng.below([1, 1, 3, 90][rng.below(4)]))
+  }
+
+  rng.shuffle(edit listed)
+  listed
+}
+
+fn later(date: Date, days: Int) -> Date { date.plus_days(days) else panic("it's before 9999") }
 
 // The fourth month is a leap February.
 fn nth_month(at: Int, outdoor_c: Temperature) -> Month {

@@ -1,6 +1,7 @@
 import ./billing
 import ./building { Apartment, Building }
 import ./samples { month, occupant }
+import ./sketches { Sketch }
 
 fn occupants_of(building: Building, at: Int) -> List<OccupantShare> {
   billing.divide(building).households[at].occupants
@@ -140,4 +141,41 @@ test "the months between the bill's don't count" {
   building.apartments[1].occupants = [occupant("Lease 6", "2025-12-22", "2026-03-10", 100)]
   expect occupants_of(building, 1).map(each => (each.days, each.final_share))
     == [(20, 45.91), (42, 96.41)]
+}
+
+fn expect_apartments_unchanged(building: Building) {
+  var unsplit = copy building
+  for edit apartment in unsplit.apartments { apartment.occupants = none }
+  expected = billing.divide(unsplit) catch :nothing_to_estimate_from(_) | :estimate_too_large(_) {
+    return
+  }
+
+  var statement = billing.divide(building)
+  for edit home in statement.households { home.occupants = [] }
+  expect statement == expected
+}
+
+test "in any building, listing occupants changes no apartment's figures" (
+  sketch: Sketch,
+  seed: u64,
+) {
+  expect_apartments_unchanged(sketches.with_occupants(sketch.building(), seed))
+}
+
+test "in an ordinary building, listing occupants changes no apartment's figures" (seed: u64) {
+  expect_apartments_unchanged(sketches.with_occupants(sketches.ordinary(seed), seed))
+}
+
+test "the occupants' heat from neighbors only misses the apartment's by rounding" (seed: u64) {
+  building = sketches.with_occupants(sketches.ordinary(seed), seed)
+  statement = billing.divide(building) catch :nothing_to_estimate_from(_) { return }
+  for home in statement.households {
+    if home.occupants.is_empty() { continue }
+
+    // Each wall is rounded by up to half a watt-hour for each occupant, and for the apartment.
+    walls = statement.transfers.count(each => each.from == home.name or each.to == home.name)
+    missed = (home.occupants.sum(each => each.drawn_kwh) - home.drawn_kwh).units.abs()
+    expect 2 * missed <= walls * (home.occupants.size + 1)
+    if home.occupants.size == 1 { expect missed == 0 }
+  }
 }
