@@ -4,6 +4,7 @@ import json
 import os
 import random
 import subprocess
+from datetime import date, timedelta
 from decimal import Decimal
 
 
@@ -28,7 +29,17 @@ def divide(building):
     assert sum(home["drawn_kwh"] for home in households) == 0
     for home in households:
         assert abs(home["final_share"] - home["metered_share"]) <= building["rules"]["cap"]["amount"]
+        if home["occupants"]:
+            check_occupants(home)
     return statement
+
+
+def check_occupants(home):
+    assert sum(each["final_share"] for each in home["occupants"]) == home["final_share"]
+    for each in home["occupants"]:
+        assert each["final_share"] >= each["area_part"]
+        assert abs(each["adjustment"]) <= home["cap"]
+        assert min(each["uncapped"], 0) <= each["adjustment"] <= max(each["uncapped"], 0)
 
 
 def large_building(count=10_000, month_count=120):
@@ -81,6 +92,16 @@ def with_dead_meter(building):
     return building
 
 
+def with_leases(building, start, count, days, gap):
+    """Gives every apartment a run of leases of so many days, with a gap after each, latest first."""
+    arrivals = [start + timedelta(at * (days + gap)) for at in reversed(range(count))]
+    leases = [{"name": "Lease", "from": f"{day}", "to": f"{day + timedelta(days - 1)}", "paid": 10**12}
+              for day in arrivals]
+    for apartment in building["apartments"]:
+        apartment["occupants"] = leases
+    return building
+
+
 def cold_household(building):
     return divide(building)["households"][1]
 
@@ -93,3 +114,17 @@ assert cold_household(extreme_building(0, 10**7))["adjustment"] > 0
 
 dead = cold_household(with_dead_meter(extreme_building(10**7, 0)))
 assert dead["meter_poorly_read"] and dead["metered_kwh"] == 0 and len(dead["estimates"]) == 120_000
+
+leased = divide(with_leases(large_building(), date(2017, 1, 1), count=5, days=700, gap=20))
+for home in leased["households"]:
+    assert [each["days"] for each in home["occupants"]] == [700] * 5 + [152]
+
+# The heat that these two had, with its percentages unrounded, takes more than 64 bits.
+tenant, vacancy = cold_household(
+    with_leases(extreme_building(10**7, 0), date(1, 1, 1), count=1, days=730_485, gap=0)
+)["occupants"]
+assert tenant["drawn_kwh"] * 5 == 10**7 * 200 * hours // 1000 == vacancy["drawn_kwh"] * 5 / 4
+
+# This would take minutes if each occupant were compared with every other, or with every month.
+crowded = with_leases(extreme_building(0, 10**7), date(1, 1, 1), count=100_000, days=30, gap=6)
+assert [each["days"] for each in cold_household(crowded)["occupants"]] == [30] * 100_000 + [652_425]

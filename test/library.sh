@@ -11,10 +11,10 @@ stet add "$project" heat/shared_walls
 # A caller can build the input without JSON, name each part of the statement, and tell why a
 # building was refused.
 cat > src/main.stet <<'END'
-import time { YearMonth }
+import time { Date, YearMonth }
 import heat/shared_walls {
-  Apartment, Basis, Building, Cap, Estimate, Household, Kwh, Money, Month, Problem, Rules, Statement,
-  Transfer, Wall,
+  Apartment, Basis, Building, Cap, Estimate, Household, Kwh, Money, Month, Occupant, OccupantShare,
+  Problem, Rules, Statement, Transfer, Wall,
 }
 
 fn pair() -> Building {
@@ -47,10 +47,19 @@ fn main() {
   Console.print("{pays} {estimate.kwh} {drew} {transfer.basis == Basis.measured}")
   Console.print("{household.meter_poorly_read} {household.sensor_poorly_read}")
 
+  var leased = pair()
+  from = Date { year: 2026, month: 4, day: 11 }
+  leased.apartments[1].occupants = [Occupant { name: "Lease", from, to: none, paid: 400 }]
+  for at in 0..2 {
+    share: OccupantShare = shared_walls.divide(leased).households[1].occupants[at]
+    Console.print("{share.name else "nobody"} {share.days} {share.balance}")
+  }
+
   _ = shared_walls.divide(Building { ..pair(), months: [] }) catch problem {
     Console.print("{problem == Problem.no_months}: {problem}")
   }
 }
 END
 stet run > printed
-printf '%s\n' '509.35 206.000 144.000 true' 'true false' 'true: there are no months' | diff - printed
+printf '%s\n' '509.35 206.000 144.000 true' 'true false' 'Lease 20 -64.77' 'nobody 10 174.12' \
+  'true: there are no months' | diff - printed
