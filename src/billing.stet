@@ -1,7 +1,8 @@
 // The library's entry point, which divides a building's bill among its households.
 import json { Json }
 import time { YearMonth }
-import ./building { Apartment, Building, Cap, Month }
+import ./building { Apartment, Building, Cap, Month, Rules }
+import ./calendar
 import ./capping { Limit }
 import ./exposure
 import ./meters
@@ -249,6 +250,36 @@ pub fn divide(building: Building) -> Statement {
     every transfer in result.transfers { not walls.is_uphill(transfer, building.apartments) }
   }
 
+  // An apartment that's split lists its occupants in order, each with their days and their balance,
+  // and then the vacancy if any day is left. Any other lists nobody.
+  claim if succeeds {
+    every at, household in result.households {
+      lists_occupants(household, building.apartments[at], building.months)
+    }
+  }
+
+  // The occupants' figures add up to their apartment's.
+  claim if succeeds {
+    every at, household in result.households {
+      if building.apartments[at].occupants is not none { occupants_add_up(household) }
+    }
+  }
+
+  // Each pays at least their area's part. Their adjustment is within the apartment's cap, and
+  // between zero and their own with no cap.
+  claim if succeeds {
+    every household in result.households {
+      every occupant in household.occupants { subdividing.is_protected(occupant, household.cap) }
+    }
+  }
+
+  // Their amounts follow from their days and their heat.
+  claim if succeeds {
+    every household in result.households {
+      bills_occupants(household, building.rules, metered_watt_hours(result.households) > 0)
+    }
+  }
+
   building.validate()
   (rules, apartments) = (building.rules, building.apartments)
   demands = season.demands(building.months, rules)
@@ -365,6 +396,19 @@ pub fn divide(building: Building) -> Statement {
 
   prove every at, household in households {
     if is_under_cap(household) { -caps[at].credit <= uncapped[at] <= caps[at].charge }
+  }
+
+  prove every at, household in households {
+    household.occupants.map(each => each.days) == usages[at].map(own => own.days)
+      and household.metered_kwh.units == readings[at].sum(reading => reading.kwh.units)
+  }
+
+  prove every at, household in households {
+    if apartments[at].occupants is not none { occupants_add_up(household) }
+  }
+
+  prove every at, household in households {
+    lists_occupants(household, apartments[at], building.months)
   }
 
   Statement { bill: building.bill, households, transfers }
@@ -526,6 +570,39 @@ spec fn is_under_cap(household: Household) -> Bool {
 spec fn has_room(cap: Cap, household: Household) -> Bool {
   is_within(cap, wanted_cents(household), household.metered_share)
     and household.metered_share.units + wanted_cents(household) >= household.area_part.units
+}
+
+spec fn lists_occupants(household: Household, apartment: Apartment, months: [Month]) -> Bool {
+  occupants = apartment.occupants else return household.occupants.is_empty()
+  subdividing.are_named_and_settled(household.occupants, occupants)
+    and calendar.are_days_of(
+      household.occupants.map(occupant => occupant.days),
+      occupants,
+      months.map(entry => entry.month),
+    )
+}
+
+spec fn occupants_add_up(household: Household) -> Bool {
+  occupants = household.occupants
+  occupants.sum(each => each.final_share.units) == household.final_share.units
+    and occupants.sum(each => each.area_part.units) == household.area_part.units
+    and occupants.sum(each => each.metered_share.units) == household.metered_share.units
+    and occupants.sum(each => each.uncapped.units) == household.uncapped.units
+    and occupants.sum(each => each.adjustment.units) == household.adjustment.units
+    and occupants.sum(each => each.metered_kwh.units) == household.metered_kwh.units
+    and occupants.sum(each => each.sheltered_kwh.units) == household.sheltered_kwh.units
+}
+
+spec fn bills_occupants(household: Household, rules: Rules, is_metered: Bool) -> Bool {
+  (occupants, meter_part) = (household.occupants, heat_cents(household))
+  subdividing.has_metered_shares(occupants, household.area_part.units, meter_part)
+    and subdividing.has_uncapped(
+      occupants,
+      meter_part + household.uncapped.units,
+      rules,
+      is_metered,
+    )
+    and subdividing.has_adjustments(occupants, household.adjustment, household.cap)
 }
 
 proof fn columns_add_up(

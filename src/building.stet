@@ -157,7 +157,11 @@ pub fn Building.validate(self) fails Problem {
   if conductance > max_conductance.units { fail Problem.too_much_conductance }
 
   billed = Calendar(@months)
-  for apartment in @apartments {
+  for at, apartment in @apartments {
+    invariant every done in @apartments[..at] {
+      are_valid_occupants(done.occupants else [], @months)
+    }
+
     if apartment.occupants is some(occupants) {
       validate_occupants(apartment.name, occupants, billed)
     }
@@ -165,6 +169,10 @@ pub fn Building.validate(self) fails Problem {
 }
 
 fn validate_occupants(apartment: Str, occupants: [Occupant], billed: Calendar) fails Problem {
+  claim succeeds
+    == (are_apart(occupants)
+      and every occupant in occupants { occupant.is_in_order() and billed.has_month_for(occupant) })
+
   for occupant in occupants {
     if occupant.is_gone_by(occupant.from) {
       fail Problem.occupant_leaves_before_arriving(apartment, occupant.name)
@@ -177,12 +185,21 @@ fn validate_occupants(apartment: Str, occupants: [Occupant], billed: Calendar) f
 
   // If any two share a date, then so do two who moved in one after the other.
   arrivals = occupants.sorted_by(occupant => occupant.from)
+  proof permutation_all_pairs(arrivals, occupants, (first, second) => do_not_meet(first, second))
+  prove are_apart(arrivals) == are_apart(occupants)
+  prove every arrival in arrivals { arrival.is_in_order() }
   for at in 1..arrivals.size {
+    invariant every done in 1..min(at, arrivals.size) {
+      arrivals[done - 1].is_gone_by(arrivals[done].from)
+    }
+
     (earlier, later) = (arrivals[at - 1], arrivals[at])
     if not earlier.is_gone_by(later.from) {
       fail Problem.occupants_overlap(apartment, earlier.name, later.name, later.from)
     }
   }
+
+  proof turns_are_apart(arrivals)
 }
 
 fn Occupant.is_gone_by(self, date: Date) -> Bool { @to is some(last) and last < date }
@@ -204,6 +221,32 @@ pub spec fn Building.is_valid(self) -> Bool {
     and @walls.sum(wall => wall.w_per_k.units)
         + @apartments.sum(apartment => apartment.outside_w_per_k.units)
       <= max_conductance.units
+    and every apartment in @apartments { are_valid_occupants(apartment.occupants else [], @months) }
+}
+
+spec fn are_valid_occupants(occupants: [Occupant], months: [Month]) -> Bool {
+  are_apart(occupants) and every occupant in occupants {
+    occupant.is_in_order() and any entry in months { occupant.is_there_in(entry.month) }
+  }
+}
+
+pub spec fn Occupant.is_in_order(self) -> Bool { @from <= (@to else @from) }
+
+pub spec fn Occupant.is_there_in(self, month: YearMonth) -> Bool {
+  @from.year_month() <= month and if @to is some(last) { month <= last.year_month() }
+}
+
+spec fn Occupant.is_there_on(self, date: Date) -> Bool { @from <= date <= (@to else date) }
+
+// No two share a date. If they did, they'd both be there on the day that the later one moved in.
+spec fn are_apart(occupants: [Occupant]) -> Bool {
+  every at, occupant in occupants {
+    every earlier in 0..at { do_not_meet(occupants[earlier], occupant) }
+  }
+}
+
+spec fn do_not_meet(first: Occupant, second: Occupant) -> Bool {
+  not first.is_there_on(second.from) and not second.is_there_on(first.from)
 }
 
 spec fn has_distinct_months(months: [Month]) -> Bool {
@@ -228,4 +271,16 @@ spec fn has_no_reversed_walls(walls: [Wall]) -> Bool {
 
 pub spec fn has_name(apartments: [Apartment], name: Str) -> Bool {
   any apartment in apartments { apartment.name == name }
+}
+
+proof fn turns_are_apart(arrivals: [Occupant]) {
+  require every arrival in arrivals { arrival.is_in_order() }
+  require every at in 1..arrivals.size { arrivals[at - 1].is_gone_by(arrivals[at].from) }
+  claim every at, arrival in arrivals {
+    every earlier in 0..at { arrivals[earlier].is_gone_by(arrival.from) }
+  }
+
+  claim are_apart(arrivals)
+
+  if arrivals.size > 1 { turns_are_apart(arrivals[..arrivals.size - 1]) }
 }

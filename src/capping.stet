@@ -1,6 +1,6 @@
 // Holds the adjustments within their limits, while keeping their sum at zero, or for an apartment's
 // occupants at its own adjustment.
-import ./shares { is_scaled, negative_sum, positive_sum }
+import ./shares { is_scaled, is_share, negative_sum, positive_sum }
 import ./units { Money }
 
 // The most that one household may be charged, and the most that it may be credited.
@@ -37,15 +37,32 @@ pub fn apply(wanted: [Money], limits: [Limit]) -> List<Money> {
 }
 
 // Cuts each adjustment back to one cap. If they then add up to more than the total, the charges
-// shrink in proportion until they match it, and if to less, the credits do. The total has to be
-// within the cap, and between zero and the sum of what's wanted.
+// shrink in proportion until they match it, and if to less, the credits do.
 pub fn apply_to_total(wanted: [Money], cap: Money, total: Money) -> List<Money> {
+  require -cap <= total <= cap
+  require min(wanted.sum(), 0) <= total <= max(wanted.sum(), 0)
+  claim result.size == wanted.size
+  claim result.sum(amount => amount.units) == total.units
+  claim every at, amount in wanted {
+    -cap <= result[at] <= cap and min(amount, 0) <= result[at] <= max(amount, 0)
+  }
+
+  claim is_brought_to(
+    total.units,
+    result.map(amount => amount.units),
+    wanted.map(amount => max(-cap.units, min(amount.units, cap.units))),
+  )
+
   held = wanted.map(amount => amount.clamp(-cap, cap))
   excess = held.sum() - total
+  spec cents = wanted.map(amount => max(-cap.units, min(amount.units, cap.units)))
+  prove held.map(amount => amount.units) == cents
+  prove held.sum(amount => amount.units) == positive_sum(cents) - negative_sum(cents)
   if excess == 0 { return held }
 
   charges = held.map(amount => max(amount.units, 0))
   credits = held.map(amount => max(-amount.units, 0))
+  prove charges.sum() == positive_sum(cents) and credits.sum() == negative_sum(cents)
   if excess > 0 {
     shrunk = shares.split(Money.units(charges.sum()) - excess, charges)
     List.filled_by(held.size, at => if held[at] > 0 { shrunk[at] } else { held[at] })
@@ -58,6 +75,20 @@ pub fn apply_to_total(wanted: [Money], cap: Money, total: Money) -> List<Money> 
 // The smaller of the two sides, charges or credits, is kept whole. The other is scaled to match it.
 pub spec fn is_matched(cents: [Int], held: [Int]) -> Bool {
   is_scaled(cents, held, min(positive_sum(held), negative_sum(held)))
+}
+
+// Only the side that's too large for the total is changed. It's scaled to meet it.
+pub spec fn is_brought_to(total: Int, cents: [Int], held: [Int]) -> Bool {
+  (charges, credits) = (positive_sum(held), negative_sum(held))
+  cents.size == held.size and every at, amount in held {
+    if amount > 0 and charges - credits > total {
+      is_share(cents[at], total + credits, amount, charges)
+    } else if amount < 0 and charges - credits < total {
+      is_share(-cents[at], charges - total, -amount, credits)
+    } else {
+      cents[at] == amount
+    }
+  }
 }
 
 // Each adjustment, cut back to its own limit.

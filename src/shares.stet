@@ -27,13 +27,57 @@ pub fn split<D: Decimal>(total: D, weights: [Int]) -> List<D> {
 pub fn split_wide(total: Money, weights: [i128]) -> List<Money> {
   require total >= 0
   require weights.all(weight => weight >= 0) and weights.sum() > 0
+  claim result.size == weights.size
+  claim result.sum(share => share.units) == total.units
+  claim every share in result { share >= 0 }
+  claim every at, weight in weights {
+    is_share(result[at].units, total.units, weight, weights.sum())
+  }
 
   whole = weights.sum()
   var cents = weights.map(weight => Int(total.units * weight / whole))
   lost = weights.map(weight => total.units * weight % whole)
   order = List.filled_by(weights.size, at => at).sorted_by(at => -lost[at])
   odd_cents = total.units - cents.sum()
-  for at in order[..odd_cents] { cents[at] += 1 }
+  spec floors = cents
+  prove every at, weight in weights {
+    floors[at] * whole + lost[at] == total.units * weight
+      and 0 <= lost[at] < whole
+      and floors[at] >= 0
+  }
+
+  proof losses_add_up(floors, lost, weights, total.units, whole)
+  prove lost.sum() == odd_cents * whole
+  prove is_permutation(order, range_list(0, weights.size))
+  prove every rank, at in order {
+    0 <= at < weights.size and every earlier in 0..rank { order[earlier] != at }
+  }
+
+  prove every rank, at in order {
+    every earlier in 0..rank { lost[order[earlier]] >= lost[at] }
+  }
+
+  spec ranked = order.map(at => lost[at])
+  prove ranked.sum() == lost.sum() by {
+    permutation_sum(order, range_list(0, weights.size), at => lost[at])
+  }
+
+  prove every rank, at in order {
+    if rank < odd_cents { lost[at] > 0 }
+  } by {
+    if rank < odd_cents { largest_lost_something(ranked, whole, odd_cents, rank) }
+  }
+
+  for rank, at in order[..odd_cents] {
+    invariant cents.size == floors.size and cents.sum() == floors.sum() + rank
+    invariant every later in rank..order.size { cents[order[later]] == floors[order[later]] }
+    invariant every each, share in cents {
+      share == floors[each] or (share == floors[each] + 1 and lost[each] > 0)
+    }
+
+    cents[at] += 1
+  }
+
   cents.map(share => Money.units(share))
 }
 
@@ -115,4 +159,28 @@ proof fn sides_are_scaled(shares: [Int], ups: [Int], downs: [Int], amounts: [Int
   }
 
   claim is_scaled(shares, amounts, total)
+}
+
+proof fn losses_add_up(floors: [Int], lost: [i128], weights: [i128], total: Int, whole: Int) {
+  require floors.size == weights.size, lost.size == weights.size
+  require every at, weight in weights { floors[at] * whole + lost[at] == total * weight }
+  claim floors.sum() * whole + lost.sum() == total * weights.sum()
+
+  if weights.size > 0 {
+    last = weights.size - 1
+    losses_add_up(floors[..last], lost[..last], weights[..last], total, whole)
+  }
+}
+
+// Each share lost less than a cent, so at least as many lost something as there are odd cents.
+proof fn largest_lost_something(ranked: [i128], whole: Int, odd_cents: Int, rank: Int) {
+  require 0 <= rank < min(odd_cents, ranked.size), ranked.sum() == odd_cents * whole
+  require every at, loss in ranked {
+    0 <= loss < whole and every earlier in 0..at { ranked[earlier] >= loss }
+  }
+
+  claim ranked[rank] > 0
+
+  prove ranked[..rank].sum() <= rank * whole
+  prove if ranked[rank] == 0 { ranked[rank..].sum() == 0 }
 }

@@ -2,7 +2,7 @@
 import json { Json }
 import ./building { Occupant, Rules }
 import ./capping
-import ./shares
+import ./shares { is_share }
 import ./units { Kwh, Money }
 import ./usage { Usage }
 
@@ -43,6 +43,26 @@ pub fn among(
   rules: Rules,
   is_metered: Bool,
 ) -> List<OccupantShare> {
+  claim result.size == usages.size
+  claim result.map(share => share.days) == usages.map(own => own.days)
+  claim result.sum(share => share.metered_kwh.units) == usages.sum(own => own.metered.units)
+  claim result.sum(share => share.sheltered_kwh.units) == usages.sum(own => own.sheltered.units)
+  claim are_named_and_settled(result, occupants)
+  claim every share in result { is_protected(share, dues.cap) }
+  claim if not usages.is_empty() {
+    result.sum(share => share.area_part.units) == dues.area_part.units
+      and result.sum(share => share.metered_share.units)
+        == dues.area_part.units + dues.meter_part.units
+      and result.sum(share => share.uncapped.units) == dues.uncapped.units
+      and result.sum(share => share.adjustment.units) == dues.adjustment.units
+      and result.sum(share => share.final_share.units)
+        == dues.area_part.units + dues.meter_part.units + dues.adjustment.units
+  }
+
+  claim has_metered_shares(result, dues.area_part.units, dues.meter_part.units)
+  claim has_uncapped(result, dues.meter_part.units + dues.uncapped.units, rules, is_metered)
+  claim has_adjustments(result, dues.adjustment, dues.cap)
+
   if usages.is_empty() { return [] }
 
   days = usages.map(own => own.days)
@@ -60,7 +80,8 @@ pub fn among(
   uncapped = List.filled_by(usages.size, at => for_heat[at] - meter_parts[at])
   adjustments = capping.apply_to_total(uncapped, dues.cap, dues.adjustment)
 
-  List.filled_by(usages.size, at => {
+  prove uncapped.sum(amount => amount.units) == dues.uncapped.units
+  parts = List.filled_by(usages.size, at => {
     final_share = area_parts[at] + meter_parts[at] + adjustments[at]
     paid: Money = occupants.get(at)?.paid else 0
     OccupantShare {
@@ -78,6 +99,21 @@ pub fn among(
       balance: final_share - paid,
     }
   })
+
+  prove parts.map(share => share.uncapped.units) == uncapped.map(amount => amount.units)
+  prove parts.map(share => share.area_part.units) == area_parts.map(amount => amount.units)
+  prove parts.map(share => meter_cents(share)) == meter_parts.map(amount => amount.units)
+  prove parts.map(share => share.adjustment.units) == adjustments.map(amount => amount.units)
+  proof columns_add_up(parts)
+  prove parts.sum(share => share.metered_kwh.units) == metered.sum()
+  prove parts.sum(share => share.days) == days.sum()
+  prove every at, share in parts { weight_of(share, rules) == heat[at] }
+  prove parts.sum(share => weight_of(share, rules)) == heat.sum()
+  prove every at, share in parts {
+    meter_cents(share) + share.uncapped.units == for_heat[at].units
+  }
+
+  parts
 }
 
 // The metered heat and the agreed portions of the rest, or zero if that's negative. It's in
@@ -87,4 +123,88 @@ fn heat_had(own: Usage, rules: Rules) -> i128 {
     + i128(own.drawn.units) * rules.neighbor_percent.units
     + i128(own.sheltered.units) * rules.exposure_percent.units
   max(heat, 0)
+}
+
+// The shares are the occupants', in order, and any other is the vacancy's, which has paid nothing.
+pub spec fn are_named_and_settled(parts: [OccupantShare], occupants: [Occupant]) -> Bool {
+  every at, share in parts {
+    share.final_share.units == share.metered_share.units + share.adjustment.units
+      and share.balance.units == share.final_share.units - share.paid.units
+      and if at < occupants.size {
+        share.name is some(name) and name == occupants[at].name and share.paid == occupants[at].paid
+      } else {
+        share.name is none and share.paid == 0
+      }
+  }
+}
+
+// They pay at least their area's part, and their adjustment is within the cap, and between zero and
+// the one that they'd get with no cap.
+pub spec fn is_protected(share: OccupantShare, cap: Money) -> Bool {
+  0 <= share.area_part <= share.final_share
+    and -cap.units <= share.adjustment.units <= cap.units
+    and min(share.uncapped.units, 0) <= share.adjustment.units <= max(share.uncapped.units, 0)
+}
+
+// The area's part goes by days, and the meter's part by metered heat, or by days if there's none.
+pub spec fn has_metered_shares(parts: [OccupantShare], area_part: Int, meter_part: Int) -> Bool {
+  days = parts.sum(share => share.days)
+  metered = parts.sum(share => share.metered_kwh.units)
+  every share in parts {
+    is_share(share.area_part.units, area_part, share.days, days)
+      and if metered > 0 {
+        is_share(meter_cents(share), meter_part, share.metered_kwh.units, metered)
+      } else {
+        is_share(meter_cents(share), meter_part, share.days, days)
+      }
+  }
+}
+
+// With no cap, what the apartment pays for heat goes by the heat that each had, or else by days.
+pub spec fn has_uncapped(
+  parts: [OccupantShare],
+  for_heat: Int,
+  rules: Rules,
+  is_metered: Bool,
+) -> Bool {
+  days = parts.sum(share => share.days)
+  heat = parts.sum(share => weight_of(share, rules))
+  every share in parts {
+    if is_metered and heat > 0 {
+      is_share(meter_cents(share) + share.uncapped.units, for_heat, weight_of(share, rules), heat)
+    } else {
+      is_share(meter_cents(share) + share.uncapped.units, for_heat, share.days, days)
+    }
+  }
+}
+
+// Each is cut back to the cap, and then one side shrinks to meet the apartment's adjustment.
+pub spec fn has_adjustments(parts: [OccupantShare], adjustment: Money, cap: Money) -> Bool {
+  capping.is_brought_to(
+    adjustment.units,
+    parts.map(share => share.adjustment.units),
+    parts.map(share => max(-cap.units, min(share.uncapped.units, cap.units))),
+  )
+}
+
+spec fn meter_cents(share: OccupantShare) -> Int {
+  share.metered_share.units - share.area_part.units
+}
+
+// A percentage is in hundredths.
+spec fn weight_of(share: OccupantShare, rules: Rules) -> Int {
+  agreed = rules.neighbor_percent.units * share.drawn_kwh.units
+    + rules.exposure_percent.units * share.sheltered_kwh.units
+  max(100 * 100 * share.metered_kwh.units + agreed, 0)
+}
+
+proof fn columns_add_up(parts: [OccupantShare]) {
+  require every share in parts {
+    share.final_share.units == share.metered_share.units + share.adjustment.units
+  }
+
+  claim parts.sum(share => share.metered_share.units)
+    == parts.sum(share => share.area_part.units) + parts.sum(share => meter_cents(share))
+  claim parts.sum(share => share.final_share.units)
+    == parts.sum(share => share.metered_share.units) + parts.sum(share => share.adjustment.units)
 }

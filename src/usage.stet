@@ -27,6 +27,24 @@ pub fn by_apartment(
   readings: [List<Reading>],
   sheltered: [Kwh],
 ) -> List<List<Usage>> {
+  require readings.size == building.apartments.size, sheltered.size == building.apartments.size
+  claim result.size == building.apartments.size
+  claim every at, apartment in building.apartments {
+    if apartment.occupants is some(occupants) {
+      calendar.are_days_of(
+        result[at].map(own => own.days),
+        occupants,
+        building.months.map(entry => entry.month),
+      ) and has_all_heat(result[at], readings[at].sum(reading => reading.kwh.units), sheltered[at])
+    } else {
+      result[at].is_empty()
+    }
+  }
+
+  claim every at, apartment in building.apartments {
+    if apartment.occupants is not none and building.months.size > 0 { result[at].size > 0 }
+  }
+
   apartments = building.apartments
   if apartments.all(apartment => apartment.occupants is none) {
     return List.filled(apartments.size, List<Usage>())
@@ -35,26 +53,39 @@ pub fn by_apartment(
   billed = Calendar(building.months)
   sides = sides_of(building)
   List.filled_by(apartments.size, at => {
-    occupancy = billed.occupancy(apartments[at].occupants else return List<Usage>())
-    metered = split_readings(readings[at], occupancy)
-    saved = split_shelter(sheltered[at], demands, occupancy)
+    occupants = apartments[at].occupants else return List<Usage>()
+    occupancy = billed.occupancy(occupants)
+    proof calendar.order_is_ignored(occupancy.days, occupants, billed, building.months)
+    drawn = drawn_by(apartments[at], sides[at], apartments, demands, occupancy)
+    usages_of(occupancy, readings[at], drawn, sheltered[at], demands)
+  })
+}
 
-    var drawn = List.filled(occupancy.days.size, Kwh(0))
-    for side in sides[at] {
-      comparisons = compare(apartments[at], apartments[side.neighbor], demands, occupancy)
-      for who, kwh in drawn_through(side.w_per_k, comparisons) { drawn[who] += kwh }
-    }
+fn usages_of(
+  occupancy: Occupancy,
+  readings: [Reading],
+  drawn: [Kwh],
+  sheltered: Kwh,
+  demands: [Demand],
+) -> List<Usage> {
+  claim result.map(own => own.days) == occupancy.days
+  claim has_all_heat(result, readings.sum(reading => reading.kwh.units), sheltered)
 
-    List.filled_by(occupancy.days.size, who => Usage {
-      days: occupancy.days[who],
-      metered: metered[who],
-      drawn: drawn[who],
-      sheltered: saved[who],
-    })
+  metered = split_readings(readings, occupancy)
+  saved = split_shelter(sheltered, demands, occupancy)
+  List.filled_by(occupancy.days.size, who => Usage {
+    days: occupancy.days[who],
+    metered: metered[who],
+    drawn: drawn[who],
+    sheltered: saved[who],
   })
 }
 
 fn split_readings(readings: [Reading], occupancy: Occupancy) -> List<Kwh> {
+  claim result.size == occupancy.days.size
+  claim result.sum(kwh => kwh.units) == readings.sum(reading => reading.kwh.units)
+  claim every kwh in result { kwh >= 0 }
+
   var metered = List.filled(occupancy.days.size, Kwh(0))
   for month, reading in readings {
     stays = occupancy.months[month]
@@ -66,6 +97,10 @@ fn split_readings(readings: [Reading], occupancy: Occupancy) -> List<Kwh> {
 }
 
 fn split_shelter(saved: Kwh, demands: [Demand], occupancy: Occupancy) -> List<Kwh> {
+  claim result.size == occupancy.days.size
+  claim result.sum(kwh => kwh.units) == saved.units
+  claim every kwh in result { min(saved, 0) <= kwh <= max(saved, 0) }
+
   // This covers a bill with no heating months, which has no degree-hours to go by.
   if saved == 0 { return List.filled(occupancy.days.size, saved) }
 
@@ -95,6 +130,22 @@ fn sides_of(building: Building) -> List<List<Side>> {
   }
 
   sides
+}
+
+fn drawn_by(
+  home: Apartment,
+  sides: [Side],
+  apartments: [Apartment],
+  demands: [Demand],
+  occupancy: Occupancy,
+) -> List<Kwh> {
+  var drawn = List.filled(occupancy.days.size, Kwh(0))
+  for side in sides {
+    comparisons = compare(home, apartments[side.neighbor], demands, occupancy)
+    for who, kwh in drawn_through(side.w_per_k, comparisons) { drawn[who] += kwh }
+  }
+
+  drawn
 }
 
 fn compare(
@@ -136,4 +187,13 @@ fn drawn_through(wall: Conductance, comparisons: [Comparison]) -> List<Kwh> {
       else panic("the ranges of conductances and temperatures keep this within 128 bits")
     Kwh.units(Int(watt_hours))
   })
+}
+
+// No heat that was metered or saved is lost or made up, and each part keeps the sign of the whole.
+pub spec fn has_all_heat(usages: [Usage], metered: Int, sheltered: Kwh) -> Bool {
+  usages.sum(own => own.metered.units) == metered
+    and usages.sum(own => own.sheltered.units) == sheltered.units
+    and every own in usages {
+      own.metered >= 0 and min(sheltered, 0) <= own.sheltered <= max(sheltered, 0)
+    }
 }
