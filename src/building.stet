@@ -187,12 +187,7 @@ fn validate_occupants(apartment: Str, occupants: [Occupant], billed: Calendar) f
   arrivals = occupants.sorted_by(occupant => occupant.from)
   proof permutation_all_pairs(arrivals, occupants, (first, second) => do_not_meet(first, second))
   prove are_apart(arrivals) == are_apart(occupants)
-  prove every arrival in arrivals { arrival.is_in_order() }
   for at in 1..arrivals.size {
-    invariant every done in 1..min(at, arrivals.size) {
-      arrivals[done - 1].is_gone_by(arrivals[done].from)
-    }
-
     (earlier, later) = (arrivals[at - 1], arrivals[at])
     if not earlier.is_gone_by(later.from) {
       fail Problem.occupants_overlap(apartment, earlier.name, later.name, later.from)

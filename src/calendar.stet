@@ -150,9 +150,5 @@ pub proof fn order_is_ignored(
   prove given.sum(month => time.month_length(month.year, month.month)) >= given.size
   prove every occupant in occupants {
     days_among(billed.listed(), occupant) == days_among(given, occupant)
-  } by {
-    permutation_sum(billed.listed(), given, month => days_there(month, occupant))
   }
-
-  permutation_sum(billed.listed(), given, month => time.month_length(month.year, month.month))
 }

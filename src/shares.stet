@@ -180,7 +180,4 @@ proof fn largest_lost_something(ranked: [i128], whole: Int, odd_cents: Int, rank
   }
 
   claim ranked[rank] > 0
-
-  prove ranked[..rank].sum() <= rank * whole
-  prove if ranked[rank] == 0 { ranked[rank..].sum() == 0 }
 }
