@@ -40,33 +40,7 @@ pub fn split_wide(total: Money, weights: [i128]) -> List<Money> {
   order = List.filled_by(weights.size, at => at).sorted_by(at => -lost[at])
   odd_cents = total.units - cents.sum()
   spec floors = cents
-  prove every at, weight in weights {
-    floors[at] * whole + lost[at] == total.units * weight
-      and 0 <= lost[at] < whole
-      and floors[at] >= 0
-  }
-
-  proof losses_add_up(floors, lost, weights, total.units, whole)
-  prove lost.sum() == odd_cents * whole
-  prove is_permutation(order, range_list(0, weights.size))
-  prove every rank, at in order {
-    0 <= at < weights.size and every earlier in 0..rank { order[earlier] != at }
-  }
-
-  prove every rank, at in order {
-    every earlier in 0..rank { lost[order[earlier]] >= lost[at] }
-  }
-
-  spec ranked = order.map(at => lost[at])
-  prove ranked.sum() == lost.sum() by {
-    permutation_sum(order, range_list(0, weights.size), at => lost[at])
-  }
-
-  prove every rank, at in order {
-    if rank < odd_cents { lost[at] > 0 }
-  } by {
-    if rank < odd_cents { largest_lost_something(ranked, whole, odd_cents, rank) }
-  }
+  proof odd_cents_are_owed(floors, lost, order, weights, total.units)
 
   for rank, at in order[..odd_cents] {
     invariant cents.size == floors.size and cents.sum() == floors.sum() + rank
@@ -159,6 +133,49 @@ proof fn sides_are_scaled(shares: [Int], ups: [Int], downs: [Int], amounts: [Int
   }
 
   claim is_scaled(shares, amounts, total)
+}
+
+// The odd cents go to different shares, each of which lost something by being rounded down.
+proof fn odd_cents_are_owed(
+  floors: [Int],
+  lost: [i128],
+  order: [Int],
+  weights: [i128],
+  total: Int,
+) {
+  spec whole = weights.sum()
+  spec odd_cents = total - floors.sum()
+
+  require floors.size == weights.size, lost.size == weights.size
+  require every at, weight in weights {
+    floors[at] * whole + lost[at] == total * weight and 0 <= lost[at] < whole
+  }
+
+  require is_permutation(order, range_list(0, weights.size))
+  require every rank, at in order {
+    0 <= at < weights.size and every earlier in 0..rank { lost[order[earlier]] >= lost[at] }
+  }
+
+  claim every rank, at in order {
+    every earlier in 0..rank { order[earlier] != at }
+  }
+
+  claim every rank, at in order {
+    if rank < odd_cents { lost[at] > 0 }
+  }
+
+  losses_add_up(floors, lost, weights, total, whole)
+  prove lost.sum() == odd_cents * whole
+  ranked = order.map(at => lost[at])
+  prove ranked.sum() == lost.sum() by {
+    permutation_sum(order, range_list(0, weights.size), at => lost[at])
+  }
+
+  prove every rank, at in order {
+    if rank < odd_cents { lost[at] > 0 }
+  } by {
+    if rank < odd_cents { largest_lost_something(ranked, whole, odd_cents, rank) }
+  }
 }
 
 proof fn losses_add_up(floors: [Int], lost: [i128], weights: [i128], total: Int, whole: Int) {
