@@ -28,6 +28,25 @@ test "a wall's mean difference stands in for a gap, and an exposed apartment kee
   expect occupants.map(each => each.sheltered_kwh) == [-320.165, -157.963]
 }
 
+// NOTES.md asks the owner about this.
+test "the mean that stands in for a tenant's gap includes the months when it stood empty" {
+  building = Building {
+    ..samples.pair(),
+    months: [month("2025-12", 0), month("2026-01", 0), month("2026-03", 0)],
+    apartments: [
+      Apartment { ..samples.apartment("A", [200, 200, 200]), indoor_c: [20, 20, 20] },
+      Apartment {
+        ..samples.apartment("B", [200, 200, 0]),
+        indoor_c: [20, none, 16],
+        occupants: [occupant("X", "2025-12-01", "2026-01-31")],
+      },
+    ],
+    walls: [wall("A", "B", 50)],
+  }
+
+  expect occupants_of(building, 1).map(each => each.drawn_kwh) == [74.400, 148.800]
+}
+
 // B's April is split in half.
 fn halves() -> Building {
   var building = samples.pair()
