@@ -1,7 +1,14 @@
 # Notes
 
 ## Open questions for the owner
-None.
+Each says what the program does until the owners say otherwise.
+
+1. **Should the months when it stood empty count toward a tenant's missing temperature?** They do, since a
+   gap takes the wall's usual mean difference. Say a tenant is as warm as their neighbor in December, has no
+   reading for January, and leaves it empty and 4 degrees colder in March. Through 50 W/K, they're billed
+   for 74.400 kWh in January, on the strength of March alone. Rule 4 holds for apartments, but wouldn't if
+   it were read as an occupant's. The other choice is the mean over the tenant's own days, and then the
+   occupants' heat would no longer add up to the apartment's. Entering an agreed temperature avoids it.
 
 ## Rules that must always hold
 1. Our shares add up to the bill, to the cent.
@@ -72,3 +79,7 @@ These are the program's own choices:
 - A cap that's a percentage is rounded down to the cent.
 - The allowance for exposure assumes the comfort temperature, whatever a household really kept. The
   cap applies to it and the neighbors' amount together.
+- An occupant with no `to` is staying, as if it were null. `"occupants": null` is the same as no field.
+- Of several pairs of occupants who share a date, the message names the one that starts sharing first,
+  and that date.
+- The report doesn't point out an occupant who's over the cap. Their `uncapped` is in the JSON.
