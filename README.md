@@ -23,7 +23,7 @@ applied. The command exits with 1 for a mistake in the building, 2 for a wrong o
 file, and 3 if its output was lost.
 
 ## The input
-Start from [example/building.json](example/building.json). Every field is required.
+Start from [example/building.json](example/building.json). Every field is required, except `occupants`.
 
 | Field | Meaning |
 |-|-|
@@ -37,6 +37,7 @@ Start from [example/building.json](example/building.json). Every field is requir
 | `months` | Each `month`, with its mean `outdoor_c`. |
 | `apartments` | Each `name` and `area_m2`, and `outside_w_per_k` for all its outside surfaces together. |
 | | `heat_kwh` used and mean `indoor_c`, with an entry for each month and `null` for a gap. |
+| | `occupants`, to split its share among [those who moved in and out](#occupants-who-move-in-and-out). |
 | `walls` | Each shared wall, floor or ceiling: the two names it's `between`, and its `w_per_k`. |
 | | List each once. If two apartments share several, name the pair in one order, or it's refused. |
 
@@ -63,6 +64,45 @@ at most a million, a temperature within ±100 °C, and all walls together at mos
    cut back to the cap. If charges and credits then differ, the larger side shrinks in proportion.
 
 [NOTES.md](NOTES.md) has the finer rules, and any question that's still open.
+
+## Occupants who move in and out
+To split an apartment's share among its tenants, list them. That changes no apartment's figures. Add this
+to 1 East in the example:
+
+```json
+"occupants": [
+  {"name": "Lease 2", "from": "2023-04-01", "to": "2025-12-15", "paid": 120.00},
+  {"name": "Lease 3", "from": "2026-01-10", "to": null, "paid": 130.00}
+],
+```
+
+The report then has this table after its first one, and the JSON has more figures in each household's
+`occupants`. A negative balance is a refund.
+
+    Apartment  Occupant  Days  Metered share  Adjustment  Final share    Paid  Balance
+    1 East     Lease 2     45         107.19       -6.29       100.90  120.00   -19.10
+    1 East     Lease 3     50         143.34      -11.64       131.70  130.00    +1.70
+    1 East     (vacant)    25          70.96       -5.24        65.72    0.00   +65.72
+
+Both dates are included, and `to` is `null` for someone who's staying. `paid` is their advance payments,
+and has the bill's range. Names may repeat. Only days in the bill's months count, and each occupant needs
+at least one. No two may share a date. The days that nobody covers make one more occupant, the *vacancy*,
+whose name in the JSON is `null`. So an empty list means vacant throughout.
+
+- **Heat.** Each month's reading or estimate goes by their days in that month. Each wall is worked out as
+  in step 3, over their days, with the wall's mean difference standing in for a gap. The heat saved by
+  shelter goes by the degree-hours of their days.
+- **The metered share.** The area part goes by days, and the meter's part by their metered kWh, or by days
+  if that's all zero.
+- **With no cap,** the apartment would pay its meter's part plus its `uncapped` for heat. That goes by the
+  heat that each had: their metered kWh, plus the agreed percentages of their kWh from neighbors and saved
+  by shelter, and at least zero. It goes by days if all are zero, or if the building metered no heat. That
+  amount, less their meter's part, is their `uncapped`.
+- **The cap.** Each `uncapped` is cut back to the apartment's cap. If they then add up to more than the
+  apartment's adjustment, the charges shrink in proportion to match, and if to less, the credits do. So
+  when one occupant is over the cap, the others' amounts can move too.
+
+**A month's heat is spread evenly over its days, so a move in mid-month is approximate.**
 
 ## Before you send the bills
 Look for poorly read meters and sensors. The report has a note for each, before that household's others,
@@ -138,21 +178,34 @@ These are proved of every statement that `divide` returns.
 - No more is cut than step 5 says. After each of its two cuts, the smaller side, charges or credits, is
   kept whole, and the other shrinks in proportion, each to within a cent.
 
+**Occupants**
+- An apartment that's split lists its occupants in the order given, each with their days in the bill's
+  months, and then the vacancy, if any days are left. Any other apartment lists nobody.
+- Their final shares add up to the apartment's, to the cent. So do their area parts, metered shares,
+  `uncapped` amounts and adjustments, and to the watt-hour their metered heat and heat saved by shelter.
+- Each pays at least their area part, and has an adjustment within the apartment's cap, between zero and
+  their own `uncapped`.
+- Each split of their money is the one described above, to within a cent, given the days and the heat on
+  the statement. How much of the heat each of them had is only tested.
+- A final share is the metered share plus the adjustment, and a balance is that less what they paid.
+
 It's also proved that a building whose parts don't fit together, such as one with a repeated name, a
-wall to nowhere or a wall that's listed from both sides, gets no statement, and that no other is refused
-if its meters were read in every heating month.
+wall to nowhere, a wall that's listed from both sides or two occupants who share a date, gets no
+statement, and that no other is refused if its meters were read in every heating month.
 
 **Only tested:**
 - The size of the heat saved by shelter, who gets an odd cent, which way a half is rounded, when a gap
-  can't be estimated, and the reason given for a refusal, with the wall that it names. Worked examples cover
-  these, and whole statements have to equal a separate, exact model's, on generated buildings of up to
-  40 apartments and 30 months. A second model, which doesn't round, is compared on buildings of four
-  apartments, where an adjustment may differ from it by 12 cents.
+  can't be estimated, and the reason given for a refusal, with the wall or the occupants that it names.
+  Worked examples cover these, and whole statements have to equal a separate, exact model's, on generated
+  buildings of up to 40 apartments and 30 months. A second model, which doesn't round, is compared on
+  buildings of four apartments, where an adjustment may differ from it by 12 cents.
+- Each occupant's heat, which the exact model works out from who was there on each date, and that listing
+  occupants changes no apartment's figures, on generated buildings with and without them.
 - Reading and writing JSON, the printed report and the exit codes. On generated buildings, the report
-  has to show each household's and wall's figures, every estimate and every poorly read meter or sensor,
-  and to spell a name in its notes as in its tables. Scripts run this page's examples, and call the
-  library from another project.
+  has to show each household's, occupant's and wall's figures, every estimate and every poorly read meter
+  or sensor, and to spell a name in its notes as in its tables. Scripts run this page's examples, and call
+  the library from another project.
 
 **Checked at run time:** the ranges, as the input is read, and overflow. The proofs don't rule out a
 panic. A test runs the largest numbers over 120,000 months, and another runs 10,000 apartments over ten
-years, which takes well under a second.
+years, which takes well under a second. Both are run again with occupants, up to 100,000 in an apartment.

@@ -11,6 +11,13 @@ test -s shown
 "$PROGRAM" "$building" > report
 head -n "$(wc -l < shown)" report | diff shown -
 
+# With the occupants that are shown added to 1 East, the report's second table is the one shown.
+sed -n '/^```json$/,/^```$/p' "$project/README.md" | grep -v '^```' > occupants
+sed '/"name": "1 East"/r occupants' "$building" | "$PROGRAM" > report
+sed -n '/^    Apartment  Occupant/,/^$/p' "$project/README.md" | sed 's/^    //' > shown
+test -s shown
+sed -n '/^Total/,$p' report | tail -n +3 | head -n "$(wc -l < shown)" | diff shown -
+
 # The library example runs in a project of its own.
 stet new caller tool empty > /dev/null
 cd caller
