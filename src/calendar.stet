@@ -147,7 +147,6 @@ pub proof fn order_is_ignored(
   claim if months.size > 0 { days.size > 0 }
 
   given = months.map(entry => entry.month)
-  prove given.sum(month => time.month_length(month.year, month.month)) >= given.size
   prove every occupant in occupants {
     days_among(billed.listed(), occupant) == days_among(given, occupant)
   }

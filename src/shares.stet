@@ -165,11 +165,8 @@ proof fn odd_cents_are_owed(
   }
 
   losses_add_up(floors, lost, weights, total, whole)
-  prove lost.sum() == odd_cents * whole
   ranked = order.map(at => lost[at])
-  prove ranked.sum() == lost.sum() by {
-    permutation_sum(order, range_list(0, weights.size), at => lost[at])
-  }
+  prove ranked.sum() == lost.sum()
 
   prove every rank, at in order {
     if rank < odd_cents { lost[at] > 0 }
