@@ -3,12 +3,11 @@
 ## Open questions for the owner
 Each says what the program does until the owners say otherwise.
 
-1. **Should the months when it stood empty count toward a tenant's missing temperature?** They do, since a
-   gap takes the wall's usual mean difference. Say a tenant is as warm as their neighbor in December, has no
-   reading for January, and leaves it empty and 4 degrees colder in March. Through 50 W/K, they're billed
-   for 74.400 kWh in January, on the strength of March alone. Rule 4 holds for apartments, but wouldn't if
-   it were read as an occupant's. The other choice is the mean over the tenant's own days, and then the
-   occupants' heat would no longer add up to the apartment's. Entering an agreed temperature avoids it.
+1. **Should the minimum outrank the cap?** It doesn't, since rules 2 and 6 must always hold, and the ticket
+   for the minimum doesn't name them. So a household can still pay less than its minimum. In the example,
+   with a minimum of 70 percent and no sensor in 1 Middle, a cap of 50.00 leaves it paying 155.01 against a
+   minimum of 162.20. A cap that's a percentage holds the minimum back most for those who heat least. Owners
+   who want the whole minimum paid need a cap that's large enough. The last section has the details.
 
 ## Rules that must always hold
 1. Our shares add up to the bill, to the cent.
@@ -30,6 +29,12 @@ Those are an apartment's rules. These are its occupants', and the vacancy counts
 10. Our final shares add up to our apartment's, to the cent, and listing us changes no apartment's figures.
 11. Each of us pays at least our own area part, and has an adjustment within the apartment's cap, between
     zero and our own `uncapped`.
+
+And these are the minimum's:
+
+12. With no minimum, no amount is changed for one.
+13. The minimum changes none of my kWh, nor my metered share, Neighbors or Exposure amount.
+14. If my share came out under my minimum, the statement says by how much, and otherwise it doesn't.
 
 ## Other rules
 The owner has settled these:
@@ -63,6 +68,14 @@ The owner has settled these:
 - An occupant's heat from neighbors is rounded once for each wall, with a half going to the even
   watt-hour. So the occupants' figures may miss the apartment's by rounding.
 - Every occupant has the apartment's whole cap, however short their stay, and even if it's a percentage.
+- A gap in a tenant's temperature takes the wall's mean difference, the months when it stood empty
+  included. So rule 4 is an apartment's, and not an occupant's.
+- The minimums are `minimum_percent` of the bill, rounded and split just as the area parts are. An occupant
+  has none of their own.
+- The minimum comes after the cap. Each share that's under it is raised to it, and the total is taken off
+  the others, in proportion to how far above theirs they are. An odd cent is taken off the one whose part
+  lost most by rounding, and in a tie, the one that's listed first.
+- A household's note on its shortfall comes after its others.
 
 These are the program's own choices:
 - A cent that can't be split goes to the share that lost most by rounding. In a tie, it goes to the
@@ -72,7 +85,8 @@ These are the program's own choices:
   estimate comes out larger than a reading may be.
 - Two apartments may share several walls, named in the same order, and each gets its own line. A wall's
   months are netted, so heat that went one way in autumn cancels heat that came back in spring.
-- If no meter recorded any heat, the whole bill goes by floor area and there are no adjustments.
+- If no meter recorded any heat, the whole bill goes by floor area and there are no adjustments, but for
+  the odd cents by which a share can miss its minimum.
 - If households drew more heat from their neighbors than was metered in all, estimates included, only
   that much is paid for, shared in proportion. The rest must have been free, such as sunshine. The heat
   saved by shelter has the same limit, separately. The report doesn't point either out.
@@ -83,3 +97,14 @@ These are the program's own choices:
 - Of several pairs of occupants who share a date, the message names the one that starts sharing first,
   and that date.
 - The report doesn't point out an occupant who's over the cap. Their `uncapped` is in the JSON.
+
+Where the minimum would break rule 2, 5 or 6, and only there, it gives way:
+- A share is raised no further than its cap allows. Its `shortfall` is still all that it was under.
+- Each adjustment is then held within its cap and between zero and its `uncapped`, and each share at or
+  above its area part. So a minimum can move shares with no shortfall on the statement, if there would be
+  one with no cap.
+- What can't be taken off one household is taken off the others, in proportion to the room that they have
+  left above their minimums. If that isn't enough, the raises shrink in proportion. If charges and credits
+  still differ, the larger side shrinks in proportion.
+- Only that last step can leave a share further under its minimum than it came out. The report then has a
+  note of how far under it's left, before any on its shortfall.
