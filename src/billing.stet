@@ -36,7 +36,8 @@ pub data Household is Json {
   adjustment: Money,  // The sum of the amounts above whose names begin with "for".
   final_share: Money,
   cap: Money,
-  uncapped: Money,                      // The adjustment that it would get if there were no cap.
+  uncapped: Money,  // The adjustment that it would get if there were no cap.
+  minimum_share: Money = 0,
   occupants: List<OccupantShare> = [],  // In the order given, and then any vacancy.
 }
 
@@ -302,6 +303,8 @@ pub fn divide(building: Building) -> Statement {
   area_cost = portion_of(building.bill, rules.area_percent, :half_even)
   price = Price { cost: building.bill - area_cost, metered: metered.sum() }
   area_parts = shares.split(area_cost, areas)
+  minimum_cost = portion_of(building.bill, rules.minimum_percent else 0, :half_even)
+  minimums = shares.split(minimum_cost, areas)
 
   // If no meter moved, there's still a bill to pay, and only floor area to go by.
   heat_parts = if price.metered > 0 {
@@ -343,6 +346,7 @@ pub fn divide(building: Building) -> Statement {
     final_share: area_parts[at] + heat_parts[at] + adjustments[at],
     cap: caps[at].charge,
     uncapped: uncapped[at],
+    minimum_share: minimums[at],
     occupants: subdividing.among(
       apartments[at].occupants else [],
       usages[at],

@@ -244,3 +244,13 @@ test "a poorly read meter's readings count for no more than anyone else's" (seed
     }
   }
 }
+
+test "the minimums are rounded and split just as the area parts are" (sketch: sketches.Sketch) {
+  var building = sketch.building()
+  building.rules.minimum_percent = building.rules.area_percent
+  homes = divide(building).households catch :nothing_to_estimate_from(_) | :estimate_too_large(_) {
+    return
+  }
+
+  expect homes.map(home => home.minimum_share) == homes.map(home => home.area_part)
+}

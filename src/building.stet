@@ -14,7 +14,7 @@ pub data Building is Json {
   walls: List<Wall>,
 }
 
-// What the owners agreed. Nothing here has a default, since each choice moves money.
+// What the owners agreed. Each choice moves money, so none is made for them.
 pub data Rules is Json {
   area_percent: Portion,         // This much of the bill goes by floor area, and the rest by heat.
   comfort_c: Temperature,        // The indoor temperature that estimates and allowances assume.
@@ -22,6 +22,8 @@ pub data Rules is Json {
   neighbor_percent: Portion,     // This much of the heat through shared walls is paid for.
   exposure_percent: Portion,     // This much of an exposed apartment's extra loss is made good.
   cap: Cap,
+  // This much of the bill, split by floor area, gives each household's minimum.
+  minimum_percent: Portion? = none,
 } where heating_below_c <= comfort_c, "heating_below_c can't be above comfort_c"
 
 // The largest adjustment, up or down, that a household may get.

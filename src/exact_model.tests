@@ -179,6 +179,8 @@ fn statement_of(building: Building) -> Statement {
   area_cost = rounded(i128(building.bill.units) * rules.area_percent.units, 100_00)
   heat_cost = building.bill.units - area_cost
   by_area = apportioned(area_cost, areas)
+  minimum_cost = rounded(i128(building.bill.units) * (rules.minimum_percent else 0).units, 100_00)
+  minimums = apportioned(minimum_cost, areas)
   by_heat = apportioned(heat_cost, if metered.sum() == 0 { areas } else { metered })
   neighbors = priced(drawn, rules.neighbor_percent.units, heat_cost, metered.sum())
   exposure = priced(saved, rules.exposure_percent.units, heat_cost, metered.sum())
@@ -210,6 +212,7 @@ fn statement_of(building: Building) -> Statement {
     final_share: Money.units(by_area[at] + by_heat[at] + adjustments[at]),
     cap: Money.units(caps[at]),
     uncapped: Money.units(uncapped[at]),
+    minimum_share: Money.units(minimums[at]),
   })
 
   for at, home in homes {

@@ -201,3 +201,48 @@ test "an empty list of occupants is a vacancy, and null is like no list" with sc
     expect run_with_top("null") == run_on(samples.example())
   })
 }
+
+// Runs the command on the example, with this as its minimum_percent.
+fn run_with_minimum(percent: Str, options: Str = "") -> CommandResult {
+  cap = `"cap":`
+  source = json.encode(samples.example()).replace(cap, `"minimum_percent": ` + "{percent}, {cap}")
+  run_command(options, input: source)
+}
+
+// Returns one field of every household, as the JSON has it.
+fn column(printed: Str, field: Str) -> List<Text> {
+  printed.lines()
+    .filter_map(line => line.trim().strip_prefix("\"{field}\": "))
+    .map(value => "{value.trim_suffix(",")}")
+}
+
+test "a minimum that nobody is under is in the JSON, and leaves the report as it is"
+    with scenarios {
+  with_tool(() => {
+    expect column(run_with_minimum("70", "--json").stdout, "minimum_share")
+      == ["207.83", "162.20", "207.83", "304.14"]
+    expect run_with_minimum("70") == run_on(samples.example())
+  })
+}
+
+test "a minimum of 0 or null is like none" with scenarios {
+  with_tool(() => {
+    printed = run_on(samples.example(), "--json").stdout
+    expect column(printed, "final_share") == ["312.09", "181.27", "298.32", "468.32"]
+    expect column(printed, "minimum_share") == ["0.00", "0.00", "0.00", "0.00"]
+    expect run_with_minimum(each("0", "null"), "--json") == CommandResult { stdout: printed }
+  })
+}
+
+test "a minimum that isn't a percentage is refused, and the message names the field"
+    with scenarios {
+  with_tool(() => {
+    field = `shared-walls: "rules.minimum_percent"`
+    expect run_with_minimum(each("100.01", "-1"))
+      == CommandResult { exit_code: 1, stderr: "{field}: must be 0 to 100\n" }
+    expect run_with_minimum("70.001") == CommandResult {
+      exit_code: 1,
+      stderr: "{field}: must have at most 2 digits after the point\n",
+    }
+  })
+}
