@@ -5,7 +5,7 @@ Each says what the program does until the owners say otherwise.
 
 1. **Should the minimum outrank the cap?** It doesn't, since rules 2 and 6 must always hold, and the ticket
    for the minimum doesn't name them. So a household can still pay less than its minimum. In the example,
-   with a minimum of 70 percent and no sensor in 1 Middle, a cap of 50.00 leaves it paying 155.01 against a
+   with a minimum of 70 percent and no sensor in 1 Middle, a cap of 50.00 leaves it paying 119.52 against a
    minimum of 162.20. A cap that's a percentage holds the minimum back most for those who heat least. Owners
    who want the whole minimum paid need a cap that's large enough. The last section has the details.
 

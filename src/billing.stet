@@ -6,6 +6,7 @@ import ./calendar
 import ./capping { Limit }
 import ./exposure
 import ./meters
+import ./minimum
 import ./pricing { Price }
 import ./season
 import ./shares { is_share }
@@ -38,6 +39,7 @@ pub data Household is Json {
   cap: Money,
   uncapped: Money,  // The adjustment that it would get if there were no cap.
   minimum_share: Money = 0,
+  shortfall: Money = 0,                 // How far under its minimum it was before being raised.
   occupants: List<OccupantShare> = [],  // In the order given, and then any vacancy.
 }
 
@@ -317,16 +319,27 @@ pub fn divide(building: Building) -> Statement {
   for_exposure = price.charges_for(sheltered, rules.exposure_percent)
   wanted = List.filled_by(apartments.size, at => for_neighbors[at] + for_exposure[at])
 
+  needs = List.filled_by(apartments.size, at => minimums[at] - area_parts[at] - heat_parts[at])
+
   // A credit stops at what the household paid for heat, so that it still pays its area's part. This
   // is settled before the cap, or capping one charge would leave more for the others to pay.
   floors = List.filled_by(apartments.size, at => Limit {
-    charge: max(wanted[at], 0),
+    charge: max(max(wanted[at], needs[at]), 0),
     credit: heat_parts[at],
   })
 
-  uncapped = capping.apply(wanted, floors)
+  floored = capping.apply(wanted, floors)
   caps = List.filled_by(apartments.size, at => cap_on(rules.cap, area_parts[at] + heat_parts[at]))
-  adjustments = capping.apply(uncapped, caps)
+  capped = capping.apply(floored, caps)
+
+  // The minimum comes last, but it can't undo those limits, or make the cap cost anyone more.
+  uncapped = minimum.apply(floored, needs, floors)
+  bounds = List.filled_by(apartments.size, at => Limit {
+    charge: uncapped[at].clamp(0, caps[at].charge),
+    credit: (-uncapped[at]).clamp(0, caps[at].credit),
+  })
+
+  adjustments = minimum.apply(capped, needs, bounds)
   usages = usage.by_apartment(building, demands, readings, sheltered)
 
   households = List.filled_by(apartments.size, at => Household {
@@ -347,6 +360,7 @@ pub fn divide(building: Building) -> Statement {
     cap: caps[at].charge,
     uncapped: uncapped[at],
     minimum_share: minimums[at],
+    shortfall: max(needs[at] - capped[at], 0),
     occupants: subdividing.among(
       apartments[at].occupants else [],
       usages[at],

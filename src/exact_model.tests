@@ -152,6 +152,32 @@ fn priced(heat: [Int], percent: Int, cost: Int, metered: Int) -> List<Int> {
   scaled(heat, rounded(i128(cost) * paid_for * percent, i128(metered) * 100_00))
 }
 
+// A household's share before the minimum, and the least and the most that the other rules allow.
+data Payer { metered: Int, share: Int, minimum: Int, least: Int, most: Int }
+
+// Raises the shares to the minimums, and takes the total off those above them.
+fn raised_to(minimums: [Int], shares: [Int]) -> List<Int> {
+  under = List.filled_by(shares.size, at => max(minimums[at] - shares[at], 0))
+  above = List.filled_by(shares.size, at => max(shares[at] - minimums[at], 0))
+  taken = apportioned(under.sum(), above)
+  List.filled_by(shares.size, at => shares[at] + under[at] - taken[at])
+}
+
+// Returns the adjustments. They're the owners' rule's, unless that would break another.
+fn with_minimum(payers: [Payer]) -> List<Int> {
+  plain = raised_to(payers.map(payer => payer.minimum), payers.map(payer => payer.share))
+  is_allowed = every at, payer in payers { payer.least <= plain[at] <= payer.most }
+  shares = if is_allowed { plain } else { given_way(payers) }
+  matched(List.filled_by(payers.size, at => shares[at] - payers[at].metered))
+}
+
+fn given_way(payers: [Payer]) -> List<Int> {
+  var shares =
+    raised_to(payers.map(payer => min(payer.minimum, payer.most)), payers.map(payer => payer.share))
+  for at, payer in payers { shares[at] = min(max(shares[at], payer.least), payer.most) }
+  shares
+}
+
 fn statement_of(building: Building) -> Statement {
   (rules, homes) = (building.rules, building.apartments)
   transfers = building.walls.map(wall => transfer(building, wall))
@@ -190,10 +216,26 @@ fn statement_of(building: Building) -> Statement {
     :percent_of_metered_share(percent) => (by_area[at] + by_heat[at]) * percent.units / 100_00
   })
 
-  uncapped =
+  floored =
     matched(List.filled_by(homes.size, at => max(neighbors[at] + exposure[at], -by_heat[at])))
-  adjustments =
-    matched(List.filled_by(homes.size, at => max(min(uncapped[at], caps[at]), -caps[at])))
+  capped = matched(List.filled_by(homes.size, at => max(min(floored[at], caps[at]), -caps[at])))
+
+  by_meter = List.filled_by(homes.size, at => by_area[at] + by_heat[at])
+  uncapped = with_minimum(List.filled_by(homes.size, at => Payer {
+    metered: by_meter[at],
+    share: by_meter[at] + floored[at],
+    minimum: minimums[at],
+    least: by_area[at],
+    most: building.bill.units,
+  }))
+
+  adjustments = with_minimum(List.filled_by(homes.size, at => Payer {
+    metered: by_meter[at],
+    share: by_meter[at] + capped[at],
+    minimum: minimums[at],
+    least: by_meter[at] + max(min(uncapped[at], 0), -caps[at]),
+    most: by_meter[at] + min(max(uncapped[at], 0), caps[at]),
+  }))
 
   var households = List.filled_by(homes.size, at => Household {
     name: homes[at].name,
@@ -213,6 +255,7 @@ fn statement_of(building: Building) -> Statement {
     cap: Money.units(caps[at]),
     uncapped: Money.units(uncapped[at]),
     minimum_share: Money.units(minimums[at]),
+    shortfall: Money.units(max(minimums[at] - by_meter[at] - capped[at], 0)),
   })
 
   for at, home in homes {

@@ -225,11 +225,19 @@ test "a minimum that nobody is under is in the JSON, and leaves the report as it
   })
 }
 
+test "--json has each household's shortfall" with scenarios {
+  with_tool(() => {
+    expect column(run_with_minimum("80", "--json").stdout, "shortfall")
+      == ["0.00", "4.11", "0.00", "0.00"]
+  })
+}
+
 test "a minimum of 0 or null is like none" with scenarios {
   with_tool(() => {
     printed = run_on(samples.example(), "--json").stdout
     expect column(printed, "final_share") == ["312.09", "181.27", "298.32", "468.32"]
     expect column(printed, "minimum_share") == ["0.00", "0.00", "0.00", "0.00"]
+    expect column(printed, "shortfall") == ["0.00", "0.00", "0.00", "0.00"]
     expect run_with_minimum(each("0", "null"), "--json") == CommandResult { stdout: printed }
   })
 }

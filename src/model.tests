@@ -203,7 +203,8 @@ fn expect_model(building: Building) {
     return
   }
 
-  statement = billing.divide(building)
+  no_minimum = Rules { ..building.rules, minimum_percent: none }
+  statement = billing.divide(Building { ..building, rules: no_minimum })
   expect statement.households.sum(household => household.drawn_kwh) == 0
   (shares, adjustments) = money(building, statement)
 
@@ -217,6 +218,32 @@ fn expect_model(building: Building) {
     expect is_near(household.sheltered_kwh, sheltered(building, home), 3)
     expect is_near(household.metered_share, shares[at], 3)
     expect is_near(household.adjustment, adjustments[at], 12)
+  }
+
+  expect_minimum(building, statement)
+}
+
+// Starts from the statement with no minimum. What the cap does to a minimum is left to the exact
+// model.
+fn expect_minimum(building: Building, before: Statement) {
+  households = billing.divide(building).households
+  minimum_cost = F64(building.bill) * F64(building.rules.minimum_percent else 0) / 100.0
+  over = List.filled_by(4, at => {
+    F64(
+      before.households[at].metered_share
+        + before.households[at].uncapped
+        - households[at].minimum_share
+    )
+  })
+
+  (under, above) = (over.sum(gap => max(-gap, 0.0)), over.sum(gap => max(gap, 0.0)))
+  for at, household in households {
+    minimum = minimum_cost * area_fraction(building, building.apartments[at])
+    expect is_near(household.minimum_share, minimum, 2)
+
+    // Besides rounding, each of the others' area parts can hold back an odd cent.
+    change = if over[at] > 0.0 { -under * over[at] / above } else { -over[at] }
+    expect is_near(household.uncapped, F64(before.households[at].uncapped) + change, 5)
   }
 }
 
@@ -253,5 +280,6 @@ test "an ordinary building is divided as the model says" (seed: u64, is_percent:
     building.walls.push(samples.wall("{at}", "{(at + 1) % 4}", Conductance(rng.below(60))))
   }
 
+  building.rules.minimum_percent = Portion(rng.below(101))
   expect_model(building)
 }

@@ -79,3 +79,11 @@ pub fn example_with_leases() -> Building {
   ]
   leased
 }
+
+// The example with a minimum of 70 percent, where 1 Middle has no sensor.
+pub fn example_with_minimum() -> Building {
+  var unmeasured = example()
+  unmeasured.rules.minimum_percent = 70
+  unmeasured.apartments[1].indoor_c = [none, none, none, none]
+  unmeasured
+}

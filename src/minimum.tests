@@ -1,0 +1,96 @@
+import ./billing { Household }
+import ./building { Apartment, Building, Rules }
+import ./samples
+import ./units { MonthlyHeat, Portion }
+
+fn homes_of(building: Building) -> List<Household> { billing.divide(building).households }
+
+fn final_shares(building: Building) -> List<Money> {
+  homes_of(building).map(home => home.final_share)
+}
+
+fn shortfalls(building: Building) -> List<Money> { homes_of(building).map(home => home.shortfall) }
+
+test "a household with no heating and no sensor is raised to its minimum" {
+  var building = samples.example_with_minimum()
+  homes = homes_of(building)
+  expect homes.map(home => home.minimum_share) == [207.83, 162.20, 207.83, 304.14]
+  expect homes.map(home => home.shortfall) == [0, 57.19, 0, 0]
+  expect homes.map(home => home.final_share) == [323.93, 162.20, 308.17, 465.70]
+  expect homes.map(home => home.for_limits) == [-17.57, 57.19, -15.18, -24.44]
+  expect homes[2].adjustment == -13.32
+  expect homes.all(home => home.uncapped == home.adjustment)
+
+  building.rules.minimum_percent = none
+  expect final_shares(building) == [341.50, 105.01, 323.35, 490.14]
+  expect homes_of(building)[2].adjustment == 1.86
+}
+
+test "occupants divide a raised share as they would any other" {
+  var building = samples.example_with_minimum()
+  building.apartments[1].occupants = [samples.occupant("Lease 7", "2025-11-01", "2025-12-31", 50)]
+  expect final_shares(building) == [323.93, 162.20, 308.17, 465.70]
+
+  occupants = homes_of(building)[1].occupants
+  expect occupants.map(each => each.final_share) == [78.56, 83.64]
+  expect (occupants[0].adjustment, occupants[0].balance) == (43.22, 28.56)
+}
+
+test "what a household pays for its neighbors' heat counts toward its minimum" {
+  var building = samples.example()
+  building.rules.minimum_percent = 70
+  expect shortfalls(building) == [0, 0, 0, 0]
+  expect final_shares(building) == [312.09, 181.27, 298.32, 468.32]
+
+  building.rules.minimum_percent = 80
+  expect shortfalls(building) == [0, 4.11, 0, 0]
+  expect final_shares(building) == [310.89, 185.38, 297.35, 466.38]
+}
+
+// Four equal apartments that share no walls, and a bill of 400.00 that all goes by the meters.
+fn four_using(kwh: [MonthlyHeat], minimum_percent: Portion = 50) -> Building {
+  Building {
+    bill: 400,
+    rules: Rules { ..samples.rules(), area_percent: 0, cap: :amount(400), minimum_percent },
+    months: [samples.month("2026-01", 0)],
+    apartments: List.filled_by(4, at => Apartment {
+      ..samples.apartment(["A", "B", "C", "D"][at], [kwh[at]]),
+      outside_w_per_k: 20,
+      indoor_c: [20],
+    }),
+    walls: [],
+  }
+}
+
+test "the total raised is taken off in proportion to how far above their minimums the others are" {
+  building = four_using([0, 40, 110, 250])
+  expect homes_of(building).map(home => home.minimum_share) == [50, 50, 50, 50]
+  expect shortfalls(building) == [50, 10, 0, 0]
+  expect final_shares(building) == [50, 50, 96.15, 203.85]
+}
+
+test "at 100 percent, everyone pays just their minimum" {
+  expect final_shares(four_using([0, 40, 110, 250], 100)) == [100, 100, 100, 100]
+  expect final_shares(four_using([100, 100, 100, 100], 100)) == [100, 100, 100, 100]
+}
+
+test "a household that's just at its minimum has no shortfall, and nothing is taken off it" {
+  building = four_using([20, 50, 130, 200])
+  expect shortfalls(building) == [30, 0, 0, 0]
+  expect final_shares(building) == [50, 50, 119.57, 180.43]
+}
+
+test "an odd cent is taken off the first of equal households" {
+  expect final_shares(four_using([40, 120, 120, 120])) == [50, 116.66, 116.67, 116.67]
+}
+
+test "a share is raised no further than the cap, and only that much is taken off the others" {
+  var building = samples.example_with_minimum()
+  building.rules.cap = :amount(50)
+  homes = homes_of(building)
+  expect (homes[1].shortfall, homes[1].uncapped, homes[1].adjustment) == (57.19, 92.68, 50)
+  expect final_shares(building) == [337.04, 119.52, 319.50, 483.94]
+
+  building.rules.cap = :amount(0)
+  expect homes_of(building).all(home => home.adjustment == 0)
+}
