@@ -175,6 +175,19 @@ fn given_way(payers: [Payer]) -> List<Int> {
   var shares =
     raised_to(payers.map(payer => min(payer.minimum, payer.most)), payers.map(payer => payer.share))
   for at, payer in payers { shares[at] = min(max(shares[at], payer.least), payer.most) }
+
+  // First the households above their minimums give what they can, and then those who were raised.
+  for is_last_resort in [false, true] {
+    room = List.filled_by(payers.size, at => {
+      payer = payers[at]
+      kept = if is_last_resort { min(payer.share, payer.minimum) } else { payer.minimum }
+      max(shares[at] - max(kept, payer.least), 0)
+    })
+
+    too_much = max(shares.sum() - payers.sum(payer => payer.metered), 0)
+    for at, cents in apportioned(min(too_much, room.sum()), room) { shares[at] -= cents }
+  }
+
   shares
 }
 

@@ -9,7 +9,15 @@ pub fn apply(adjustments: [Money], needs: [Money], limits: [Limit]) -> List<Mone
   require needs.size == adjustments.size, limits.size == adjustments.size
 
   targets = List.filled_by(needs.size, at => min(needs[at], limits[at].charge))
-  capping.apply(raise(adjustments, targets), limits)
+  raised = raise(adjustments, targets)
+  held = List.filled_by(needs.size, at => raised[at].clamp(-limits[at].credit, limits[at].charge))
+
+  // What a limit kept from being taken off one household is taken off the others, down to their
+  // minimums. If that's too little, the raises shrink, before anyone else goes under a minimum.
+  at_minimum = List.filled_by(needs.size, at => max(targets[at], -limits[at].credit))
+  unraised =
+    List.filled_by(needs.size, at => max(min(targets[at], adjustments[at]), -limits[at].credit))
+  capping.apply(take_off(take_off(held, at_minimum), unraised), limits)
 }
 
 // Raises each adjustment to its need, and takes the total off those that are above theirs.

@@ -1,7 +1,7 @@
 import ./billing { Household }
 import ./building { Apartment, Building, Rules }
 import ./samples
-import ./units { MonthlyHeat, Portion }
+import ./units { Amount, MonthlyHeat, Portion }
 
 fn homes_of(building: Building) -> List<Household> { billing.divide(building).households }
 
@@ -93,4 +93,63 @@ test "a share is raised no further than the cap, and only that much is taken off
 
   building.rules.cap = :amount(0)
   expect homes_of(building).all(home => home.adjustment == 0)
+}
+
+fn capped_at(cap: Amount, take building: Building) -> Building {
+  building.rules.cap = :amount(cap)
+  building
+}
+
+test "what the cap keeps from being taken off one household is taken off the others" {
+  // A and B are raised by 40.00, of which D's part would be 30.77.
+  expect final_shares(capped_at(30, four_using([0, 40, 110, 250]))) == [30, 50, 100, 220]
+}
+
+test "if nobody has room for it, the raises shrink in proportion" {
+  expect final_shares(capped_at(30, four_using([20, 35, 50, 295]))) == [40, 45, 50, 265]
+}
+
+// Makes one apartment a degree colder than another, so that it owes it for 14.880 kWh.
+fn draw_heat(edit building: Building, to: Int, from: Int) {
+  building.apartments[to].indoor_c = [19]
+  building.walls.push(
+    samples.wall(building.apartments[to].name, building.apartments[from].name, 20)
+  )
+}
+
+test "a raise shrinks before anyone else is taken under their minimum" {
+  var building = capped_at(15, four_using([0, 40, 50, 310]))
+  draw_heat(edit building, to: 1, from: 3)
+  expect shortfalls(building) == [50, 0, 0, 0]
+  expect final_shares(building) == [5, 50, 50, 295]
+}
+
+test "capping someone else doesn't turn a credit into a charge, even with no shortfall" {
+  var building = four_using([60, 90, 50, 200], 45)
+  draw_heat(edit building, to: 1, from: 2)
+  draw_heat(edit building, to: 3, from: 2)
+  building.walls[0].w_per_k = 2
+
+  // C's credit of 16.37 would leave it 11.37 short, and 2.28 of that comes off B's charge of 1.49.
+  expect homes_of(building).map(home => home.adjustment) == [-0.74, -0.79, -5, 6.53]
+
+  // This cap stops C's credit at its minimum, and would leave charges of 1.15 for B and 3.85 for D.
+  building.rules.cap = :amount(5)
+  expect shortfalls(building) == [0, 0, 0, 0]
+  expect homes_of(building).map(home => home.adjustment) == [0, 0, -3.85, 3.85]
+}
+
+test "an odd cent isn't taken off a household that pays only its area part" {
+  // Of 0.11 the small apartment gets 0.01, but of 0.10 it gets 0.02.
+  var building = four_using([0, 0, 0, 0], 90)
+  building.bill = 0.11
+  building.rules.area_percent = 100
+  building.apartments = [
+    samples.apartment("A", [1], 60),
+    samples.apartment("B", [1], 60),
+    samples.apartment("C", [1], 20),
+  ]
+  expect shortfalls(building) == [0, 0, 0.01]
+  expect final_shares(building) == [0.05, 0.05, 0.01]
+  expect homes_of(building).map(home => home.area_part) == [0.05, 0.05, 0.01]
 }
