@@ -1,7 +1,7 @@
 import ./billing { Household }
-import ./building { Apartment, Building, Rules }
-import ./samples
-import ./units { Amount, MonthlyHeat, Portion }
+import ./building { Building }
+import ./samples { draw_heat, four_using }
+import ./units { Amount }
 
 fn homes_of(building: Building) -> List<Household> { billing.divide(building).households }
 
@@ -45,21 +45,6 @@ test "what a household pays for its neighbors' heat counts toward its minimum" {
   building.rules.minimum_percent = 80
   expect shortfalls(building) == [0, 4.11, 0, 0]
   expect final_shares(building) == [310.89, 185.38, 297.35, 466.38]
-}
-
-// Four equal apartments that share no walls, and a bill of 400.00 that all goes by the meters.
-fn four_using(kwh: [MonthlyHeat], minimum_percent: Portion = 50) -> Building {
-  Building {
-    bill: 400,
-    rules: Rules { ..samples.rules(), area_percent: 0, cap: :amount(400), minimum_percent },
-    months: [samples.month("2026-01", 0)],
-    apartments: List.filled_by(4, at => Apartment {
-      ..samples.apartment(["A", "B", "C", "D"][at], [kwh[at]]),
-      outside_w_per_k: 20,
-      indoor_c: [20],
-    }),
-    walls: [],
-  }
 }
 
 test "the total raised is taken off in proportion to how far above their minimums the others are" {
@@ -107,14 +92,6 @@ test "what the cap keeps from being taken off one household is taken off the oth
 
 test "if nobody has room for it, the raises shrink in proportion" {
   expect final_shares(capped_at(30, four_using([20, 35, 50, 295]))) == [40, 45, 50, 265]
-}
-
-// Makes one apartment a degree colder than another, so that it owes it for 14.880 kWh.
-fn draw_heat(edit building: Building, to: Int, from: Int) {
-  building.apartments[to].indoor_c = [19]
-  building.walls.push(
-    samples.wall(building.apartments[to].name, building.apartments[from].name, 20)
-  )
 }
 
 test "a raise shrinks before anyone else is taken under their minimum" {

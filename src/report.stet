@@ -120,6 +120,7 @@ fn notes(statement: Statement) -> Text {
     }
 
     for note in limit_notes(household) { lines.add("{name}: {note}.\n") }
+    for note in minimum_notes(household) { lines.add("{name}: {note}.\n") }
   }
 
   if statement.households.any(household => household.for_limits != 0) {
@@ -167,6 +168,24 @@ fn limit_notes(household: Household) -> List<Text> {
   }
 
   reached
+}
+
+fn minimum_notes(household: Household) -> List<Text> {
+  var under = List<Text>()
+  left_under = household.minimum_share - household.final_share
+  if left_under > household.shortfall {
+    under.push(
+      "the limits leave its share {left_under} under the minimum of {household.minimum_share}"
+    )
+  }
+
+  if household.shortfall > 0 {
+    under.push(
+      "its share came out {household.shortfall} under the minimum of {household.minimum_share}"
+    )
+  }
+
+  under
 }
 
 fn signed<D: Decimal>(amount: D) -> Text {

@@ -291,3 +291,43 @@ test "the occupants' table has a row for each occupant, with each figure in its 
   ]))
   expect rows_under("Balance", text(statement)) == rows
 }
+
+test "a shortfall has a note, after the household's others" {
+  var building = samples.example_with_minimum()
+  expect notes(billing.divide(building)).lines() == [
+    "1 Middle: {sensor_note}",
+    "1 Middle: its share came out 57.19 under the minimum of 162.20.",
+    "1 East: no meter reading for 2026-01, estimated at 385.270 kWh.",
+    "When a limit is reached, other adjustments may shrink too, so that the bill adds up.",
+  ]
+
+  building.rules.cap = :amount(50)
+  expect notes(billing.divide(building)).lines().filter(line => line.starts_with("1 Middle")) == [
+    "1 Middle: {sensor_note}",
+    "1 Middle: an adjustment of +92.68 would exceed the cap of 50.00.",
+    "1 Middle: its share came out 57.19 under the minimum of 162.20.",
+  ]
+}
+
+test "a household that's just at its minimum has no note" {
+  expect notes(billing.divide(samples.four_using([20, 50, 130, 200]))).lines() == [
+    "A: its share came out 30.00 under the minimum of 50.00.",
+    "When a limit is reached, other adjustments may shrink too, so that the bill adds up.",
+  ]
+}
+
+// With no cap, C's minimum takes away its whole credit, so a cap can't give it one. That leaves
+// only D's 15.00 for A and B to pay.
+test "a household is told if the limits take it under its minimum" {
+  var building = samples.four_using([40, 40, 50, 270])
+  building.rules.cap = :amount(15)
+  samples.draw_heat(edit building, to: 0, from: 3)
+  samples.draw_heat(edit building, to: 1, from: 2)
+  expect notes(billing.divide(building)).lines() == [
+    "A: the limits leave its share 2.50 under the minimum of 50.00.",
+    "B: the limits leave its share 2.50 under the minimum of 50.00.",
+    "C: its share came out 14.88 under the minimum of 50.00.",
+    "D: an adjustment of -29.08 would exceed the cap of 15.00.",
+    "When a limit is reached, other adjustments may shrink too, so that the bill adds up.",
+  ]
+}

@@ -1,7 +1,7 @@
 // Small buildings for the tests to start from.
 import time { Date, YearMonth }
 import ./building { Apartment, Building, Month, Occupant, Rules, Wall }
-import ./units { Amount, Conductance, FloorArea, MonthlyHeat, Temperature }
+import ./units { Amount, Conductance, FloorArea, MonthlyHeat, Portion, Temperature }
 
 pub fn month(text: Str, outdoor_c: Temperature = 10) -> Month {
   Month { month: YearMonth.parse(text) else panic("a month"), outdoor_c }
@@ -86,4 +86,25 @@ pub fn example_with_minimum() -> Building {
   unmeasured.rules.minimum_percent = 70
   unmeasured.apartments[1].indoor_c = [none, none, none, none]
   unmeasured
+}
+
+// Four equal apartments that share no walls, and a bill of 400.00 that all goes by the meters.
+pub fn four_using(kwh: [MonthlyHeat], minimum_percent: Portion = 50) -> Building {
+  Building {
+    bill: 400,
+    rules: Rules { ..rules(), area_percent: 0, cap: :amount(400), minimum_percent },
+    months: [month("2026-01", 0)],
+    apartments: List.filled_by(4, at => Apartment {
+      ..apartment(["A", "B", "C", "D"][at], [kwh[at]]),
+      outside_w_per_k: 20,
+      indoor_c: [20],
+    }),
+    walls: [],
+  }
+}
+
+// Makes one apartment a degree colder than another, so that it owes it for 14.880 kWh.
+pub fn draw_heat(edit building: Building, to: Int, from: Int) {
+  building.apartments[to].indoor_c = [19]
+  building.walls.push(wall(building.apartments[to].name, building.apartments[from].name, 20))
 }
