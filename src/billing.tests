@@ -106,7 +106,8 @@ test "capping one household doesn't raise another's charge" {
 }
 
 // A cap only protects. Whatever it is, each household's adjustment is between zero and the one that
-// it would get with no cap, and if all of those are within the cap then it changes nothing.
+// it would get with no cap. If all of those are within the cap, both before and after any minimum,
+// then it changes nothing.
 fn expect_cap_only_shrinks(building: Building) {
   no_cap = Rules { ..building.rules, cap: :amount(1_000_000_000_000) }
   free = divide(Building { ..building, rules: no_cap }) catch :nothing_to_estimate_from(_)
@@ -116,7 +117,9 @@ fn expect_cap_only_shrinks(building: Building) {
 
   uncapped = free.households.map(home => home.adjustment)
 
-  var is_anyone_over = false
+  no_minimum = Rules { ..building.rules, minimum_percent: none }
+  var is_anyone_over = divide(Building { ..building, rules: no_minimum }).households
+    .any(home => home.uncapped.abs() > home.cap)
   households = divide(building).households
   for at, home in households {
     expect min(uncapped[at], 0) <= home.adjustment <= max(uncapped[at], 0)
@@ -133,6 +136,11 @@ test "in any building, a cap only shrinks adjustments" (sketch: sketches.Sketch)
 
 test "in an ordinary building, a cap only shrinks adjustments" (seed: u64) {
   expect_cap_only_shrinks(sketches.ordinary(seed))
+}
+
+test "with a minimum, a cap still only shrinks adjustments" (seed: u64, more: u64) {
+  expect_cap_only_shrinks(sketches.with_minimum(sketches.ordinary(seed), more))
+  expect_cap_only_shrinks(sketches.small(seed))
 }
 
 // Returns the names of the households whose meters, and of those whose sensors, are poorly read.

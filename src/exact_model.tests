@@ -440,6 +440,17 @@ test "with occupants, an ordinary building's statement is exactly the model's" (
   expect_model(sketches.with_occupants(sketches.ordinary(seed), moves))
 }
 
+test "with a minimum, an ordinary building's statement is exactly the model's" (
+  seed: u64,
+  more: u64,
+) {
+  expect_model(sketches.with_occupants(sketches.with_minimum(sketches.ordinary(seed), more), more))
+}
+
+test "with a minimum, a small building's statement is exactly the model's" (seed: u64) {
+  expect_model(sketches.small(seed))
+}
+
 // Without these, a change to the generator could leave the tests above comparing zeros.
 test "ordinary buildings reach each way in which the limits can act" {
   var is_free = false, is_charge_capped = false, is_credit_capped = false, is_floored = false
@@ -479,4 +490,28 @@ test "ordinary occupants reach each way in which the cap can act" {
   }
 
   expect is_free and is_charge_shrunk and is_credit_shrunk and is_heat_zero
+}
+
+test "generated minimums reach each way in which the cap can act on them" {
+  var is_free = false, is_met_despite_cap = false, is_raise_capped = false, is_raise_shrunk = false
+  var buildings =
+    List.filled_by(40, seed => sketches.with_minimum(sketches.ordinary(u64(seed)), u64(seed)))
+  buildings += List.filled_by(100, seed => sketches.small(u64(seed)))
+  for building in buildings {
+    homes = statement_of(building).households catch _ { continue }
+    short = homes.filter(home => home.shortfall > 0)
+    if short.size < 2 { continue }
+
+    if homes.all(home => home.adjustment == home.uncapped) {
+      is_free = true
+    } else if short.all(home => home.final_share >= home.minimum_share) {
+      is_met_despite_cap = true
+    }
+
+    for home in short.filter(home => home.final_share < home.minimum_share) {
+      if home.adjustment == home.cap { is_raise_capped = true } else { is_raise_shrunk = true }
+    }
+  }
+
+  expect is_free and is_met_despite_cap and is_raise_capped and is_raise_shrunk
 }

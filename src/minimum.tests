@@ -1,6 +1,7 @@
 import ./billing { Household }
 import ./building { Building }
 import ./samples { draw_heat, four_using }
+import ./sketches { Sketch }
 import ./units { Amount }
 
 fn homes_of(building: Building) -> List<Household> { billing.divide(building).households }
@@ -129,4 +130,64 @@ test "an odd cent isn't taken off a household that pays only its area part" {
   expect shortfalls(building) == [0, 0, 0.01]
   expect final_shares(building) == [0.05, 0.05, 0.01]
   expect homes_of(building).map(home => home.area_part) == [0.05, 0.05, 0.01]
+}
+
+test "the cap comes first, even if the minimum would bring everyone within it" {
+  var building = capped_at(12, four_using([50, 100, 55, 195]))
+  draw_heat(edit building, to: 1, from: 2)
+  expect homes_of(building).map(home => home.uncapped) == [0, 11.83, -5, -6.83]
+
+  // C's credit of 14.88 is cut to 12.00, so it's 7.00 short and not 9.88.
+  expect shortfalls(building) == [0, 0, 7, 0]
+  expect homes_of(building).map(home => home.adjustment) == [0, 9.90, -5, -4.90]
+}
+
+// Compares a building's statement with the one that it gets with no minimum.
+fn expect_only_limits_change(building: Building) {
+  var plain = copy building
+  plain.rules.minimum_percent = none
+  before = billing.divide(plain) catch :nothing_to_estimate_from(_) | :estimate_too_large(_) {
+    return
+  }
+
+  after = billing.divide(building)
+  expect after.transfers == before.transfers
+
+  for at, home in after.households {
+    was = before.households[at]
+    expect home.shortfall == max(home.minimum_share - was.final_share, 0)
+    expect was == Household {
+      ..home,
+      for_limits: was.for_limits,
+      adjustment: was.adjustment,
+      final_share: was.final_share,
+      uncapped: was.uncapped,
+      minimum_share: 0,
+      shortfall: 0,
+      occupants: was.occupants,
+    }
+
+    expect home.occupants.map(
+      each => (each.metered_kwh, each.drawn_kwh, each.sheltered_kwh, each.metered_share)
+    )
+      == was.occupants.map(
+        each => (each.metered_kwh, each.drawn_kwh, each.sheltered_kwh, each.metered_share)
+      )
+  }
+}
+
+test "in any building, a minimum changes no heat and no amount before Limits" (
+  sketch: Sketch,
+  seed: u64,
+) {
+  expect_only_limits_change(sketches.with_occupants(sketch.building(), seed))
+}
+
+test "in an ordinary building, a minimum changes no heat and no amount before Limits" (
+  seed: u64,
+  more: u64,
+) {
+  expect_only_limits_change(
+    sketches.with_occupants(sketches.with_minimum(sketches.ordinary(seed), more), more)
+  )
 }

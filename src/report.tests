@@ -137,10 +137,8 @@ test "the report's tables have every figure of the statement, each in its place"
   expect rows_under("Temperatures", report).map(row => copy row[..4]) == walls
 }
 
-test "the report tells each household of thin readings, every estimate and its own limit" (
-  seed: u64,
-) {
-  statement = billing.divide(sketches.ordinary(seed)) catch :nothing_to_estimate_from(_) { return }
+fn expect_notes(building: Building) {
+  statement = billing.divide(building) catch :nothing_to_estimate_from(_) { return }
   report = text(statement)
   lines = report.lines()
   for home in statement.households {
@@ -165,11 +163,33 @@ test "the report tells each household of thin readings, every estimate and its o
       )
     }
 
+    under = "under the minimum of {home.minimum_share}."
+    if home.final_share + home.shortfall < home.minimum_share {
+      expected.push(
+        "{home.name}: the limits leave its share {home.minimum_share - home.final_share} {under}"
+      )
+    }
+
+    if home.shortfall != 0 {
+      expected.push("{home.name}: its share came out {home.shortfall} {under}")
+    }
+
     expect lines.filter(line => line.starts_with("{home.name}: ")).map(line => "{line}") == expected
   }
 
   expect report.contains("When a limit is reached")
     == statement.households.any(home => home.for_limits != 0)
+}
+
+test "the report tells each household of thin readings, every estimate and its own limit" (
+  seed: u64,
+) {
+  expect_notes(sketches.ordinary(seed))
+}
+
+test "the report tells each household of its shortfall too" (seed: u64, more: u64) {
+  expect_notes(sketches.with_minimum(sketches.ordinary(seed), more))
+  expect_notes(sketches.small(seed))
 }
 
 test "a household that's exactly at a limit isn't told that it's over" {

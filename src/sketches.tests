@@ -115,6 +115,37 @@ fn ordinary_home(name: Str, month_count: Int, edit rng: random.Rng) -> Apartment
   home
 }
 
+// Sets a minimum. In half of the buildings it also raises the cap, which would mostly hold it back.
+pub fn with_minimum(take building: Building, seed: u64) -> Building {
+  var rng = random.new(seed)
+  building.rules.minimum_percent = Portion(units.Percent.units(rng.below(100_01)))
+  if rng.below(2) == 0 {
+    building.rules.cap = :amount(Amount(Money.units(building.bill.units / (1 + rng.below(50)))))
+  }
+
+  building
+}
+
+// Four apartments with a minimum. Among so few, one household's limit often leaves the others with
+// no room, and a bill of a few cents makes the odd ones count.
+pub fn small(seed: u64) -> Building {
+  var rng = random.new(seed)
+  kwh = List.filled_by(4, _ => MonthlyHeat(rng.below([100, 400][rng.below(2)])))
+  var building = samples.four_using(kwh, Portion(rng.below(101)))
+  building.bill = Amount(Money.units(rng.below([40, 400_00][rng.below(2)])))
+  building.rules.area_percent = Portion(rng.below([1, 101][rng.below(2)]))
+  building.rules.cap = :amount(Amount(Money.units(rng.below(1 + building.bill.units / 8))))
+  for edit home in building.apartments {
+    home.area_m2 = FloorArea(30 + rng.below(60))
+    home.indoor_c = [Temperature(18 + rng.below(5))]
+  }
+
+  building.walls = [("A", "B"), ("B", "C"), ("C", "D"), ("A", "D")].map(
+    ((first, second)) => samples.wall(first, second, Conductance(rng.below(30)))
+  )
+  building
+}
+
 // Gives most of the apartments some occupants. In half of the buildings it also moves the months
 // apart, so that the bill skips every other one.
 pub fn with_occupants(take building: Building, seed: u64) -> Building {
