@@ -29,6 +29,8 @@ def divide(building):
     assert sum(home["drawn_kwh"] for home in households) == 0
     for home in households:
         assert abs(home["final_share"] - home["metered_share"]) <= building["rules"]["cap"]["amount"]
+        assert home["final_share"] >= home["area_part"]
+        assert min(home["uncapped"], 0) <= home["adjustment"] <= max(home["uncapped"], 0)
         if home["occupants"]:
             check_occupants(home)
     return statement
@@ -102,6 +104,11 @@ def with_leases(building, start, count, days, gap):
     return building
 
 
+def with_minimum(building, percent):
+    building["rules"]["minimum_percent"] = percent
+    return building
+
+
 def cold_household(building):
     return divide(building)["households"][1]
 
@@ -128,3 +135,13 @@ assert tenant["drawn_kwh"] * 5 == 10**7 * 200 * hours // 1000 == vacancy["drawn_
 # This would take minutes if each occupant were compared with every other, or with every month.
 crowded = with_leases(extreme_building(0, 10**7), date(1, 1, 1), count=100_000, days=30, gap=6)
 assert [each["days"] for each in cold_household(crowded)["occupants"]] == [30] * 100_000 + [652_425]
+
+homes = divide(with_minimum(large_building(), 80))["households"]
+assert sum(home["minimum_share"] for home in homes) == 40_000_000
+assert sum(home["shortfall"] > 0 for home in homes) > 1000
+
+# Nearly the whole of the largest bill is raised here, and then split among occupants.
+unheated = with_minimum(extreme_building(0, 0), 100)
+unheated["apartments"][1]["heat_kwh"] = [0] * 120_000
+raised = cold_household(with_leases(unheated, date(1, 1, 1), count=1, days=730_485, gap=0))
+assert raised["shortfall"] == raised["final_share"] == Decimal("999999990000.00")

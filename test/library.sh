@@ -55,6 +55,11 @@ fn main() {
     Console.print("{share.name else "nobody"} {share.days} {share.balance}")
   }
 
+  var agreed = pair()
+  agreed.rules.minimum_percent = 100
+  raised: Household = shared_walls.divide(agreed).households[0]
+  Console.print("{raised.minimum_share} {raised.shortfall} {raised.final_share}")
+
   _ = shared_walls.divide(Building { ..pair(), months: [] }) catch problem {
     Console.print("{problem == Problem.no_months}: {problem}")
   }
@@ -62,4 +67,4 @@ fn main() {
 END
 stet run > printed
 printf '%s\n' '509.35 206.000 144.000 true' 'true false' 'Lease 20 -64.77' 'nobody 10 174.12' \
-  'true: there are no months' | diff - printed
+  '500.00 9.35 500.00' 'true: there are no months' | diff - printed
