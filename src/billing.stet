@@ -140,8 +140,8 @@ pub fn divide(building: Building) -> Statement {
     }
   }
 
-  // The limits only ever shrink an adjustment.
-  claim if succeeds {
+  // With no minimum, the limits only ever shrink an adjustment.
+  claim if succeeds and has_no_minimum(building.rules) {
     every household in result.households {
       is_shrunk(household.adjustment.units, from: wanted_cents(household))
     }
@@ -185,15 +185,15 @@ pub fn divide(building: Building) -> Statement {
     )
   }
 
-  // Nothing is cut unless someone is over a limit.
+  // Nothing is changed unless someone is over a limit or under their minimum.
   claim if succeeds
       and result.households.all(household => has_room(building.rules.cap, household)) {
     every household in result.households { household.adjustment.units == wanted_cents(household) }
   }
 
   // A credit stops at what was paid for heat, and the charges shrink in proportion to match. That
-  // gives the adjustments with no cap.
-  claim if succeeds {
+  // gives the adjustments with no cap, if there's no minimum.
+  claim if succeeds and has_no_minimum(building.rules) {
     capping.is_matched(
       result.households.map(household => household.uncapped.units),
       result.households.map(household => floored_cents(household)),
@@ -201,21 +201,63 @@ pub fn divide(building: Building) -> Statement {
   }
 
   // Those are held to the cap, and then only the larger side shrinks, in proportion.
-  claim if succeeds {
+  claim if succeeds and has_no_minimum(building.rules) {
     capping.is_matched(
       result.households.map(household => household.adjustment.units),
       result.households.map(household => capped_cents(household)),
     )
   }
 
-  // The cap never makes anyone's adjustment larger, and does nothing unless someone is over it.
+  // With or without a minimum, those two steps come first. Each shortfall is what they leave, and
+  // the minimum is applied after the first for `uncapped`, and after the second for the adjustment.
+  claim if succeeds {
+    any floored: [Int], capped: [Int] { follows_the_steps(result.households, floored, capped) }
+  }
+
+  // The minimums add up to the agreed portion of the bill, and go by floor area.
+  claim if succeeds {
+    is_nearest(
+      minimum_cents(result.households),
+      building.bill.units * (building.rules.minimum_percent else 0).units,
+      100_00,
+    )
+  }
+
+  claim if succeeds {
+    every at, household in result.households {
+      is_area_share(household.minimum_share.units, minimum_cents(result.households), building, at)
+    }
+  }
+
+  claim if succeeds and has_no_minimum(building.rules) {
+    every household in result.households {
+      household.minimum_share == 0 and household.shortfall == 0
+    }
+  }
+
+  // If the other rules leave any way for everyone to pay their minimum, or as near to it as their
+  // own limits allow, then everyone pays at least that. The first claim is for a bill with no cap.
+  claim if succeeds and result.households.sum(household => least_uncapped_cents(household)) <= 0 {
+    every household in result.households {
+      household.uncapped.units >= least_uncapped_cents(household)
+    }
+  }
+
+  claim if succeeds and result.households.sum(household => least_cents(household)) <= 0 {
+    every household in result.households { household.adjustment.units >= least_cents(household) }
+  }
+
+  // The cap never makes anyone's adjustment larger. With no minimum, it does nothing unless someone
+  // is over it.
   claim if succeeds {
     every household in result.households {
       is_shrunk(household.adjustment.units, from: household.uncapped.units)
     }
   }
 
-  claim if succeeds and result.households.all(household => is_under_cap(household)) {
+  claim if succeeds
+      and has_no_minimum(building.rules)
+      and result.households.all(household => is_under_cap(household)) {
     every household in result.households { household.adjustment == household.uncapped }
   }
 
@@ -321,6 +363,8 @@ pub fn divide(building: Building) -> Statement {
 
   needs = List.filled_by(apartments.size, at => minimums[at] - area_parts[at] - heat_parts[at])
 
+  proof needs_add_up(needs, minimums, area_parts, heat_parts)
+
   // A credit stops at what the household paid for heat, so that it still pays its area's part. This
   // is settled before the cap, or capping one charge would leave more for the others to pay.
   floors = List.filled_by(apartments.size, at => Limit {
@@ -340,6 +384,21 @@ pub fn divide(building: Building) -> Statement {
   })
 
   adjustments = minimum.apply(capped, needs, bounds)
+  prove if has_no_minimum(rules) { minimums.all(share => share == 0) }
+  prove if has_no_minimum(rules) { uncapped == floored }
+  prove if has_no_minimum(rules) { adjustments == capped }
+
+  spec is_free = every at, amount in wanted {
+    max(needs[at], -floors[at].credit) <= amount <= floors[at].charge
+      and -caps[at].credit <= amount <= caps[at].charge
+  }
+
+  prove wanted.sum(amount => amount.units) == 0
+  prove if is_free { floored == wanted }
+  prove if is_free { capped == wanted }
+  prove if is_free { uncapped == wanted }
+  prove if is_free { adjustments == wanted }
+
   usages = usage.by_apartment(building, demands, readings, sheltered)
 
   households = List.filled_by(apartments.size, at => Household {
@@ -389,7 +448,39 @@ pub fn divide(building: Building) -> Statement {
   prove households.map(household => household.uncapped.units)
     == uncapped.map(amount => amount.units)
   prove households.map(household => floored_cents(household)) == capping.held_cents(wanted, floors)
-  prove households.map(household => capped_cents(household)) == capping.held_cents(uncapped, caps)
+  prove held_to_caps(floored.map(amount => amount.units), households)
+    == capping.held_cents(floored, caps)
+  prove households.map(household => needed_cents(household)) == needs.map(need => need.units)
+  prove households.map(household => -heat_cents(household))
+    == floors.map(limit => -limit.credit.units)
+  prove households.map(household => max(max(wanted_cents(household), needed_cents(household)), 0))
+    == floors.map(limit => limit.charge.units)
+  prove households.map(household => min(capped_cents(household), 0))
+    == bounds.map(limit => -limit.credit.units)
+  prove households.map(household => max(capped_cents(household), 0))
+    == bounds.map(limit => limit.charge.units)
+  prove follows_the_steps(
+    households,
+    floored.map(amount => amount.units),
+    capped.map(amount => amount.units),
+  )
+  prove households.map(household => least_uncapped_cents(household))
+    == capping.held_cents(needs, floors)
+  prove households.map(household => least_cents(household)) == capping.held_cents(needs, bounds)
+  prove households.sum(household => least_uncapped_cents(household))
+    == capping.held_cents(needs, floors).sum()
+  prove households.sum(household => least_cents(household))
+    == capping.held_cents(needs, bounds).sum()
+  prove every at, household in households {
+    least_uncapped_cents(household) == capping.held_cents(needs, floors)[at]
+      and least_cents(household) == capping.held_cents(needs, bounds)[at]
+  }
+
+  prove if has_no_minimum(rules) {
+    households.map(household => capped_cents(household)) == capping.held_cents(floored, caps)
+  }
+
+  prove minimum_cents(households) == minimum_cost.units
   prove area_cents(households) == area_cost.units
   prove metered_watt_hours(households) == price.metered.units
   prove metered.map(heat => heat.units).sum() == price.metered.units
@@ -409,12 +500,15 @@ pub fn divide(building: Building) -> Statement {
     if has_room(rules.cap, household) {
       -floors[at].credit <= wanted[at] <= floors[at].charge
         and -caps[at].credit <= wanted[at] <= caps[at].charge
+        and needs[at] <= wanted[at]
     }
   }
 
   prove every at, household in households {
     if is_under_cap(household) { -caps[at].credit <= uncapped[at] <= caps[at].charge }
   }
+
+  prove if households.all(household => has_room(rules.cap, household)) { is_free }
 
   prove every at, household in households {
     household.occupants.map(each => each.days) == usages[at].map(own => own.days)
@@ -581,6 +675,64 @@ spec fn capped_cents(household: Household) -> Int {
   max(-household.cap.units, min(household.uncapped.units, household.cap.units))
 }
 
+spec fn has_no_minimum(rules: Rules) -> Bool { (rules.minimum_percent else 0) == 0 }
+
+spec fn minimum_cents(households: [Household]) -> Int {
+  households.sum(household => household.minimum_share.units)
+}
+
+// The adjustment at which the household would pay just its minimum.
+spec fn needed_cents(household: Household) -> Int {
+  household.minimum_share.units - household.metered_share.units
+}
+
+// The same, or at which it would pay just its area part, if that's more.
+spec fn least_uncapped_cents(household: Household) -> Int {
+  max(needed_cents(household), -heat_cents(household))
+}
+
+// The nearest to its minimum that it can get within its cap, and between zero and its `uncapped`.
+spec fn least_cents(household: Household) -> Int {
+  max(
+    min(capped_cents(household), 0),
+    min(needed_cents(household), max(capped_cents(household), 0)),
+  )
+}
+
+// `floored` is the adjustments once the credits have been cut back, and `capped` after the cap too.
+spec fn follows_the_steps(households: [Household], floored: [Int], capped: [Int]) -> Bool {
+  opaque
+  needs = households.map(household => needed_cents(household))
+  floored.size == households.size
+    and capped.size == households.size
+    and capping.is_matched(floored, households.map(household => floored_cents(household)))
+    and capping.is_matched(capped, held_to_caps(floored, households))
+    and every at, household in households {
+      household.shortfall.units == max(needs[at] - capped[at], 0)
+    }
+    and minimum.is_applied(
+      households.map(household => household.uncapped.units),
+      floored,
+      needs,
+      least: households.map(household => -heat_cents(household)),
+      most: households.map(
+        household => max(max(wanted_cents(household), needed_cents(household)), 0)
+      ),
+    )
+    and minimum.is_applied(
+      households.map(household => household.adjustment.units),
+      capped,
+      needs,
+      least: households.map(household => min(capped_cents(household), 0)),
+      most: households.map(household => max(capped_cents(household), 0)),
+    )
+}
+
+spec fn held_to_caps(cents: [Int], households: [Household]) -> [Int] {
+  range_list(0, min(cents.size, households.size))
+    .map(at => max(-households[at].cap.units, min(cents[at], households[at].cap.units)))
+}
+
 spec fn is_under_cap(household: Household) -> Bool {
   -household.cap.units <= household.uncapped.units <= household.cap.units
 }
@@ -588,6 +740,7 @@ spec fn is_under_cap(household: Household) -> Bool {
 spec fn has_room(cap: Cap, household: Household) -> Bool {
   is_within(cap, wanted_cents(household), household.metered_share)
     and household.metered_share.units + wanted_cents(household) >= household.area_part.units
+    and wanted_cents(household) >= needed_cents(household)
 }
 
 spec fn lists_occupants(household: Household, apartment: Apartment, months: [Month]) -> Bool {
@@ -642,6 +795,18 @@ proof fn columns_add_up(
   claim households.sum(household => household.final_share.units)
     == households.sum(household => household.metered_share.units)
       + adjustments.sum(amount => amount.units)
+}
+
+proof fn needs_add_up(needs: [Money], minimums: [Money], by_area: [Money], by_heat: [Money]) {
+  require minimums.size == needs.size, by_area.size == needs.size, by_heat.size == needs.size
+  require every at, need in needs {
+    need.units == minimums[at].units - by_area[at].units - by_heat[at].units
+  }
+
+  claim needs.sum(need => need.units)
+    == minimums.sum(share => share.units)
+      - by_area.sum(part => part.units)
+      - by_heat.sum(part => part.units)
 }
 
 spec fn lists_estimates(

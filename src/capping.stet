@@ -23,6 +23,9 @@ pub fn apply(wanted: [Money], limits: [Limit]) -> List<Money> {
 
   // Once someone is over a limit, no more is cut than it takes to make the two sides match.
   claim is_matched(result.map(amount => amount.units), held_cents(wanted, limits))
+  claim if held_cents(wanted, limits).sum() <= 0 {
+    every at, cents in held_cents(wanted, limits) { result[at].units >= cents }
+  }
 
   held = List.filled_by(wanted.size, at => wanted[at].clamp(-limits[at].credit, limits[at].charge))
   prove held.map(amount => amount.units) == held_cents(wanted, limits)

@@ -1,12 +1,35 @@
 // Raises the shares that are under their minimums, at the expense of the others. It works on the
 // adjustments, and a household's *need* is the adjustment at which it would pay just its minimum.
 import ./capping { Limit }
-import ./shares
+import ./shares { is_share, negative_sum, positive_sum }
 import ./units { Money }
 
 // Raises each adjustment to its need, as far as the limits allow.
 pub fn apply(adjustments: [Money], needs: [Money], limits: [Limit]) -> List<Money> {
   require needs.size == adjustments.size, limits.size == adjustments.size
+  proved require adjustments.sum(amount => amount.units) == 0, needs.sum(need => need.units) <= 0
+  claim result.size == adjustments.size
+  claim result.sum(amount => amount.units) == 0
+  claim every at, limit in limits { -limit.credit <= result[at] <= limit.charge }
+  claim is_applied(
+    result.map(amount => amount.units),
+    adjustments.map(amount => amount.units),
+    needs.map(need => need.units),
+    limits.map(limit => -limit.credit.units),
+    limits.map(limit => limit.charge.units),
+  )
+
+  // If nobody is short or over a limit, nothing changes.
+  claim if every at, limit in limits {
+    max(needs[at], -limit.credit) <= adjustments[at] <= limit.charge
+  } {
+    result == adjustments
+  }
+
+  // If there's any way to raise everyone as far as their own limit allows, then everyone is.
+  claim if capping.held_cents(needs, limits).sum() <= 0 {
+    every at, least in capping.held_cents(needs, limits) { result[at].units >= least }
+  }
 
   targets = List.filled_by(needs.size, at => min(needs[at], limits[at].charge))
   raised = raise(adjustments, targets)
@@ -17,20 +40,87 @@ pub fn apply(adjustments: [Money], needs: [Money], limits: [Limit]) -> List<Mone
   at_minimum = List.filled_by(needs.size, at => max(targets[at], -limits[at].credit))
   unraised =
     List.filled_by(needs.size, at => max(min(targets[at], adjustments[at]), -limits[at].credit))
-  capping.apply(take_off(take_off(held, at_minimum), unraised), limits)
+  spread = take_off(held, at_minimum)
+  shrunk = take_off(spread, unraised)
+
+  prove at_minimum.map(amount => amount.units) == capping.held_cents(needs, limits)
+  prove every at, amount in held { amount >= at_minimum[at] }
+  prove every at, amount in spread { amount >= at_minimum[at] }
+  proof gaps_add_up(held.map(amount => amount.units), at_minimum.map(amount => amount.units))
+  prove if capping.held_cents(needs, limits).sum() <= 0 {
+    spread.sum(amount => amount.units) <= 0 and shrunk == spread
+  }
+
+  prove capping.held_cents(shrunk, limits) == shrunk.map(amount => amount.units)
+  prove targets.map(amount => amount.units)
+    == lesser(needs.map(need => need.units), limits.map(limit => limit.charge.units))
+  prove is_raised(
+    raised.map(amount => amount.units),
+    adjustments.map(amount => amount.units),
+    targets.map(amount => amount.units),
+  )
+  prove if every at, limit in limits { -limit.credit <= raised[at] <= limit.charge } {
+    held == raised and shrunk == raised
+  }
+
+  settled = capping.apply(shrunk, limits)
+  prove if every at, limit in limits { -limit.credit <= raised[at] <= limit.charge } {
+    settled == raised
+  }
+
+  proof applied_by(
+    raised.map(amount => amount.units),
+    settled.map(amount => amount.units),
+    adjustments.map(amount => amount.units),
+    needs.map(need => need.units),
+    limits.map(limit => -limit.credit.units),
+    limits.map(limit => limit.charge.units),
+  )
+  settled
 }
 
 // Raises each adjustment to its need, and takes the total off those that are above theirs.
 fn raise(adjustments: [Money], needs: [Money]) -> List<Money> {
   require needs.size == adjustments.size
+  proved require adjustments.sum(amount => amount.units) == 0, needs.sum(need => need.units) <= 0
+  claim result.size == adjustments.size
+  claim result.sum(amount => amount.units) == 0
+  claim is_raised(
+    result.map(amount => amount.units),
+    adjustments.map(amount => amount.units),
+    needs.map(need => need.units),
+  )
+  claim every at, need in needs { result[at] >= need }
+  claim if every at, need in needs { need <= adjustments[at] } { result == adjustments }
 
-  take_off(List.filled_by(needs.size, at => max(adjustments[at], needs[at])), needs)
+  lifted = List.filled_by(needs.size, at => max(adjustments[at], needs[at]))
+  spec over = gaps(adjustments.map(amount => amount.units), needs.map(need => need.units))
+  spec left = gaps(lifted.map(amount => amount.units), needs.map(need => need.units))
+  proof gaps_add_up(adjustments.map(amount => amount.units), needs.map(need => need.units))
+  proof gaps_add_up(lifted.map(amount => amount.units), needs.map(need => need.units))
+  prove left.size == over.size and every at, gap in over { left[at] == max(gap, 0) }
+  prove positive_sum(left) == positive_sum(over)
+  prove negative_sum(left) == 0
+  prove lifted.sum(amount => amount.units) == negative_sum(over)
+  take_off(lifted, needs)
 }
 
 // If the amounts add up to more than zero, takes that much off those that are above their floors,
 // in proportion to how far above they are. If that's too little, they all end at their floors.
 fn take_off(amounts: [Money], floors: [Money]) -> List<Money> {
+  spec over = gaps(amounts.map(amount => amount.units), floors.map(floor => floor.units))
+  spec owed = max(min(amounts.sum(amount => amount.units), positive_sum(over)), 0)
+
   require floors.size == amounts.size
+  claim result.size == amounts.size
+  claim result.sum(amount => amount.units) == amounts.sum(amount => amount.units) - owed
+  claim every at, amount in amounts { min(amount, floors[at]) <= result[at] <= amount }
+  claim if owed == 0 { result == amounts }
+  claim if owed > 0 {
+    every at, amount in amounts {
+      is_share(amount.units - result[at].units, owed, max(over[at], 0), positive_sum(over))
+    }
+  }
 
   room = List.filled_by(amounts.size, at => max(amounts[at].units - floors[at].units, 0))
   total = min(amounts.sum(amount => amount.units), room.sum())
@@ -38,4 +128,70 @@ fn take_off(amounts: [Money], floors: [Money]) -> List<Money> {
 
   taken = shares.split(Money.units(total), room)
   List.filled_by(amounts.size, at => amounts[at] - taken[at])
+}
+
+// Each is raised to its need, or to the most that it may be, and the total is taken off the others.
+// That's what comes after, unless it would put someone outside their least and most.
+pub spec fn is_applied(
+  after: [Int],
+  before: [Int],
+  needs: [Int],
+  least: [Int],
+  most: [Int],
+) -> Bool {
+  opaque
+  least.size == before.size and most.size == before.size and any raised: [Int] {
+    is_raised(raised, before, lesser(needs, most))
+      and if every at, cents in raised { least[at] <= cents <= most[at] } { after == raised }
+  }
+}
+
+// Each that was under its target is just at it. The total is taken off the others, in proportion to
+// how far above theirs they were.
+spec fn is_raised(after: [Int], before: [Int], targets: [Int]) -> Bool {
+  over = gaps(before, targets)
+  after.size == before.size
+    and targets.size == before.size
+    and after.sum() == before.sum()
+    and every at, gap in over {
+      if gap <= 0 {
+        after[at] == targets[at]
+      } else {
+        is_share(before[at] - after[at], negative_sum(over), gap, positive_sum(over))
+      }
+    }
+}
+
+// How far each amount is above its floor. It's negative for one that's below.
+spec fn gaps(amounts: [Int], floors: [Int]) -> [Int] {
+  range_list(0, min(amounts.size, floors.size)).map(at => amounts[at] - floors[at])
+}
+
+spec fn lesser(these: [Int], those: [Int]) -> [Int] {
+  range_list(0, min(these.size, those.size)).map(at => min(these[at], those[at]))
+}
+
+proof fn gaps_add_up(amounts: [Int], floors: [Int]) {
+  spec over = gaps(amounts, floors)
+
+  require floors.size == amounts.size
+
+  claim positive_sum(over) - negative_sum(over) == amounts.sum() - floors.sum()
+
+  prove over.sum() == amounts.sum() - floors.sum()
+  prove over.sum() == positive_sum(over) - negative_sum(over)
+}
+
+proof fn applied_by(
+  raised: [Int],
+  after: [Int],
+  before: [Int],
+  needs: [Int],
+  least: [Int],
+  most: [Int],
+) {
+  require least.size == before.size, most.size == before.size
+  require is_raised(raised, before, lesser(needs, most))
+  require if every at, cents in raised { least[at] <= cents <= most[at] } { after == raised }
+  claim is_applied(after, before, needs, least, most)
 }
