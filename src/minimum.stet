@@ -177,9 +177,6 @@ proof fn gaps_add_up(amounts: [Int], floors: [Int]) {
   require floors.size == amounts.size
 
   claim positive_sum(over) - negative_sum(over) == amounts.sum() - floors.sum()
-
-  prove over.sum() == amounts.sum() - floors.sum()
-  prove over.sum() == positive_sum(over) - negative_sum(over)
 }
 
 proof fn applied_by(
