@@ -210,6 +210,7 @@ pub fn divide(building: Building) -> Statement {
 
   // With or without a minimum, those two steps come first. Each shortfall is what they leave, and
   // the minimum is applied after the first for `uncapped`, and after the second for the adjustment.
+  // The cap does nothing unless someone is over it, before or after the minimum.
   claim if succeeds {
     any floored: [Int], capped: [Int] { follows_the_steps(result.households, floored, capped) }
   }
@@ -243,7 +244,9 @@ pub fn divide(building: Building) -> Statement {
     }
   }
 
-  claim if succeeds and result.households.sum(household => least_cents(household)) <= 0 {
+  claim if succeeds
+      and result.households.sum(household => least_uncapped_cents(household)) <= 0
+      and result.households.sum(household => least_cents(household)) <= 0 {
     every household in result.households { household.adjustment.units >= least_cents(household) }
   }
 
@@ -360,9 +363,7 @@ pub fn divide(building: Building) -> Statement {
   for_neighbors = price.charges_for(drawn, rules.neighbor_percent)
   for_exposure = price.charges_for(sheltered, rules.exposure_percent)
   wanted = List.filled_by(apartments.size, at => for_neighbors[at] + for_exposure[at])
-
   needs = List.filled_by(apartments.size, at => minimums[at] - area_parts[at] - heat_parts[at])
-
   proof needs_add_up(needs, minimums, area_parts, heat_parts)
 
   // A credit stops at what the household paid for heat, so that it still pays its area's part. This
@@ -376,29 +377,9 @@ pub fn divide(building: Building) -> Statement {
   caps = List.filled_by(apartments.size, at => cap_on(rules.cap, area_parts[at] + heat_parts[at]))
   capped = capping.apply(floored, caps)
 
-  // The minimum comes last, but it can't undo those limits, or make the cap cost anyone more.
+  // The minimum comes last, but it can't undo those limits.
   uncapped = minimum.apply(floored, needs, floors)
-  bounds = List.filled_by(apartments.size, at => Limit {
-    charge: uncapped[at].clamp(0, caps[at].charge),
-    credit: (-uncapped[at]).clamp(0, caps[at].credit),
-  })
-
-  adjustments = minimum.apply(capped, needs, bounds)
-  prove if has_no_minimum(rules) { minimums.all(share => share == 0) }
-  prove if has_no_minimum(rules) { uncapped == floored }
-  prove if has_no_minimum(rules) { adjustments == capped }
-
-  spec is_free = every at, amount in wanted {
-    max(needs[at], -floors[at].credit) <= amount <= floors[at].charge
-      and -caps[at].credit <= amount <= caps[at].charge
-  }
-
-  prove wanted.sum(amount => amount.units) == 0
-  prove if is_free { floored == wanted }
-  prove if is_free { capped == wanted }
-  prove if is_free { uncapped == wanted }
-  prove if is_free { adjustments == wanted }
-
+  adjustments = minimum.apply_under_cap(floored, capped, uncapped, needs, caps)
   usages = usage.by_apartment(building, demands, readings, sheltered)
 
   households = List.filled_by(apartments.size, at => Household {
@@ -447,39 +428,11 @@ pub fn divide(building: Building) -> Statement {
     == adjustments.map(amount => amount.units)
   prove households.map(household => household.uncapped.units)
     == uncapped.map(amount => amount.units)
-  prove households.map(household => floored_cents(household)) == capping.held_cents(wanted, floors)
-  prove held_to_caps(floored.map(amount => amount.units), households)
-    == capping.held_cents(floored, caps)
-  prove households.map(household => needed_cents(household)) == needs.map(need => need.units)
-  prove households.map(household => -heat_cents(household))
-    == floors.map(limit => -limit.credit.units)
-  prove households.map(household => max(max(wanted_cents(household), needed_cents(household)), 0))
-    == floors.map(limit => limit.charge.units)
-  prove households.map(household => min(capped_cents(household), 0))
-    == bounds.map(limit => -limit.credit.units)
-  prove households.map(household => max(capped_cents(household), 0))
-    == bounds.map(limit => limit.charge.units)
-  prove follows_the_steps(
-    households,
-    floored.map(amount => amount.units),
-    capped.map(amount => amount.units),
-  )
-  prove households.map(household => least_uncapped_cents(household))
-    == capping.held_cents(needs, floors)
-  prove households.map(household => least_cents(household)) == capping.held_cents(needs, bounds)
-  prove households.sum(household => least_uncapped_cents(household))
-    == capping.held_cents(needs, floors).sum()
-  prove households.sum(household => least_cents(household))
-    == capping.held_cents(needs, bounds).sum()
-  prove every at, household in households {
-    least_uncapped_cents(household) == capping.held_cents(needs, floors)[at]
-      and least_cents(household) == capping.held_cents(needs, bounds)[at]
-  }
-
-  prove if has_no_minimum(rules) {
-    households.map(household => capped_cents(household)) == capping.held_cents(floored, caps)
-  }
-
+  prove households.map(household => household.minimum_share.units)
+    == minimums.map(amount => amount.units)
+  prove households.map(household => household.area_part.units)
+    == area_parts.map(amount => amount.units)
+  prove households.map(household => household.metered_kwh.units) == metered.map(heat => heat.units)
   prove minimum_cents(households) == minimum_cost.units
   prove area_cents(households) == area_cost.units
   prove metered_watt_hours(households) == price.metered.units
@@ -497,20 +450,6 @@ pub fn divide(building: Building) -> Statement {
   }
 
   prove every at, household in households {
-    if has_room(rules.cap, household) {
-      -floors[at].credit <= wanted[at] <= floors[at].charge
-        and -caps[at].credit <= wanted[at] <= caps[at].charge
-        and needs[at] <= wanted[at]
-    }
-  }
-
-  prove every at, household in households {
-    if is_under_cap(household) { -caps[at].credit <= uncapped[at] <= caps[at].charge }
-  }
-
-  prove if households.all(household => has_room(rules.cap, household)) { is_free }
-
-  prove every at, household in households {
     household.occupants.map(each => each.days) == usages[at].map(own => own.days)
       and household.metered_kwh.units == readings[at].sum(reading => reading.kwh.units)
   }
@@ -522,6 +461,58 @@ pub fn divide(building: Building) -> Statement {
   prove every at, household in households {
     lists_occupants(household, apartments[at], building.months)
   }
+
+  prove households.sum(household => household.drawn_kwh.units) == 0
+  prove households.sum(household => household.sheltered_kwh.units) == 0
+  prove households.sum(household => household.for_neighbors.units) == 0
+  prove households.sum(household => household.for_exposure.units) == 0
+  prove households.sum(household => household.adjustment.units) == 0
+  prove households.sum(household => household.for_limits.units) == 0 by {
+    limits_add_up(households)
+  }
+
+  prove if households.all(household => has_room(rules.cap, household)) {
+    adjustments == wanted
+  } by {
+    prove every at, household in households { has_room(rules.cap, household) }
+    prove every at, household in households {
+      max(needs[at], -floors[at].credit) <= wanted[at] <= floors[at].charge
+        and -caps[at].credit <= wanted[at] <= caps[at].charge
+    }
+
+    prove every at, amount in wanted {
+      max(needs[at], -floors[at].credit) <= amount <= floors[at].charge
+        and -caps[at].credit <= amount <= caps[at].charge
+    }
+
+    prove wanted.sum(amount => amount.units) == 0
+    prove floored == wanted
+    prove capped == wanted
+    prove uncapped == wanted
+  }
+
+  prove if has_no_minimum(rules) {
+    minimums.all(share => share == 0) and uncapped == floored and adjustments == capped
+  } by {
+    prove minimum_cost == 0
+    prove minimums.all(share => share == 0)
+    prove uncapped == floored
+  }
+
+  prove every at, household in households {
+    if is_under_cap(household) { -caps[at].credit <= uncapped[at] <= caps[at].charge }
+  }
+
+  prove if capping.held_cents(needs, floors).sum() <= 0 {
+    every at, need in needs { need <= uncapped[at] }
+  }
+
+  proof limits_are_shown(households, wanted, needs, floors, caps, floored, uncapped)
+  prove follows_the_steps(
+    households,
+    floored.map(amount => amount.units),
+    capped.map(amount => amount.units),
+  )
 
   Statement { bill: building.bill, households, transfers }
 }
@@ -719,12 +710,13 @@ spec fn follows_the_steps(households: [Household], floored: [Int], capped: [Int]
         household => max(max(wanted_cents(household), needed_cents(household)), 0)
       ),
     )
-    and minimum.is_applied(
+    and minimum.is_applied_under_cap(
       households.map(household => household.adjustment.units),
+      floored,
       capped,
+      households.map(household => household.uncapped.units),
       needs,
-      least: households.map(household => min(capped_cents(household), 0)),
-      most: households.map(household => max(capped_cents(household), 0)),
+      held: households.map(household => capped_cents(household)),
     )
 }
 
@@ -797,6 +789,17 @@ proof fn columns_add_up(
       + adjustments.sum(amount => amount.units)
 }
 
+proof fn limits_add_up(households: [Household]) {
+  require every household in households {
+    household.adjustment.units == wanted_cents(household) + household.for_limits.units
+  }
+
+  claim households.sum(household => household.for_limits.units)
+    == households.sum(household => household.adjustment.units)
+      - households.sum(household => household.for_neighbors.units)
+      - households.sum(household => household.for_exposure.units)
+}
+
 proof fn needs_add_up(needs: [Money], minimums: [Money], by_area: [Money], by_heat: [Money]) {
   require minimums.size == needs.size, by_area.size == needs.size, by_heat.size == needs.size
   require every at, need in needs {
@@ -807,6 +810,54 @@ proof fn needs_add_up(needs: [Money], minimums: [Money], by_area: [Money], by_he
     == minimums.sum(share => share.units)
       - by_area.sum(part => part.units)
       - by_heat.sum(part => part.units)
+}
+
+// The limits that were applied are the ones that the households' figures imply.
+proof fn limits_are_shown(
+  households: [Household],
+  wanted: [Money],
+  needs: [Money],
+  floors: [Limit],
+  caps: [Limit],
+  floored: [Money],
+  uncapped: [Money],
+) {
+  spec size = households.size
+  spec least_uncapped = capping.held_cents(needs, floors)
+  spec least = minimum.nearest_cents(needs, uncapped, caps)
+
+  require wanted.size == size, needs.size == size, floors.size == size, caps.size == size
+  require floored.size == size, uncapped.size == size
+  require every at, household in households {
+    wanted_cents(household) == wanted[at].units
+      and needed_cents(household) == needs[at].units
+      and household.uncapped == uncapped[at]
+  }
+
+  require every at, household in households {
+    floors[at].credit.units == heat_cents(household)
+      and floors[at].charge.units == max(max(wanted[at].units, needs[at].units), 0)
+      and caps[at].credit == household.cap
+      and caps[at].charge == household.cap
+  }
+
+  claim households.map(household => floored_cents(household)) == capping.held_cents(wanted, floors)
+  claim households.map(household => capped_cents(household)) == capping.held_cents(uncapped, caps)
+  claim held_to_caps(floored.map(amount => amount.units), households)
+    == capping.held_cents(floored, caps)
+  claim households.map(household => needed_cents(household)) == needs.map(need => need.units)
+  claim households.map(household => -heat_cents(household))
+    == floors.map(limit => -limit.credit.units)
+  claim households.map(household => max(max(wanted_cents(household), needed_cents(household)), 0))
+    == floors.map(limit => limit.charge.units)
+  claim households.sum(household => least_uncapped_cents(household)) == least_uncapped.sum()
+  claim households.sum(household => least_cents(household)) == least.sum()
+  claim every at, household in households {
+    least_uncapped_cents(household) == least_uncapped[at] and least_cents(household) == least[at]
+  }
+
+  prove households.map(household => least_uncapped_cents(household)) == least_uncapped
+  prove households.map(household => least_cents(household)) == least
 }
 
 spec fn lists_estimates(

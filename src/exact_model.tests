@@ -242,13 +242,16 @@ fn statement_of(building: Building) -> Statement {
     most: building.bill.units,
   }))
 
-  adjustments = with_minimum(List.filled_by(homes.size, at => Payer {
+  within_cap = with_minimum(List.filled_by(homes.size, at => Payer {
     metered: by_meter[at],
     share: by_meter[at] + capped[at],
     minimum: minimums[at],
     least: by_meter[at] + max(min(uncapped[at], 0), -caps[at]),
     most: by_meter[at] + min(max(uncapped[at], 0), caps[at]),
   }))
+
+  is_over = any at, cap in caps { floored[at].abs() > cap or uncapped[at].abs() > cap }
+  adjustments = if is_over { within_cap } else { uncapped }
 
   var households = List.filled_by(homes.size, at => Household {
     name: homes[at].name,

@@ -79,6 +79,68 @@ pub fn apply(adjustments: [Money], needs: [Money], limits: [Limit]) -> List<Mone
   settled
 }
 
+// Applies the minimum after the cap, without letting the cap enlarge an adjustment or change its
+// sign. `floored` is before both, `capped` after the cap alone and `uncapped` after the minimum
+// alone.
+pub fn apply_under_cap(
+  floored: [Money],
+  capped: [Money],
+  uncapped: [Money],
+  needs: [Money],
+  caps: [Limit],
+) -> List<Money> {
+  spec held = capping.held_cents(uncapped, caps)
+  spec nearest = nearest_cents(needs, uncapped, caps)
+
+  require capped.size == caps.size, uncapped.size == caps.size, needs.size == caps.size
+  proved require capped.sum(amount => amount.units) == 0, needs.sum(need => need.units) <= 0
+  proved require uncapped.sum(amount => amount.units) == 0
+  claim result.size == caps.size
+  claim result.sum(amount => amount.units) == 0
+  claim every at, cap in caps {
+    -cap.credit <= result[at] <= cap.charge
+      and min(uncapped[at], 0) <= result[at] <= max(uncapped[at], 0)
+  }
+
+  claim is_applied_under_cap(
+    result.map(amount => amount.units),
+    floored.map(amount => amount.units),
+    capped.map(amount => amount.units),
+    uncapped.map(amount => amount.units),
+    needs.map(need => need.units),
+    held,
+  )
+
+  // If nobody is short, with or without the cap, nothing changes.
+  claim if uncapped == floored and every at, cap in caps {
+    max(needs[at], -cap.credit) <= capped[at] <= cap.charge
+      and min(floored[at], 0) <= capped[at] <= max(floored[at], 0)
+  } {
+    result == capped
+  }
+
+  claim if nearest.sum() <= 0 and every at, need in needs { need <= uncapped[at] } {
+    every at, least in nearest { result[at].units >= least }
+  }
+
+  // A cap that nobody is over changes nothing. Applying the minimum anew could move an odd cent.
+  is_under_cap = every at, cap in caps { -cap.credit <= uncapped[at] <= cap.charge }
+  prove is_under_cap == (held == uncapped.map(amount => amount.units))
+  prove (capped == floored)
+    == (capped.map(amount => amount.units) == floored.map(amount => amount.units))
+  if is_under_cap and capped == floored { return uncapped }
+
+  limits = List.filled_by(caps.size, at => Limit {
+    charge: uncapped[at].clamp(0, caps[at].charge),
+    credit: (-uncapped[at]).clamp(0, caps[at].credit),
+  })
+
+  prove limits.map(limit => -limit.credit.units) == held.map(cents => min(cents, 0))
+  prove limits.map(limit => limit.charge.units) == held.map(cents => max(cents, 0))
+  prove capping.held_cents(needs, limits) == nearest
+  apply(capped, needs, limits)
+}
+
 // Raises each adjustment to its need, and takes the total off those that are above theirs.
 fn raise(adjustments: [Money], needs: [Money]) -> List<Money> {
   require needs.size == adjustments.size
@@ -144,6 +206,36 @@ pub spec fn is_applied(
     is_raised(raised, before, lesser(needs, most))
       and if every at, cents in raised { least[at] <= cents <= most[at] } { after == raised }
   }
+}
+
+// `held` is each `uncapped` amount, cut back to its cap.
+pub spec fn is_applied_under_cap(
+  after: [Int],
+  floored: [Int],
+  capped: [Int],
+  uncapped: [Int],
+  needs: [Int],
+  held: [Int],
+) -> Bool {
+  opaque
+  if capped == floored and held == uncapped {
+    after == uncapped
+  } else {
+    is_applied(
+      after,
+      capped,
+      needs,
+      held.map(cents => min(cents, 0)),
+      held.map(cents => max(cents, 0)),
+    )
+  }
+}
+
+// The nearest to each need that's within its cap, and between zero and its `uncapped` amount.
+pub spec fn nearest_cents(needs: [Money], uncapped: [Money], caps: [Limit]) -> [Int] {
+  held = capping.held_cents(uncapped, caps)
+  range_list(0, min(needs.size, held.size))
+    .map(at => max(min(held[at], 0), min(needs[at].units, max(held[at], 0))))
 }
 
 // Each that was under its target is just at it. The total is taken off the others, in proportion to

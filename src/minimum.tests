@@ -2,7 +2,7 @@ import ./billing { Household }
 import ./building { Building }
 import ./samples { draw_heat, four_using }
 import ./sketches { Sketch }
-import ./units { Amount }
+import ./units { Amount, FloorArea }
 
 fn homes_of(building: Building) -> List<Household> { billing.divide(building).households }
 
@@ -130,6 +130,21 @@ test "an odd cent isn't taken off a household that pays only its area part" {
   expect shortfalls(building) == [0, 0, 0.01]
   expect final_shares(building) == [0.05, 0.05, 0.01]
   expect homes_of(building).map(home => home.area_part) == [0.05, 0.05, 0.01]
+}
+
+test "a cap that nobody is over doesn't move a cent that an area part held back" {
+  var building = four_using([20, 90, 0, 0], 90)
+  building.bill = 4
+  building.rules.area_percent = 70
+  building.rules.exposure_percent = 0
+  areas: List<FloorArea> = [90, 60, 120, 0.5]
+  for at, area in areas { building.apartments[at].area_m2 = area }
+  draw_heat(edit building, to: 0, from: 1)
+
+  homes = homes_of(building)
+  expect (homes[3].area_part, homes[3].minimum_share) == (0.01, 0)
+  expect homes.map(home => home.uncapped) == [0.11, -0.47, 0.36, 0]
+  expect homes.map(home => home.adjustment) == [0.11, -0.47, 0.36, 0]
 }
 
 test "the cap comes first, even if the minimum would bring everyone within it" {
