@@ -32,7 +32,7 @@ Those are an apartment's rules. These are its occupants', and the vacancy counts
 
 And these are the minimum's:
 
-12. With no minimum, no amount is changed for one.
+12. With no minimum, every amount is what the other rules alone give.
 13. The minimum changes none of my kWh, nor my metered share, Neighbors or Exposure amount.
 14. If my share came out under my minimum, the statement says by how much, and otherwise it doesn't.
 
@@ -97,6 +97,8 @@ These are the program's own choices:
 - Of several pairs of occupants who share a date, the message names the one that starts sharing first,
   and that date.
 - The report doesn't point out an occupant who's over the cap. Their `uncapped` is in the JSON.
+- The report's note on the cap goes by `uncapped`, which allows for the minimum. So there's none for an
+  adjustment that the cap cut first, if the minimum would have brought it within the cap anyway.
 
 Where the minimum would break rule 2, 5 or 6, and only there, it gives way:
 - A share is raised no further than its cap allows. Its `shortfall` is still all that it was under.

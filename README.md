@@ -23,7 +23,8 @@ applied. The command exits with 1 for a mistake in the building, 2 for a wrong o
 file, and 3 if its output was lost.
 
 ## The input
-Start from [example/building.json](example/building.json). Every field is required, except `occupants`.
+Start from [example/building.json](example/building.json). Every field is required, except
+`minimum_percent` and `occupants`.
 
 | Field | Meaning |
 |-|-|
@@ -34,6 +35,7 @@ Start from [example/building.json](example/building.json). Every field is requir
 | `rules.neighbor_percent` | How much of the heat through shared walls is paid for. |
 | `rules.exposure_percent` | How much of an exposed apartment's extra loss is made good. |
 | `rules.cap` | `{"amount": 120.00}` or `{"percent_of_metered_share": 25}`. |
+| `rules.minimum_percent` | How much of the bill sets [each household's minimum](#a-minimum-share). Missing or `null` means none. |
 | `months` | Each `month`, with its mean `outdoor_c`. |
 | `apartments` | Each `name` and `area_m2`, and `outside_w_per_k` for all its outside surfaces together. |
 | | `heat_kwh` used and mean `indoor_c`, with an entry for each month and `null` for a gap. |
@@ -62,8 +64,27 @@ at most a million, a temperature within ±100 °C, and all walls together at mos
 5. **Limits.** First, each net credit is cut back to what the household paid for heat, and the charges
    shrink in proportion to match. That's the adjustment with no cap, `uncapped` in the JSON. Then each is
    cut back to the cap. If charges and credits then differ, the larger side shrinks in proportion.
+6. **The minimum,** if the owners set one, comes last. `uncapped` allows for it too.
 
 [NOTES.md](NOTES.md) has the finer rules, and any question that's still open.
+
+## A minimum share
+`minimum_percent` of the bill, from 0 to 100, is rounded and split by floor area, just as the area parts
+are. That gives each household's `minimum_share`. A share that comes out of step 5 under its minimum is
+raised to it, and its `shortfall` is how far under it was. The total is taken off the households that are
+above theirs, in proportion to how far above they are. The change is part of the adjustment, and shows
+under Limits.
+
+In the example, set `"minimum_percent": 70` and make all of 1 Middle's temperatures `null`. It then pays
+162.20 in place of 105.01, and the report says:
+
+    1 Middle: its share came out 57.19 under the minimum of 162.20.
+
+**The cap outranks the minimum, so a household can still pay less than its minimum.** With a cap of 50.00,
+1 Middle is raised only to 119.52. Nor does the minimum take anyone under their area part, or give anyone
+an adjustment that isn't between zero and their `uncapped`. What can't be taken off one household is taken
+off the others, and if they have no room, the raises shrink. To have the minimums paid, agree on a cap
+that no `uncapped` is over.
 
 ## Occupants who move in and out
 To split an apartment's share among its tenants, list them. That changes no apartment's figures. Add this
@@ -101,8 +122,14 @@ whose name in the JSON is `null`. So an empty list means vacant throughout.
 - **The cap.** Each `uncapped` is cut back to the apartment's cap. If they then add up to more than the
   apartment's adjustment, the charges shrink in proportion to match, and if to less, the credits do. So
   when one occupant is over the cap, the others' amounts can move too.
+- **The minimum** is the apartment's, and reaches its occupants through its `uncapped` and its adjustment.
+  An occupant has none of their own.
 
 **A month's heat is spread evenly over its days, so a move in mid-month is approximate.**
+
+**A gap in a tenant's temperature takes the wall's mean difference, empty months included.** So a tenant
+who was as warm as their neighbor whenever measured can be billed for heat from them, because the apartment
+was colder while it stood empty. The remedy is to enter an agreed temperature for the gap.
 
 ## Before you send the bills
 Look for poorly read meters and sensors. The report has a note for each, before that household's others,
@@ -110,8 +137,8 @@ and the JSON has `meter_poorly_read` and `sensor_poorly_read` for every househol
 
 An estimate is a guess, and the household may really have used more or less. A poorly read sensor changes
 no amount, because nobody is charged without evidence, so a household can still gain by a missing sensor.
-In the example, 1 Middle would save 76.26 by having none. The remedy is to enter temperatures that the
-owners agree on.
+In the example, 1 Middle would save 76.26 by having none. One remedy is to enter temperatures that the
+owners agree on. A second is [a minimum share](#a-minimum-share), which limits what it can gain.
 
 ## The library
 `shared_walls.divide` takes a `Building`, which you can parse or build yourself. It returns a `Statement`,
@@ -171,12 +198,25 @@ These are proved of every statement that `divide` returns.
 
 **Limits**
 - The cap on the statement is the agreed one, and no final share differs from its metered share by more.
-- An adjustment is between zero and the household's Neighbors and Exposure amounts together, and equals
-  them unless someone is over a limit.
-- It's also between zero and the household's `uncapped` amount, and equals that unless someone's is over
-  the cap. That a run with no cap gives just those amounts is only tested.
+- An adjustment equals the household's Neighbors and Exposure amounts together, unless someone is over a
+  limit or would be under their minimum. With no minimum, it's always between zero and those.
+- It's between zero and the household's `uncapped` amount, and equals that unless someone is over the cap,
+  before or after the minimum. That a run with no cap gives just those amounts is only tested.
 - No more is cut than step 5 says. After each of its two cuts, the smaller side, charges or credits, is
   kept whole, and the other shrinks in proportion, each to within a cent.
+
+**The minimum**
+- The minimums add up to the agreed portion of the bill, to the nearest cent, and each is within a cent of
+  its floor area's share of that. With no minimum, they and the shortfalls are all zero, and step 5 alone
+  sets the adjustments.
+- A shortfall is how far step 5 left the share under its minimum, or zero if it didn't.
+- Each such share is raised to its minimum, or as far as its cap and its `uncapped` allow, and the total is
+  taken off the others in proportion, each to within a cent. The same holds for `uncapped`. That's proved
+  unless the result, with its odd cents placed one way or another, would break a limit. How the minimum
+  gives way then is only tested, apart from the next rule.
+- If the limits leave any way for everyone to pay their minimum, or as near to it as their own limits
+  allow, then everyone pays at least that. This leaves out a bill that's too small, by odd cents, for
+  everyone to pay both their minimum and their area part.
 
 **Occupants**
 - An apartment that's split lists its occupants in the order given, each with their days in the bill's
@@ -198,14 +238,17 @@ statement, and that no other is refused if its meters were read in every heating
   can't be estimated, and the reason given for a refusal, with the wall or the occupants that it names.
   Worked examples cover these, and whole statements have to equal a separate, exact model's, on generated
   buildings of up to 40 apartments and 30 months. A second model, which doesn't round, is compared on
-  buildings of four apartments, where an adjustment may differ from it by 12 cents.
+  buildings of four apartments, where an adjustment before the minimum may differ from it by 12 cents.
+- That a minimum changes no kWh, metered share, Neighbors or Exposure amount by even an odd cent, on
+  generated buildings with and without one.
 - Each occupant's heat, which the exact model works out from who was there on each date, and that listing
   occupants changes no apartment's figures, on generated buildings with and without them.
 - Reading and writing JSON, the printed report and the exit codes. On generated buildings, the report
-  has to show each household's, occupant's and wall's figures, every estimate and every poorly read meter
-  or sensor, and to spell a name in its notes as in its tables. Scripts run this page's examples, and call
-  the library from another project.
+  has to show each household's, occupant's and wall's figures, every estimate and shortfall and every
+  poorly read meter or sensor, and to spell a name in its notes as in its tables. Scripts run this page's
+  examples, and call the library from another project.
 
 **Checked at run time:** the ranges, as the input is read, and overflow. The proofs don't rule out a
 panic. A test runs the largest numbers over 120,000 months, and another runs 10,000 apartments over ten
-years, which takes well under a second. Both are run again with occupants, up to 100,000 in an apartment.
+years, which takes well under a second. Both are run again with occupants, up to 100,000 in an apartment,
+and with a minimum.
