@@ -83,8 +83,9 @@ In the example, set `"minimum_percent": 70` and make all of 1 Middle's temperatu
 **The cap outranks the minimum, so a household can still pay less than its minimum.** With a cap of 50.00,
 1 Middle is raised only to 119.52. Nor does the minimum take anyone under their area part, or give anyone
 an adjustment that isn't between zero and their `uncapped`. What can't be taken off one household is taken
-off the others, and if they have no room, the raises shrink. To have the minimums paid, agree on a cap
-that no `uncapped` is over.
+off the others, and if they have no room, the raises shrink. If charges and credits still differ, the larger
+side shrinks. So with a low cap, a minimum can cost a household that's above its own, or lower a share until
+it's under its own. To have the minimums paid, agree on a cap that no `uncapped` is over.
 
 ## Occupants who move in and out
 To split an apartment's share among its tenants, list them. That changes no apartment's figures. Add this
@@ -198,25 +199,27 @@ These are proved of every statement that `divide` returns.
 
 **Limits**
 - The cap on the statement is the agreed one, and no final share differs from its metered share by more.
-- An adjustment equals the household's Neighbors and Exposure amounts together, unless someone is over a
-  limit or would be under their minimum. With no minimum, it's always between zero and those.
-- It's between zero and the household's `uncapped` amount, and equals that unless someone is over the cap,
+- If nobody is over a limit or under their minimum, each adjustment is just the household's Neighbors and
+  Exposure amounts together. With no minimum, it's never more than those, and never the other way.
+- An adjustment is between zero and the household's `uncapped`. It equals that if nobody is over the cap,
   before or after the minimum. That a run with no cap gives just those amounts is only tested.
-- No more is cut than step 5 says. After each of its two cuts, the smaller side, charges or credits, is
-  kept whole, and the other shrinks in proportion, each to within a cent.
+- Step 5 cuts no more than it says. After each of its two cuts, the smaller side, charges or credits, is
+  kept whole, and the other shrinks in proportion, each to within a cent. A minimum can then cut further.
 
 **The minimum**
 - The minimums add up to the agreed portion of the bill, to the nearest cent, and each is within a cent of
-  its floor area's share of that. With no minimum, they and the shortfalls are all zero, and step 5 alone
-  sets the adjustments.
-- A shortfall is how far step 5 left the share under its minimum, or zero if it didn't.
-- Each such share is raised to its minimum, or as far as its cap and its `uncapped` allow, and the total is
-  taken off the others in proportion, each to within a cent. The same holds for `uncapped`. That's proved
-  unless the result, with its odd cents placed one way or another, would break a limit. How the minimum
-  gives way then is only tested, apart from the next rule.
-- If the limits leave any way for everyone to pay their minimum, or as near to it as their own limits
-  allow, then everyone pays at least that. This leaves out a bill that's too small, by odd cents, for
-  everyone to pay both their minimum and their area part.
+  its floor area's share of that.
+- With no minimum, every `minimum_share` and `shortfall` is zero, and step 5 alone sets the adjustments.
+- A shortfall is how far step 5 left the share under its minimum, or zero if it didn't. It doesn't say
+  whether the final share is under.
+- A share with a shortfall is raised to its minimum, or as far as its own limits allow. The total is taken
+  off the others in proportion, each to within a cent. `uncapped` is worked out in the same way, with no cap.
+- If everyone can be raised that far without breaking a limit, then everyone pays at least that much. This
+  leaves out a bill where, by odd cents, they can't all pay both their minimum and their area part.
+
+The limits here are the cap, the area part, and an adjustment between zero and `uncapped`. They're proved
+to hold with any minimum. But if taking the total off in proportion could break one, even by an odd cent,
+then who pays how much instead is only tested, apart from the last rule above. That's common with a low cap.
 
 **Occupants**
 - An apartment that's split lists its occupants in the order given, each with their days in the bill's
