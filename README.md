@@ -199,8 +199,8 @@ These are proved of every statement that `divide` returns.
 
 **Limits**
 - The cap on the statement is the agreed one, and no final share differs from its metered share by more.
-- If nobody is over a limit or under their minimum, each adjustment is just the household's Neighbors and
-  Exposure amounts together. With no minimum, it's never more than those, and never the other way.
+- Each adjustment is just the household's Neighbors and Exposure amounts together, unless that would put
+  someone over a limit or under their minimum. With no minimum, it's always between zero and that sum.
 - An adjustment is between zero and the household's `uncapped`. It equals that if nobody is over the cap,
   before or after the minimum. That a run with no cap gives just those amounts is only tested.
 - Step 5 cuts no more than it says. After each of its two cuts, the smaller side, charges or credits, is
