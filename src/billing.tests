@@ -227,6 +227,43 @@ test "an estimate stops at zero, and is still listed" {
   expect estimates(winter_pair([none, none], 250)) == [[], [0, 0]]
 }
 
+// The example, with these readings in one apartment and the same in each of the others.
+fn example_reading(at: Int, own: [MonthlyHeat?], others: [MonthlyHeat?]) -> Building {
+  var building = samples.example()
+  for edit apartment in building.apartments { apartment.heat_kwh = copy others }
+  building.apartments[at].heat_kwh = copy own
+  building
+}
+
+test "if no meter moved, a poorly read one's gaps are listed as 0" {
+  building = example_reading(3, [0, none, none, none], others: [0, 0, 0, 0])
+  expect final_shares(building) == [296.90, 231.72, 296.90, 434.48]
+  expect divide(building).households.all(home => home.adjustment == 0)
+  expect estimates(building) == [[], [], [], [0, 0, 0]]
+  expect poorly_read(building) == (["Top"], [])
+}
+
+test "if the only meter that was read never moved, the whole bill goes by area" {
+  unread: List<MonthlyHeat?> = [none, none, none, none]
+  expect final_shares(example_reading(1, [0, 0, 0, 0], unread)) == [296.90, 231.72, 296.90, 434.48]
+  expect final_shares(example_reading(1, [5, 5, 5, 5], unread)) == [212.39, 208.18, 178.32, 661.11]
+  expect divide(example_reading(1, unread, unread)) fails :nothing_to_estimate_from("1 West")
+}
+
+test "any reading above zero brings back the usual estimates, even outside the heating months" {
+  var building = example_reading(3, [0, none, none, none], others: [0, 0, 0, 0])
+  building.months.push(samples.month("2026-07", 19))
+  for edit apartment in building.apartments {
+    apartment.heat_kwh.push(0)
+    apartment.indoor_c.push(none)
+  }
+
+  expect estimates(building)[3] == [0, 0, 0]
+
+  building.apartments[0].heat_kwh[4] = 0.001
+  expect estimates(building)[3].sum() == 457.691
+}
+
 // Hands all that a meter recorded to the next apartment's meter, in each month that has both
 // readings. The building's use stays as it was.
 fn with_heat_moved(take building: Building, from: Int) -> Building {
