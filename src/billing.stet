@@ -115,6 +115,17 @@ pub fn divide(building: Building) -> Statement {
     }
   }
 
+  // If no meter recorded any heat, nobody is billed for any, whatever gaps there are. The meters'
+  // part goes by floor area too, and nothing is owed for neighbors or exposure.
+  claim if succeeds and meters.recorded_nothing(building.apartments) {
+    every at, household in result.households {
+      household.metered_kwh == 0
+        and is_area_share(heat_cents(household), heat_cost(result), building, at)
+        and household.for_neighbors == 0
+        and household.for_exposure == 0
+    }
+  }
+
   // Every reading is billed as it was given, and every gap is listed with its estimate.
   claim if succeeds {
     every at, household in result.households {

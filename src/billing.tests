@@ -264,6 +264,22 @@ test "any reading above zero brings back the usual estimates, even outside the h
   expect estimates(building)[3].sum() == 457.691
 }
 
+fn expect_gaps_cost_nothing(building: Building) {
+  var gapless = copy building
+  for edit apartment in gapless.apartments { apartment.heat_kwh = apartment.heat_kwh.map(_ => 0) }
+
+  homes = divide(building).households catch :nothing_to_estimate_from(_) { return }
+  for at, home in divide(gapless).households {
+    expect Household { ..homes[at], estimates: [], meter_poorly_read: false } == home
+  }
+}
+
+test "if no meter moved, gaps change nobody's bill" (sketch: sketches.Sketch, seed: u64) {
+  for building in [sketch.building(), sketches.with_minimum(sketches.ordinary(seed), seed)] {
+    expect_gaps_cost_nothing(sketches.with_occupants(sketches.unheated(building), seed))
+  }
+}
+
 // Hands all that a meter recorded to the next apartment's meter, in each month that has both
 // readings. The building's use stays as it was.
 fn with_heat_moved(take building: Building, from: Int) -> Building {

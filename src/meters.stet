@@ -160,6 +160,13 @@ spec fn building_need(apartments: [Apartment], degree_hours: [Int]) -> Int {
   )
 }
 
+// No reading is above zero, in any month.
+pub spec fn recorded_nothing(apartments: [Apartment]) -> Bool {
+  every apartment in apartments {
+    every reading in apartment.heat_kwh { (reading else 0) == 0 }
+  }
+}
+
 // The meter was read in every heating month.
 pub spec fn is_fully_read(apartment: Apartment, demands: [Demand]) -> Bool {
   every at in 0..min(apartment.heat_kwh.size, demands.size) {

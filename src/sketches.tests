@@ -115,6 +115,17 @@ fn ordinary_home(name: Str, month_count: Int, edit rng: random.Rng) -> Apartment
   home
 }
 
+// Turns every reading to 0, and leaves the gaps.
+pub fn unheated(take building: Building) -> Building {
+  for edit apartment in building.apartments {
+    for edit reading in apartment.heat_kwh {
+      if reading is not none { reading = 0 }
+    }
+  }
+
+  building
+}
+
 // Sets a minimum. In half of the buildings it also raises the cap, which would mostly hold it back.
 pub fn with_minimum(take building: Building, seed: u64) -> Building {
   var rng = random.new(seed)
