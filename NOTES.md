@@ -36,6 +36,10 @@ And these are the minimum's:
 13. The minimum changes none of my kWh, nor my metered share, Neighbors or Exposure amount.
 14. If my share came out under my minimum, the statement says by how much, and otherwise it doesn't.
 
+And these are the whole bill's:
+
+15. If no meter recorded any heat, the whole bill goes by floor area, whatever gaps there are.
+
 ## Other rules
 The owner has settled these:
 - A meter or a sensor is *poorly read* if the heating months in which it was read hold less than half of
@@ -44,6 +48,8 @@ The owner has settled these:
   that month's part, by degree-hours, of the household's kWh "From neighbors" and "Saved by shelter". A
   negative figure adds, and the owners' percentages play no part. It's rounded once, to the nearest
   watt-hour, with a half going to the even one. Below zero, it's zero.
+- If no reading in the building is above zero, in any month, every gap is estimated as 0 and listed as
+  usual. A bill with nothing to estimate from is still refused.
 - If a poorly read meter is the only one that was read in any heating month, its readings are the
   building's use, so they set everyone's estimates, its own too. The bill is still divided.
 - A poorly read sensor changes no amount, since nobody is charged without evidence. If a temperature was
@@ -85,8 +91,8 @@ These are the program's own choices:
   estimate comes out larger than a reading may be.
 - Two apartments may share several walls, named in the same order, and each gets its own line. A wall's
   months are netted, so heat that went one way in autumn cancels heat that came back in spring.
-- If no meter recorded any heat, the whole bill goes by floor area and there are no adjustments, but for
-  the odd cents by which a share can miss its minimum.
+- A bill with no recorded heat has no adjustments, but for the odd cents by which a share can miss its
+  minimum.
 - If households drew more heat from their neighbors than was metered in all, estimates included, only
   that much is paid for, shared in proportion. The rest must have been free, such as sunshine. The heat
   saved by shelter has the same limit, separately. The report doesn't point either out.

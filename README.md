@@ -53,7 +53,9 @@ at most a million, a temperature within ±100 °C, and all walls together at mos
    *poorly read* if its readings cover less than half of the heating months' degree-hours. A poorly read
    meter's gap is instead the building's use for that floor area, less the month's part of the
    household's heat from neighbors and saved by shelter (steps 3 and 4), and at least zero. Outside the
-   heating months, a gap is zero.
+   heating months, a gap is zero. If no reading in the building is above zero, in any month, every gap is
+   zero and the whole bill goes by floor area. **Any reading above zero, however small, brings back the
+   usual estimates,** which can then take nearly all of the meters' part.
 2. **The metered share** is a part by floor area and a part by the meters. The meters' part also sets
    the price of a kWh.
 3. **Neighbors.** In heating months, a wall passes its W/K times the difference in temperature times
@@ -167,6 +169,8 @@ These are proved of every statement that `divide` returns.
 - The area parts add up to the agreed portion of the bill, to the nearest cent. Each is within a cent
   of its floor area's share of that. The rest goes by the meters in the same way, or by floor area if
   none moved.
+- If no reading is above zero, nobody is billed for any heat, whatever gaps there are. The meters' part
+  goes by floor area too, and every Neighbors and Exposure amount is zero.
 - Nobody pays less than their area part, which is never negative.
 - A household's Neighbors, Exposure and Limits amounts add up to its adjustment. Each of those four
   columns adds up to zero.

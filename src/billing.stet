@@ -144,7 +144,7 @@ pub fn divide(building: Building) -> Statement {
   }
 
   // Only a meter that covers half of them sets its own estimates. Any other's are the building's
-  // use, less the heat from neighbors and saved by shelter.
+  // use, less the heat from neighbors and saved by shelter, or zero if no meter recorded any heat.
   claim if succeeds {
     every at, household in result.households {
       has_right_estimates(household, building.apartments[at], building)
@@ -448,6 +448,15 @@ pub fn divide(building: Building) -> Statement {
   prove area_cents(households) == area_cost.units
   prove metered_watt_hours(households) == price.metered.units
   prove metered.map(heat => heat.units).sum() == price.metered.units
+  prove if meters.recorded_nothing(apartments) {
+    price.metered == 0 and every at, heat in metered {
+      heat == 0 and for_neighbors[at] == 0 and for_exposure[at] == 0
+    }
+  } by {
+    prove every heat in metered { heat == 0 }
+    prove price.metered == 0
+  }
+
   prove every at, household in households {
     is_accounted_for(household, apartments[at].heat_kwh, building.months)
   } by {

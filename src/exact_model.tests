@@ -93,6 +93,9 @@ fn estimate(building: Building, home: Apartment, gap: Int, spared: Int) -> Int {
   }
 
   if need == 0 { fail Problem.nothing_to_estimate_from(home.name) }
+  if not building.apartments.any(each => each.heat_kwh.any(kwh => kwh is some(it) and it > 0)) {
+    return 0
+  }
 
   // This works out the whole season's use, as a fraction over `need`, and takes the month's part.
   cold = heating.sum(at => degree_hours(building, at))
@@ -452,6 +455,10 @@ test "with a minimum, an ordinary building's statement is exactly the model's" (
 
 test "with a minimum, a small building's statement is exactly the model's" (seed: u64) {
   expect_model(sketches.small(seed))
+}
+
+test "with no heat metered, a building's statement is exactly the model's" (seed: u64) {
+  expect_model(sketches.with_occupants(sketches.unheated(sketches.ordinary(seed)), seed))
 }
 
 // Without these, a change to the generator could leave the tests above comparing zeros.

@@ -17,6 +17,7 @@ data Spared { kwh: Kwh, degree_hours: Int where it > 0 }
 // Returns each apartment's readings for each month. A gap follows the household's own habit, so one
 // that keeps its heating off isn't billed like its neighbors. A poorly read meter is given the
 // building's habit, less the heat that its household was spared, which it pays for separately.
+// If no meter recorded any heat, every gap is 0.
 pub fn fill_gaps(apartments: [Apartment], demands: [Demand], spared: [Kwh]) -> List<List<Reading>> {
   require spared.size == apartments.size
   require apartments.all(apartment => apartment.heat_kwh.size == demands.size)
@@ -28,6 +29,12 @@ pub fn fill_gaps(apartments: [Apartment], demands: [Demand], spared: [Kwh]) -> L
   claim if succeeds {
     every at, apartment in apartments {
       are_estimated(result[at], apartment, spared[at].units, apartments, degree_hours_of(demands))
+    }
+  }
+
+  claim if succeeds and recorded_nothing(apartments) {
+    every readings in result {
+      every reading in readings { reading.kwh == 0 }
     }
   }
 
@@ -43,13 +50,15 @@ pub fn fill_gaps(apartments: [Apartment], demands: [Demand], spared: [Kwh]) -> L
   prove common.watt_hours == building_use(apartments, cold)
   prove common.need == building_need(apartments, cold)
 
+  // If nobody heated, a household had no heat to lose to its neighbors or to make up for exposure.
+  is_heated = apartments.any(apartment => apartment.heat_kwh.any(given => (given else 0) > 0))
   degree_hours = season.total_degree_hours(demands)
   var filled = List<List<Reading>>()
   for at, apartment in apartments {
     invariant filled.size == at
 
     (habit, less): (Habit, Spared?) = if season.is_poorly_read(apartment.heat_kwh, demands) {
-      (common, Spared { kwh: spared[at], degree_hours })
+      (common, Spared { kwh: if is_heated { spared[at] } else { 0 }, degree_hours })
     } else {
       (habits[at], none)
     }
@@ -105,7 +114,7 @@ pub spec fn are_estimated(
 
 // To the nearest watt-hour, a gap follows the meter's own readings if they cover half of the
 // degree-hours. Otherwise it's the building's use, less the month's part of what the household was
-// spared, and at least zero.
+// spared, and at least zero. It's zero if no meter recorded any heat.
 pub spec fn is_estimate(
   watt_hours: Int,
   apartment: Apartment,
@@ -115,7 +124,7 @@ pub spec fn is_estimate(
   degree_hours: [Int],
 ) -> Bool {
   cold = degree_hours.get(month) else return false
-  if cold == 0 { return watt_hours == 0 }
+  if cold == 0 or recorded_nothing(apartments) { return watt_hours == 0 }
   if covers_half(apartment.heat_kwh, degree_hours) {
     return is_nearest(
       watt_hours,

@@ -91,6 +91,9 @@ fn reading(building: Building, home: Apartment, month: Int) -> F64? {
     }
   }
 
+  is_all_zero = building.apartments.all(each => each.heat_kwh.all(kwh => kwh is none or kwh == 0))
+  if need > 0 and is_all_zero { return 0.0 }
+
   // This is in whole numbers, since a float can fall on the wrong side of the largest reading.
   less = if has_history { 0 } else { spared(building, home) }
   cold = season / home.area_m2.units

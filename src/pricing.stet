@@ -15,6 +15,7 @@ pub fn Price.charges_for(self, heat: [Kwh], portion: Portion) -> List<Money> {
     if kwh > 0 { result[at] >= 0 } else if kwh < 0 { result[at] <= 0 } else { result[at] == 0 }
   }
 
+  claim if @metered == 0 { result.all(amount => amount == 0) }
   claim is_priced(
     result.map(amount => amount.units),
     heat.map(kwh => kwh.units),
