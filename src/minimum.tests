@@ -37,6 +37,35 @@ test "occupants divide a raised share as they would any other" {
   expect (occupants[0].adjustment, occupants[0].balance) == (43.22, 28.56)
 }
 
+fn occupants_pay(building: Building, at: Int) -> List<Money> {
+  homes_of(building)[at].occupants.map(each => each.final_share)
+}
+
+test "a tenant doesn't pay the minimum for the months when the apartment stood empty" {
+  var building = samples.example_with_late_lease()
+  expect final_shares(building) == [312.53, 162.20, 297.92, 487.35]
+  expect occupants_pay(building, 1) == [37.85, 124.35]
+  expect homes_of(building)[1].occupants.map(each => each.adjustment) == [19.87, 71.05]
+
+  building.rules.minimum_percent = none
+  expect occupants_pay(building, 1) == [17.98, 53.30]
+}
+
+test "a tenant who already pays their part of the minimum gets none of the raise" {
+  var building = samples.example_with_late_lease(last_reading: 300)
+  expect occupants_pay(building, 1) == [66.05, 96.15]
+
+  building.rules.minimum_percent = none
+  expect occupants_pay(building, 1)[0] == 66.05
+}
+
+test "the cap applies to the occupants once the raise is divided" {
+  building = capped_at(50, samples.example_with_late_lease())
+  expect final_shares(building)[1] == 121.28
+  expect homes_of(building)[1].occupants.map(each => each.adjustment) == [14.22, 35.78]
+  expect occupants_pay(building, 1) == [32.20, 89.08]
+}
+
 test "what a household pays for its neighbors' heat counts toward its minimum" {
   var building = samples.example()
   building.rules.minimum_percent = 70

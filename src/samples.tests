@@ -88,6 +88,15 @@ pub fn example_with_minimum() -> Building {
   unmeasured
 }
 
+// The same with no allowance for exposure, where 1 Middle stands empty until its last 28 days.
+pub fn example_with_late_lease(last_reading: MonthlyHeat = 10) -> Building {
+  var leased = example_with_minimum()
+  leased.rules.exposure_percent = 0
+  leased.apartments[1].heat_kwh = [0, 0, 0, last_reading]
+  leased.apartments[1].occupants = [occupant("Lease 8", "2026-02-01")]
+  leased
+}
+
 // Four equal apartments that share no walls, and a bill of 400.00 that all goes by the meters.
 pub fn four_using(kwh: [MonthlyHeat], minimum_percent: Portion = 50) -> Building {
   Building {
