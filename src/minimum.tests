@@ -231,7 +231,50 @@ test "in an ordinary building, a minimum changes no heat and no amount before Li
   seed: u64,
   more: u64,
 ) {
-  expect_only_limits_change(
-    sketches.with_occupants(sketches.with_minimum(sketches.ordinary(seed), more), more)
-  )
+  expect_only_limits_change(ordinary_with_leases(seed, more))
+}
+
+// Compares what the occupants of each raised apartment pay with and without the minimum, under a
+// cap that can't be reached. Returns how many apartments have a raise and several occupants.
+fn expect_fair_raises(given: Building) -> Int {
+  var building = capped_at(1_000_000_000_000, given)
+  homes = homes_of(building) catch :nothing_to_estimate_from(_) | :estimate_too_large(_) {
+    return 0
+  }
+
+  building.rules.minimum_percent = none
+  var count = 0
+  for at, was in homes_of(building) {
+    home = homes[at]
+    if home.occupants.size < 2 or home.final_share <= was.final_share { continue }
+
+    count += 1
+    parts = home.minimum_share.split_by_weights(home.occupants.map(each => each.days))
+      else panic("each has a day")
+    for who, each in home.occupants {
+      before = was.occupants[who].final_share
+      expect before <= each.final_share <= max(before, parts[who])
+    }
+  }
+
+  count
+}
+
+fn ordinary_with_leases(seed: u64, more: u64) -> Building {
+  sketches.with_occupants(sketches.with_minimum(sketches.ordinary(seed), more), more)
+}
+
+test "a raise takes no occupant above their days' part of the minimum, nor pays one" (
+  sketch: Sketch,
+  seed: u64,
+  more: u64,
+) {
+  _ = expect_fair_raises(sketches.with_occupants(sketch.building(), seed))
+  _ = expect_fair_raises(ordinary_with_leases(seed, more))
+}
+
+// Without this, a change to the generator could leave the test above with no raise to look at.
+test "generated minimums raise apartments that have several occupants" {
+  buildings = List.filled_by(20, seed => ordinary_with_leases(u64(seed), u64(seed)))
+  expect buildings.sum(building => expect_fair_raises(building)) > 10
 }
