@@ -30,15 +30,17 @@ Those are an apartment's rules. These are its occupants', and the vacancy counts
 11. Each of us pays at least our own area part, and has an adjustment within the apartment's cap, between
     zero and our own `uncapped`.
 
-And these are the minimum's:
+These are the minimum's:
 
 12. With no minimum, every amount is what the other rules alone give.
 13. The minimum changes none of my kWh, nor my metered share, Neighbors or Exposure amount.
 14. If my share came out under my minimum, the statement says by how much, and otherwise it doesn't.
+15. With no cap, my apartment's raise never takes me above my days' part of its minimum, and costs me
+    nothing if I already pay that.
 
-And these are the whole bill's:
+And this is the whole bill's:
 
-15. If no meter recorded any heat, the whole bill goes by floor area, whatever gaps there are.
+16. If no meter recorded any heat, the whole bill goes by floor area, whatever gaps there are.
 
 ## Other rules
 The owner has settled these:
@@ -76,8 +78,9 @@ The owner has settled these:
 - Every occupant has the apartment's whole cap, however short their stay, and even if it's a percentage.
 - A gap in a tenant's temperature takes the wall's mean difference, the months when it stood empty
   included. So rule 4 is an apartment's, and not an occupant's.
-- The minimums are `minimum_percent` of the bill, rounded and split just as the area parts are. An occupant
-  has none of their own.
+- The minimums are `minimum_percent` of the bill, rounded and split just as the area parts are.
+- Where the minimum raises an apartment's `uncapped`, the raise goes to its occupants by how far each is
+  under their days' part of that minimum, with no cap and no minimum. Otherwise it all goes by their heat.
 - The minimum comes after the cap. Each share that's under it is raised to it, and the total is taken off
   the others, in proportion to how far above theirs they are. An odd cent is taken off the one whose part
   lost most by rounding, and in a tie, the one that's listed first.

@@ -122,11 +122,12 @@ whose name in the JSON is `null`. So an empty list means vacant throughout.
   heat that each had: their metered kWh, plus the agreed percentages of their kWh from neighbors and saved
   by shelter, and at least zero. It goes by days if all are zero, or if the building metered no heat. That
   amount, less their meter's part, is their `uncapped`.
+- **The minimum.** If it raises the apartment's `uncapped`, that split is made without the raise. The
+  apartment's minimum is then split by days. The raise goes in proportion to how far each is under their
+  part of it, and is added to their `uncapped`. One who isn't under gets none.
 - **The cap.** Each `uncapped` is cut back to the apartment's cap. If they then add up to more than the
   apartment's adjustment, the charges shrink in proportion to match, and if to less, the credits do. So
   when one occupant is over the cap, the others' amounts can move too.
-- **The minimum** is the apartment's, and reaches its occupants through its `uncapped` and its adjustment.
-  An occupant has none of their own.
 
 **A month's heat is spread evenly over its days, so a move in mid-month is approximate.**
 
@@ -234,6 +235,9 @@ then who pays how much instead is only tested, apart from the last rule above. T
   their own `uncapped`.
 - Each split of their money is the one described above, to within a cent, given the days and the heat on
   the statement. How much of the heat each of them had is only tested.
+- With no cap, a raise takes nobody above their days' part of the minimum, and costs nothing to one who
+  already pays that. This goes by those same splits. That a run with no minimum gives just the amounts that
+  the raise starts from is only tested.
 - A final share is the metered share plus the adjustment, and a balance is that less what they paid.
 
 It's also proved that a building whose parts don't fit together, such as one with a repeated name, a

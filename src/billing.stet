@@ -221,9 +221,13 @@ pub fn divide(building: Building) -> Statement {
 
   // With or without a minimum, those two steps come first. Each shortfall is what they leave, and
   // the minimum is applied after the first for `uncapped`, and after the second for the adjustment.
-  // The cap does nothing unless someone is over it, before or after the minimum.
+  // The cap does nothing unless someone is over it, before or after the minimum. What the minimum
+  // adds to `uncapped` is the raise that the occupants divide, and the rest goes by their heat.
   claim if succeeds {
-    any floored: [Int], capped: [Int] { follows_the_steps(result.households, floored, capped) }
+    any floored: [Int], capped: [Int] {
+      follows_the_steps(result.households, floored, capped)
+        and split_uncapped(result.households, floored, building.rules)
+    }
   }
 
   // The minimums add up to the agreed portion of the bill, and go by floor area.
@@ -332,11 +336,9 @@ pub fn divide(building: Building) -> Statement {
     }
   }
 
-  // Their amounts follow from their days and their heat.
+  // Their metered shares follow from their days and their heat, and their adjustments from the cap.
   claim if succeeds {
-    every household in result.households {
-      bills_occupants(household, building.rules, metered_watt_hours(result.households) > 0)
-    }
+    every household in result.households { bills_occupants(household) }
   }
 
   building.validate()
@@ -356,6 +358,7 @@ pub fn divide(building: Building) -> Statement {
   spared = List.filled_by(apartments.size, at => drawn[at] + sheltered[at])
   readings = meters.fill_gaps(apartments, demands, spared)
   metered = readings.map(months => months.sum(reading => reading.kwh))
+  prove every at, heat in metered { heat.units == readings[at].sum(reading => reading.kwh.units) }
 
   areas = apartments.map(apartment => apartment.area_m2.units)
   area_cost = portion_of(building.bill, rules.area_percent, :half_even)
@@ -391,6 +394,7 @@ pub fn divide(building: Building) -> Statement {
   // The minimum comes last, but it can't undo those limits.
   uncapped = minimum.apply(floored, needs, floors)
   adjustments = minimum.apply_under_cap(floored, capped, uncapped, needs, caps)
+  prove every at, need in needs { uncapped[at] <= max(floored[at], need) }
   usages = usage.by_apartment(building, demands, readings, sheltered)
 
   households = List.filled_by(apartments.size, at => Household {
@@ -421,11 +425,20 @@ pub fn divide(building: Building) -> Statement {
         uncapped: uncapped[at],
         adjustment: adjustments[at],
         cap: caps[at].charge,
+        minimum: minimums[at],
+        raise: max(uncapped[at] - floored[at], 0),
       },
       rules,
       is_metered: price.metered > 0,
     ),
   })
+
+  prove every at, household in households { household.metered_kwh == metered[at] }
+  prove every at, household in households {
+    wanted_cents(household) == wanted[at].units
+      and needed_cents(household) == needs[at].units
+      and heat_cents(household) == floors[at].credit.units
+  }
 
   proof columns_add_up(households, area_parts, heat_parts, adjustments)
   prove households.map(household => household.for_neighbors.units)
@@ -533,6 +546,8 @@ pub fn divide(building: Building) -> Statement {
     floored.map(amount => amount.units),
     capped.map(amount => amount.units),
   )
+
+  prove split_uncapped(households, floored.map(amount => amount.units), rules)
 
   Statement { bill: building.bill, households, transfers }
 }
@@ -776,16 +791,25 @@ spec fn occupants_add_up(household: Household) -> Bool {
     and occupants.sum(each => each.sheltered_kwh.units) == household.sheltered_kwh.units
 }
 
-spec fn bills_occupants(household: Household, rules: Rules, is_metered: Bool) -> Bool {
-  (occupants, meter_part) = (household.occupants, heat_cents(household))
-  subdividing.has_metered_shares(occupants, household.area_part.units, meter_part)
-    and subdividing.has_uncapped(
-      occupants,
-      meter_part + household.uncapped.units,
-      rules,
-      is_metered,
-    )
+spec fn bills_occupants(household: Household) -> Bool {
+  occupants = household.occupants
+  subdividing.has_metered_shares(occupants, household.area_part.units, heat_cents(household))
     and subdividing.has_adjustments(occupants, household.adjustment, household.cap)
+}
+
+// `floored` is the households' adjustments with no cap and no minimum.
+spec fn split_uncapped(households: [Household], floored: [Int], rules: Rules) -> Bool {
+  opaque
+  floored.size == households.size and every at, household in households {
+    subdividing.has_uncapped(
+      household.occupants,
+      heat_cents(household) + min(household.uncapped.units, floored[at]),
+      raise: max(household.uncapped.units - floored[at], 0),
+      minimum: household.minimum_share.units,
+      rules: rules,
+      is_metered: metered_watt_hours(households) > 0,
+    )
+  }
 }
 
 proof fn columns_add_up(

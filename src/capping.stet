@@ -27,6 +27,10 @@ pub fn apply(wanted: [Money], limits: [Limit]) -> List<Money> {
     every at, cents in held_cents(wanted, limits) { result[at].units >= cents }
   }
 
+  claim if held_cents(wanted, limits).sum() >= 0 {
+    every at, cents in held_cents(wanted, limits) { result[at].units <= cents }
+  }
+
   held = List.filled_by(wanted.size, at => wanted[at].clamp(-limits[at].credit, limits[at].charge))
   prove held.map(amount => amount.units) == held_cents(wanted, limits)
   prove held.sum(amount => amount.units)

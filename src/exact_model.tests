@@ -278,7 +278,8 @@ fn statement_of(building: Building) -> Statement {
   })
 
   for at, home in homes {
-    households[at].occupants = occupants_of(building, home, households[at], metered.sum() > 0)
+    households[at].occupants =
+      occupants_of(building, home, households[at], floored[at], metered.sum() > 0)
   }
 
   Statement { bill: building.bill, households, transfers }
@@ -350,10 +351,12 @@ fn held_to(total: Int, amounts: [Int], cap: Int) -> List<Int> {
   List.filled_by(amounts.size, at => charges[at] - credits[at])
 }
 
+// `unlimited` is the apartment's adjustment with no cap and no minimum.
 fn occupants_of(
   building: Building,
   home: Apartment,
   household: Household,
+  unlimited: Int,
   is_any_heat_metered: Bool,
 ) -> List<OccupantShare> {
   occupants = home.occupants else return []
@@ -384,13 +387,23 @@ fn occupants_of(
       0,
     ),
   )
+  is_raised = household.uncapped.units > unlimited
+  start = if is_raised { unlimited } else { household.uncapped.units }
   for_heat = if had.all(heat => heat == 0) or not is_any_heat_metered {
-    apportioned(meter_part + household.uncapped.units, by_days)
+    apportioned(meter_part + start, by_days)
   } else {
-    apportioned_widely(meter_part + household.uncapped.units, had)
+    apportioned_widely(meter_part + start, had)
   }
 
-  uncapped = List.filled_by(days.size, who => for_heat[who] - by_meter[who])
+  var uncapped = List.filled_by(days.size, who => for_heat[who] - by_meter[who])
+  if is_raised {
+    parts = apportioned(household.minimum_share.units, by_days)
+    under = List.filled_by(days.size, who => max(parts[who] - by_area[who] - for_heat[who], 0))
+    for who, cents in apportioned(household.uncapped.units - unlimited, under) {
+      uncapped[who] += cents
+    }
+  }
+
   adjustments = held_to(household.adjustment.units, uncapped, household.cap.units)
 
   List.filled_by(days.size, who => {

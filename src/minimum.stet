@@ -26,6 +26,11 @@ pub fn apply(adjustments: [Money], needs: [Money], limits: [Limit]) -> List<Mone
     result == adjustments
   }
 
+  // Nobody is raised above their need.
+  claim if every at, limit in limits { -limit.credit <= adjustments[at] <= limit.charge } {
+    every at, need in needs { result[at] <= max(adjustments[at], need) }
+  }
+
   // If there's any way to raise everyone as far as their own limit allows, then everyone is.
   claim if capping.held_cents(needs, limits).sum() <= 0 {
     every at, least in capping.held_cents(needs, limits) { result[at].units >= least }
@@ -66,6 +71,17 @@ pub fn apply(adjustments: [Money], needs: [Money], limits: [Limit]) -> List<Mone
   settled = capping.apply(shrunk, limits)
   prove if every at, limit in limits { -limit.credit <= raised[at] <= limit.charge } {
     settled == raised
+  }
+
+  prove if every at, limit in limits { -limit.credit <= adjustments[at] <= limit.charge } {
+    every at, need in needs { settled[at] <= max(adjustments[at], need) }
+  } by {
+    prove every at, amount in raised { amount <= max(adjustments[at], targets[at]) }
+    prove every at, amount in raised { amount <= held[at] }
+    none_is_less(held, raised)
+    prove held.sum(amount => amount.units) >= 0
+    prove shrunk.sum(amount => amount.units) >= 0
+    prove every at, amount in shrunk { settled[at] <= amount }
   }
 
   proof applied_by(
@@ -152,7 +168,7 @@ fn raise(adjustments: [Money], needs: [Money]) -> List<Money> {
     adjustments.map(amount => amount.units),
     needs.map(need => need.units),
   )
-  claim every at, need in needs { result[at] >= need }
+  claim every at, need in needs { need <= result[at] <= max(adjustments[at], need) }
   claim if every at, need in needs { need <= adjustments[at] } { result == adjustments }
 
   lifted = List.filled_by(needs.size, at => max(adjustments[at], needs[at]))
@@ -269,6 +285,11 @@ proof fn gaps_add_up(amounts: [Int], floors: [Int]) {
   require floors.size == amounts.size
 
   claim positive_sum(over) - negative_sum(over) == amounts.sum() - floors.sum()
+}
+
+proof fn none_is_less(these: [Money], those: [Money]) {
+  require these.size == those.size, every at, amount in those { amount <= these[at] }
+  claim these.sum(amount => amount.units) >= those.sum(amount => amount.units)
 }
 
 proof fn applied_by(

@@ -27,14 +27,14 @@ test "a household with no heating and no sensor is raised to its minimum" {
   expect homes_of(building)[2].adjustment == 1.86
 }
 
-test "occupants divide a raised share as they would any other" {
+test "occupants who are all under their parts of the minimum are raised to just those" {
   var building = samples.example_with_minimum()
   building.apartments[1].occupants = [samples.occupant("Lease 7", "2025-11-01", "2025-12-31", 50)]
   expect final_shares(building) == [323.93, 162.20, 308.17, 465.70]
 
   occupants = homes_of(building)[1].occupants
-  expect occupants.map(each => each.final_share) == [78.56, 83.64]
-  expect (occupants[0].adjustment, occupants[0].balance) == (43.22, 28.56)
+  expect occupants.map(each => each.final_share) == [82.45, 79.75]
+  expect (occupants[0].adjustment, occupants[0].balance) == (47.11, 32.45)
 }
 
 fn occupants_pay(building: Building, at: Int) -> List<Money> {
@@ -57,6 +57,22 @@ test "a tenant who already pays their part of the minimum gets none of the raise
 
   building.rules.minimum_percent = none
   expect occupants_pay(building, 1)[0] == 66.05
+}
+
+test "an odd cent of a raise goes to the occupant who's listed first, and last to the vacancy" {
+  var building = four_using([0, 40, 110, 250])
+  building.apartments[0].occupants = [
+    samples.occupant("Later", "2026-04-11", "2026-04-20"),
+    samples.occupant("Earlier", "2026-04-01", "2026-04-10"),
+  ]
+  building.months = [samples.month("2026-04", 0)]
+  expect occupants_pay(building, 0) == [16.67, 16.67, 16.66]
+}
+
+test "occupants divide a share that the minimum lowered by the heat that each had" {
+  var building = samples.example_with_minimum()
+  building.apartments[2].occupants = samples.example_with_leases().apartments[2].occupants
+  expect occupants_pay(building, 2) == [103.06, 137.16, 67.95]
 }
 
 test "the cap applies to the occupants once the raise is divided" {

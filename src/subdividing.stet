@@ -25,13 +25,16 @@ pub data OccupantShare {
 
 pub OccupantShare is Json { writes_null = true }
 
-// The apartment's amounts, which its occupants' have to add up to, and its cap.
+// The apartment's amounts, which its occupants' have to add up to, and its limits.
 pub data Dues {
   area_part: Money,
   meter_part: Money,
   uncapped: Money,
   adjustment: Money,
   cap: Money,
+  minimum: Money,
+  // How much the minimum added to `uncapped`. It's zero if it took some off.
+  raise: Money where it >= 0,
 }
 
 // Returns a share for each usage. One that comes after the occupants' is the vacancy's.
@@ -43,6 +46,8 @@ pub fn among(
   rules: Rules,
   is_metered: Bool,
 ) -> List<OccupantShare> {
+  proved require dues.raise == 0
+    or dues.area_part.units + dues.meter_part.units + dues.uncapped.units <= dues.minimum.units
   claim result.size == usages.size
   claim result.map(share => share.days) == usages.map(own => own.days)
   claim result.sum(share => share.metered_kwh.units) == usages.sum(own => own.metered.units)
@@ -60,7 +65,14 @@ pub fn among(
   }
 
   claim has_metered_shares(result, dues.area_part.units, dues.meter_part.units)
-  claim has_uncapped(result, dues.meter_part.units + dues.uncapped.units, rules, is_metered)
+  claim has_uncapped(
+    result,
+    dues.meter_part.units + dues.uncapped.units - dues.raise.units,
+    dues.raise.units,
+    dues.minimum.units,
+    rules,
+    is_metered,
+  )
   claim has_adjustments(result, dues.adjustment, dues.cap)
 
   if usages.is_empty() { return [] }
@@ -71,15 +83,20 @@ pub fn among(
   meter_parts = shares.split(dues.meter_part, if metered.sum() > 0 { metered } else { days })
 
   heat = usages.map(own => heat_had(own, rules))
+  heat_cost = dues.meter_part + dues.uncapped - dues.raise
   for_heat = if is_metered and heat.sum() > 0 {
-    shares.split_wide(dues.meter_part + dues.uncapped, heat)
+    shares.split_wide(heat_cost, heat)
   } else {
-    shares.split(dues.meter_part + dues.uncapped, days)
+    shares.split(heat_cost, days)
   }
 
-  uncapped = List.filled_by(usages.size, at => for_heat[at] - meter_parts[at])
+  unraised = List.filled_by(usages.size, at => area_parts[at] + for_heat[at])
+  prove unraised.sum(amount => amount.units) == dues.area_part.units + heat_cost.units
+  raises = split_raise(dues.raise, dues.minimum, unraised, days)
+  uncapped = List.filled_by(usages.size, at => for_heat[at] + raises[at] - meter_parts[at])
   adjustments = capping.apply_to_total(uncapped, dues.cap, dues.adjustment)
 
+  proof raises_add_up(uncapped, for_heat, raises, meter_parts)
   prove uncapped.sum(amount => amount.units) == dues.uncapped.units
   parts = List.filled_by(usages.size, at => {
     final_share = area_parts[at] + meter_parts[at] + adjustments[at]
@@ -105,15 +122,70 @@ pub fn among(
   prove parts.map(share => meter_cents(share)) == meter_parts.map(amount => amount.units)
   prove parts.map(share => share.adjustment.units) == adjustments.map(amount => amount.units)
   proof columns_add_up(parts)
+  prove parts.sum(share => share.area_part.units) == dues.area_part.units
+  prove parts.sum(share => meter_cents(share)) == dues.meter_part.units
+  prove parts.sum(share => share.uncapped.units) == dues.uncapped.units
   prove parts.sum(share => share.metered_kwh.units) == metered.sum()
   prove parts.sum(share => share.days) == days.sum()
-  prove every at, share in parts { weight_of(share, rules) == heat[at] }
-  prove parts.sum(share => weight_of(share, rules)) == heat.sum()
-  prove every at, share in parts {
-    meter_cents(share) + share.uncapped.units == for_heat[at].units
+  prove parts.sum(share => share.adjustment.units) == dues.adjustment.units
+  prove has_metered_shares(parts, dues.area_part.units, dues.meter_part.units)
+  prove has_adjustments(parts, dues.adjustment, dues.cap)
+  prove has_uncapped(
+    parts, heat_cost.units, dues.raise.units, dues.minimum.units, rules, is_metered,
+  ) by {
+    prove every at, share in parts { weight_of(share, rules) == heat[at] }
+    prove parts.sum(share => weight_of(share, rules)) == heat.sum()
+    prove every at, share in parts {
+      meter_cents(share) + share.uncapped.units - raises[at].units == for_heat[at].units
+    }
+
+    spec raised_by = raises.map(amount => amount.units)
+    prove parts.map(share => share.days) == days
+    prove unraised_cents(parts, raised_by) == unraised.map(amount => amount.units)
+    prove goes_by_heat(parts, raised_by, heat_cost.units, rules, is_metered)
+    prove is_raise_split(
+      raised_by,
+      dues.raise.units,
+      dues.minimum.units,
+      unraised_cents(parts, raised_by),
+      parts.map(share => share.days),
+    )
   }
 
   parts
+}
+
+// Splits the minimum by days, and the raise by how far each share is under its part of that.
+fn split_raise(raise: Money, minimum: Money, unraised: [Money], days: [Int]) -> List<Money> {
+  require days.size == unraised.size
+  proved require raise == 0 or unraised.sum(amount => amount.units) + raise.units <= minimum.units
+  claim result.size == days.size
+  claim result.sum(amount => amount.units) == raise.units
+  claim every amount in result { amount >= 0 }
+  claim is_raise_split(
+    result.map(amount => amount.units),
+    raise.units,
+    minimum.units,
+    unraised.map(amount => amount.units),
+    days,
+  )
+
+  if raise == 0 { return List.filled(days.size, raise) }
+
+  minimums = shares.split(minimum, days)
+  under = List.filled_by(days.size, at => max(minimums[at].units - unraised[at].units, 0))
+  prove under.sum() >= minimums.sum(amount => amount.units) - unraised.sum(amount => amount.units)
+  raises = shares.split(raise, under)
+  prove under
+    == gaps_under(minimums.map(amount => amount.units), unraised.map(amount => amount.units))
+  prove fills_toward(
+    minimums.map(amount => amount.units),
+    raises.map(amount => amount.units),
+    raise.units,
+    unraised.map(amount => amount.units),
+  )
+  prove goes_by_days(minimums.map(amount => amount.units), minimum.units, days)
+  raises
 }
 
 // The metered heat and the agreed portions of the rest, or zero if that's negative. It's in
@@ -160,22 +232,88 @@ pub spec fn has_metered_shares(parts: [OccupantShare], area_part: Int, meter_par
   }
 }
 
-// With no cap, what the apartment pays for heat goes by the heat that each had, or else by days.
+// With no cap, each pays their part of `for_heat`, which is before any raise, and of the raise.
 pub spec fn has_uncapped(
   parts: [OccupantShare],
+  for_heat: Int,
+  raise: Int,
+  minimum: Int,
+  rules: Rules,
+  is_metered: Bool,
+) -> Bool {
+  opaque
+  parts.is_empty() or any raises: [Int] {
+    goes_by_heat(parts, raises, for_heat, rules, is_metered)
+      and is_raise_split(
+        raises,
+        raise,
+        minimum,
+        unraised_cents(parts, raises),
+        parts.map(share => share.days),
+      )
+  }
+}
+
+// Before the raises, what the apartment pays for heat goes by the heat that each had, or else by
+// days.
+spec fn goes_by_heat(
+  parts: [OccupantShare],
+  raises: [Int],
   for_heat: Int,
   rules: Rules,
   is_metered: Bool,
 ) -> Bool {
   days = parts.sum(share => share.days)
   heat = parts.sum(share => weight_of(share, rules))
-  every share in parts {
+  raises.size == parts.size and every at, share in parts {
+    cents = meter_cents(share) + share.uncapped.units - raises[at]
     if is_metered and heat > 0 {
-      is_share(meter_cents(share) + share.uncapped.units, for_heat, weight_of(share, rules), heat)
+      is_share(cents, for_heat, weight_of(share, rules), heat)
     } else {
-      is_share(meter_cents(share) + share.uncapped.units, for_heat, share.days, days)
+      is_share(cents, for_heat, share.days, days)
     }
   }
+}
+
+// What each would pay with no cap, before the raises.
+spec fn unraised_cents(parts: [OccupantShare], raises: [Int]) -> [Int] {
+  range_list(0, min(parts.size, raises.size))
+    .map(at => parts[at].metered_share.units + parts[at].uncapped.units - raises[at])
+}
+
+// Any raise takes the shares toward their parts of the minimum, which go by days.
+spec fn is_raise_split(
+  raises: [Int],
+  raise: Int,
+  minimum: Int,
+  unraised: [Int],
+  days: [Int],
+) -> Bool {
+  opaque
+  if raise == 0 { return raises.all(cents => cents == 0) }
+  any minimums: [Int] {
+    goes_by_days(minimums, minimum, days) and fills_toward(minimums, raises, raise, unraised)
+  }
+}
+
+spec fn goes_by_days(cents: [Int], total: Int, days: [Int]) -> Bool {
+  cents.size == days.size
+    and cents.sum() == total
+    and every at, own in days { is_share(cents[at], total, own, days.sum()) }
+}
+
+// The raise goes by how far each is under their minimum. It takes nobody above theirs, and costs
+// nothing to one who pays it already.
+spec fn fills_toward(minimums: [Int], raises: [Int], raise: Int, unraised: [Int]) -> Bool {
+  under = gaps_under(minimums, unraised)
+  raises.size == under.size and every at, cents in raises {
+    is_share(cents, raise, under[at], under.sum())
+      and unraised[at] <= unraised[at] + cents <= max(unraised[at], minimums[at])
+  }
+}
+
+spec fn gaps_under(minimums: [Int], cents: [Int]) -> [Int] {
+  range_list(0, min(minimums.size, cents.size)).map(at => max(minimums[at] - cents[at], 0))
 }
 
 // Each is cut back to the cap, and then one side shrinks to meet the apartment's adjustment.
@@ -196,6 +334,20 @@ spec fn weight_of(share: OccupantShare, rules: Rules) -> Int {
   agreed = rules.neighbor_percent.units * share.drawn_kwh.units
     + rules.exposure_percent.units * share.sheltered_kwh.units
   max(100 * 100 * share.metered_kwh.units + agreed, 0)
+}
+
+proof fn raises_add_up(uncapped: [Money], for_heat: [Money], raises: [Money], by_meter: [Money]) {
+  require for_heat.size == uncapped.size,
+    raises.size == uncapped.size,
+    by_meter.size == uncapped.size
+  require every at, amount in uncapped {
+    amount.units == for_heat[at].units + raises[at].units - by_meter[at].units
+  }
+
+  claim uncapped.sum(amount => amount.units)
+    == for_heat.sum(part => part.units)
+      + raises.sum(part => part.units)
+      - by_meter.sum(part => part.units)
 }
 
 proof fn columns_add_up(parts: [OccupantShare]) {
