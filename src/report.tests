@@ -351,3 +351,16 @@ test "a household is told if the limits take it under its minimum" {
     "When a limit is reached, other adjustments may shrink too, so that the bill adds up.",
   ]
 }
+
+test "a household whose raise fell short is told how far under it's left" {
+  var building = samples.example()
+  building.rules.minimum_percent = 90
+  statement = billing.divide(building)
+  expect statement.households.map(home => home.final_share) == [309.67, 189.52, 296.65, 464.16]
+  expect notes(statement).lines().filter(line => line.starts_with("1 ")) == [
+    "1 Middle: an adjustment of +139.03 would exceed the cap of 120.00.",
+    "1 Middle: its share came out 27.28 under the minimum of 208.55.",
+    "1 Middle: the limits leave its share 19.03 under the minimum of 208.55.",
+    "1 East: no meter reading for 2026-01, estimated at 385.270 kWh.",
+  ]
+}
