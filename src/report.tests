@@ -364,3 +364,21 @@ test "a household whose raise fell short is told how far under it's left" {
     "1 East: no meter reading for 2026-01, estimated at 385.270 kWh.",
   ]
 }
+
+test "the report says how far each final share is under its minimum, and only if it is" (
+  seed: u64,
+  more: u64,
+) {
+  for building in [sketches.with_minimum(sketches.ordinary(seed), more), sketches.small(seed)] {
+    statement = billing.divide(building) catch :nothing_to_estimate_from(_) { continue }
+    expected: List<Text> = statement.households
+      .filter(home => home.final_share < home.minimum_share)
+      .map(home => {
+        under = "{home.minimum_share - home.final_share} under the minimum of {home.minimum_share}"
+        "{home.name}: the limits leave its share {under}."
+      })
+
+    report = text(statement)
+    expect report.lines().filter(line => line.contains("leave")).map(line => "{line}") == expected
+  }
+}
