@@ -37,10 +37,12 @@ These are the minimum's:
 14. If my share came out under my minimum, the statement says by how much, and otherwise it doesn't.
 15. With no cap, my apartment's raise never takes me above my days' part of its minimum, and costs me
     nothing if I already pay that.
+16. If my apartment's final share is under its minimum, the report says by how much it's left under, and
+    otherwise it doesn't.
 
 And this is the whole bill's:
 
-16. If no meter recorded any heat, the whole bill goes by floor area, whatever gaps there are.
+17. If no meter recorded any heat, the whole bill goes by floor area, whatever gaps there are.
 
 ## Other rules
 The owner has settled these:
@@ -84,7 +86,7 @@ The owner has settled these:
 - The minimum comes after the cap. Each share that's under it is raised to it, and the total is taken off
   the others, in proportion to how far above theirs they are. An odd cent is taken off the one whose part
   lost most by rounding, and in a tie, the one that's listed first.
-- A household's note on its shortfall comes after its others.
+- A household's note on its shortfall comes after its others, but before any on how far under it's left.
 
 These are the program's own choices:
 - A cent that can't be split goes to the share that lost most by rounding. In a tie, it goes to the
@@ -117,5 +119,4 @@ Where the minimum would break rule 2, 5 or 6, and only there, it gives way:
 - What can't be taken off one household is taken off the others, in proportion to the room that they have
   left above their minimums. If that isn't enough, the raises shrink in proportion. If charges and credits
   still differ, the larger side shrinks in proportion.
-- Only that last step can leave a share further under its minimum than it came out. The report then has a
-  note of how far under it's left, before any on its shortfall.
+- Only that last step can leave a share further under its minimum than it came out.

@@ -83,11 +83,15 @@ In the example, set `"minimum_percent": 70` and make all of 1 Middle's temperatu
     1 Middle: its share came out 57.19 under the minimum of 162.20.
 
 **The cap outranks the minimum, so a household can still pay less than its minimum.** With a cap of 50.00,
-1 Middle is raised only to 119.52. Nor does the minimum take anyone under their area part, or give anyone
-an adjustment that isn't between zero and their `uncapped`. What can't be taken off one household is taken
-off the others, and if they have no room, the raises shrink. If charges and credits still differ, the larger
-side shrinks. So with a low cap, a minimum can cost a household that's above its own, or lower a share until
-it's under its own. To have the minimums paid, agree on a cap that no `uncapped` is over.
+1 Middle is raised only to 119.52. Every household that ends under its minimum is told by how much:
+
+    1 Middle: the limits leave its share 42.68 under the minimum of 162.20.
+
+The minimum also never takes anyone under their area part, or gives anyone an adjustment that isn't between
+zero and their `uncapped`. What can't be taken off one household is taken off the others, and if they have no
+room, the raises shrink. If charges and credits still differ, the larger side shrinks. So with a low cap, a
+minimum can cost a household that's above its own, or lower a share until it's under its own. To have the
+minimums paid, agree on a cap that no `uncapped` is over.
 
 ## Occupants who move in and out
 To split an apartment's share among its tenants, list them. That changes no apartment's figures. Add this

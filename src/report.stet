@@ -172,16 +172,16 @@ fn limit_notes(household: Household) -> List<Text> {
 
 fn minimum_notes(household: Household) -> List<Text> {
   var under = List<Text>()
-  left_under = household.minimum_share - household.final_share
-  if left_under > household.shortfall {
-    under.push(
-      "the limits leave its share {left_under} under the minimum of {household.minimum_share}"
-    )
-  }
-
   if household.shortfall > 0 {
     under.push(
       "its share came out {household.shortfall} under the minimum of {household.minimum_share}"
+    )
+  }
+
+  left_under = household.minimum_share - household.final_share
+  if left_under > 0 {
+    under.push(
+      "the limits leave its share {left_under} under the minimum of {household.minimum_share}"
     )
   }
 

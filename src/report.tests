@@ -164,14 +164,14 @@ fn expect_notes(building: Building) {
     }
 
     under = "under the minimum of {home.minimum_share}."
-    if home.final_share + home.shortfall < home.minimum_share {
+    if home.shortfall != 0 {
+      expected.push("{home.name}: its share came out {home.shortfall} {under}")
+    }
+
+    if home.final_share < home.minimum_share {
       expected.push(
         "{home.name}: the limits leave its share {home.minimum_share - home.final_share} {under}"
       )
-    }
-
-    if home.shortfall != 0 {
-      expected.push("{home.name}: its share came out {home.shortfall} {under}")
     }
 
     expect lines.filter(line => line.starts_with("{home.name}: ")).map(line => "{line}") == expected
@@ -326,7 +326,14 @@ test "a shortfall has a note, after the household's others" {
     "1 Middle: {sensor_note}",
     "1 Middle: an adjustment of +92.68 would exceed the cap of 50.00.",
     "1 Middle: its share came out 57.19 under the minimum of 162.20.",
+    "1 Middle: the limits leave its share 42.68 under the minimum of 162.20.",
   ]
+}
+
+test "a household that's raised in full isn't told that it's left under" {
+  var building = samples.example_with_minimum()
+  building.apartments[1].occupants = [samples.occupant("Lease 7", "2025-11-01", "2025-12-31", 50)]
+  expect not report_of(building).contains("the limits leave")
 }
 
 test "a household that's just at its minimum has no note" {

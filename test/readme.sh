@@ -18,12 +18,15 @@ sed -n '/^    Apartment  Occupant/,/^$/p' "$project/README.md" | sed 's/^    //'
 test -s shown
 sed -n '/^Total/,$p' report | tail -n +3 | head -n "$(wc -l < shown)" | diff shown -
 
-# With the minimum that's described, the report has the note that's shown. A low cap holds it back.
+# With the minimum that's described, the report has the first note that's shown. A low cap holds it
+# back, and brings the second.
 sed 's/"cap":/"minimum_percent": 70, &/; s/20.1, 19.5, 19.2, 19.4/null, null, null, null/' "$building" > agreed
 sed -n 's/^    \(1 Middle: \)/\1/p' "$project/README.md" > shown
-test -s shown
-"$PROGRAM" agreed | grep -xFf shown
-sed 's/120\.00/50.00/' agreed | "$PROGRAM" | grep '^1 Middle .* 119\.52$'
+test "$(wc -l < shown)" -eq 2
+test "$("$PROGRAM" agreed | grep -xFf shown)" = "$(head -n 1 shown)"
+sed 's/120\.00/50.00/' agreed | "$PROGRAM" > report
+grep '^1 Middle .* 119\.52$' report
+grep -xFf shown report | diff shown -
 
 # The library example runs in a project of its own.
 stet new caller tool empty > /dev/null
