@@ -41,7 +41,7 @@ test "prints the statement of a file, or of standard input" with scenarios {
 
       A: an adjustment of -229.15 would exceed the cap of 200.00.
       B: an adjustment of +229.15 would exceed the cap of 200.00.
-      When a limit is reached, other adjustments may shrink too, so that the bill adds up.
+      When a limit is reached, other adjustments may change too, so that the bill adds up.
 
       """
     expect run_command("in") == CommandResult { stdout: expected }

@@ -125,7 +125,7 @@ fn notes(statement: Statement) -> Text {
 
   if statement.households.any(household => household.for_limits != 0) {
     lines.add(
-      "When a limit is reached, other adjustments may shrink too, so that the bill adds up.\n"
+      "When a limit is reached, other adjustments may change too, so that the bill adds up.\n"
     )
   }
 

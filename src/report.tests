@@ -44,7 +44,7 @@ test "a credit that stops at what was paid for heat is explained" {
   building.apartments[1].heat_kwh = [690]
   expect notes(billing.divide(building)).lines() == [
     "A: a credit of 144.00 would exceed the 10.00 that it paid for heat.",
-    "When a limit is reached, other adjustments may shrink too, so that the bill adds up.",
+    "When a limit is reached, other adjustments may change too, so that the bill adds up.",
   ]
 }
 
@@ -60,7 +60,7 @@ test "the cap is only mentioned if what's left after a credit has stopped is sti
     "A: a credit of 144.00 would exceed the 10.00 that it paid for heat.",
     "A: an adjustment of -10.00 would exceed the cap of 5.00.",
     "B: an adjustment of +10.00 would exceed the cap of 5.00.",
-    "When a limit is reached, other adjustments may shrink too, so that the bill adds up.",
+    "When a limit is reached, other adjustments may change too, so that the bill adds up.",
   ]
 }
 
@@ -263,7 +263,7 @@ test "a poorly read meter or sensor has a note, before the household's others" {
     "Top: no meter reading for 2025-12, estimated at 479.342 kWh.",
     "Top: no meter reading for 2026-01, estimated at 530.884 kWh.",
     "Top: no meter reading for 2026-02, estimated at 439.937 kWh.",
-    "When a limit is reached, other adjustments may shrink too, so that the bill adds up.",
+    "When a limit is reached, other adjustments may change too, so that the bill adds up.",
   ]
 
   building = samples.example()
@@ -318,7 +318,7 @@ test "a shortfall has a note, after the household's others" {
     "1 Middle: {sensor_note}",
     "1 Middle: its share came out 57.19 under the minimum of 162.20.",
     "1 East: no meter reading for 2026-01, estimated at 385.270 kWh.",
-    "When a limit is reached, other adjustments may shrink too, so that the bill adds up.",
+    "When a limit is reached, other adjustments may change too, so that the bill adds up.",
   ]
 
   building.rules.cap = :amount(50)
@@ -339,7 +339,7 @@ test "a household that's raised in full isn't told that it's left under" {
 test "a household that's just at its minimum has no note" {
   expect notes(billing.divide(samples.four_using([20, 50, 130, 200]))).lines() == [
     "A: its share came out 30.00 under the minimum of 50.00.",
-    "When a limit is reached, other adjustments may shrink too, so that the bill adds up.",
+    "When a limit is reached, other adjustments may change too, so that the bill adds up.",
   ]
 }
 
@@ -355,7 +355,7 @@ test "a household is told if the limits take it under its minimum" {
     "B: the limits leave its share 2.50 under the minimum of 50.00.",
     "C: its share came out 14.88 under the minimum of 50.00.",
     "D: an adjustment of -29.08 would exceed the cap of 15.00.",
-    "When a limit is reached, other adjustments may shrink too, so that the bill adds up.",
+    "When a limit is reached, other adjustments may change too, so that the bill adds up.",
   ]
 }
 
@@ -364,11 +364,12 @@ test "a household whose raise fell short is told how far under it's left" {
   building.rules.minimum_percent = 90
   statement = billing.divide(building)
   expect statement.households.map(home => home.final_share) == [309.67, 189.52, 296.65, 464.16]
-  expect notes(statement).lines().filter(line => line.starts_with("1 ")) == [
+  expect notes(statement).lines() == [
     "1 Middle: an adjustment of +139.03 would exceed the cap of 120.00.",
     "1 Middle: its share came out 27.28 under the minimum of 208.55.",
     "1 Middle: the limits leave its share 19.03 under the minimum of 208.55.",
     "1 East: no meter reading for 2026-01, estimated at 385.270 kWh.",
+    "When a limit is reached, other adjustments may change too, so that the bill adds up.",
   ]
 }
 
