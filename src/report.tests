@@ -8,6 +8,8 @@ const meter_note =
 const sensor_note =
   "its temperature was read in too little of the season, so its Neighbors amount is unreliable."
 
+const early_cap_line = "The cap cut an adjustment before the minimum was applied, so some shares differ from those with no cap."
+
 fn report_of(building: Building) -> Text { text(billing.divide(building)) }
 
 test "a bill with no estimates and no limits reached has no notes" {
@@ -389,4 +391,50 @@ test "the report says how far each final share is under its minimum, and only if
     report = text(statement)
     expect report.lines().filter(line => line.contains("leave")).map(line => "{line}") == expected
   }
+}
+
+test "an occupant who's over the cap has a note, after their apartment's own" {
+  var building = samples.example_with_late_lease()
+  building.rules.cap = :amount(50)
+  expect notes(billing.divide(building)).lines().filter(line => line.starts_with("1 Middle")) == [
+    "1 Middle: {sensor_note}",
+    "1 Middle: an adjustment of +90.92 would exceed the cap of 50.00.",
+    "1 Middle: its share came out 90.92 under the minimum of 162.20.",
+    "1 Middle: the limits leave its share 40.92 under the minimum of 162.20.",
+    "1 Middle, (vacant): an adjustment of +71.05 would exceed the cap of 50.00.",
+  ]
+}
+
+test "an occupant's note brings on the last line, though no apartment is over the cap" {
+  var building = samples.example()
+  building.rules.cap = :amount(50)
+  building.apartments[1].heat_kwh = [400, 500, 0, 0]
+  building.apartments[1].indoor_c = [22, 22, 19.2, 19.4]
+  building.apartments[1].occupants = [samples.occupant("Lease 7", "2025-11-01", "2025-12-31")]
+
+  statement = billing.divide(building)
+  expect statement.households[1].occupants.map(each => each.final_share) == [167.33, 84.18]
+  expect notes(statement).lines() == [
+    "1 Middle, (vacant): an adjustment of +53.50 would exceed the cap of 50.00.",
+    "1 East: no meter reading for 2026-01, estimated at 385.270 kWh.",
+    "When a limit is reached, other adjustments may change too, so that the bill adds up.",
+  ]
+
+  building.rules.cap = :amount(53.50)
+  expect notes(billing.divide(building)).lines()
+    == ["1 East: no meter reading for 2026-01, estimated at 385.270 kWh."]
+}
+
+test "a cap that only cut an adjustment before the minimum has a line, after all the notes" {
+  var building = samples.four_using([50, 100, 55, 195])
+  building.rules.cap = :amount(12)
+  samples.draw_heat(edit building, to: 1, from: 2)
+
+  statement = billing.divide(building)
+  expect statement.households.map(home => home.final_share) == [50, 109.90, 50, 190.10]
+  expect notes(statement).lines() == [
+    "C: its share came out 7.00 under the minimum of 50.00.",
+    early_cap_line,
+    "When a limit is reached, other adjustments may change too, so that the bill adds up.",
+  ]
 }
