@@ -438,3 +438,26 @@ test "a cap that only cut an adjustment before the minimum has a line, after all
     "When a limit is reached, other adjustments may change too, so that the bill adds up.",
   ]
 }
+
+fn all_final_shares(statement: Statement) -> List<Text> {
+  statement.households.map(
+    home => "{home.final_share} {home.occupants.map(each => each.final_share)}"
+  )
+}
+
+test "the report names the cap if anyone would pay another amount with no cap" (
+  seed: u64,
+  more: u64,
+) {
+  for given in [sketches.with_minimum(sketches.ordinary(seed), more), sketches.small(seed)] {
+    var building = sketches.with_occupants(given, more)
+    statement = billing.divide(building) catch :nothing_to_estimate_from(_) { continue }
+    building.rules.cap = :amount(1_000_000_000_000)
+    free = billing.divide(building)
+
+    expect not text(free).contains(" cap ")
+    if all_final_shares(statement) != all_final_shares(free) {
+      expect text(statement).contains(" cap ")
+    }
+  }
+}

@@ -143,6 +143,7 @@ pub fn small(seed: u64) -> Building {
   var rng = random.new(seed)
   kwh = List.filled_by(4, _ => MonthlyHeat(rng.below([100, 400][rng.below(2)])))
   var building = samples.four_using(kwh, Portion(rng.below(101)))
+  building.months = [nth_month(2, 0)]  // A January that `with_occupants` has dates for.
   building.bill = Amount(Money.units(rng.below([40, 400_00][rng.below(2)])))
   building.rules.area_percent = Portion(rng.below([1, 101][rng.below(2)]))
   building.rules.cap = :amount(Amount(Money.units(rng.below(1 + building.bill.units / 8))))
