@@ -87,6 +87,11 @@ The owner has settled these:
   the others, in proportion to how far above theirs they are. An odd cent is taken off the one whose part
   lost most by rounding, and in a tie, the one that's listed first.
 - A household's note on its shortfall comes after its others, but before any on how far under it's left.
+- Each occupant whose `uncapped` is over the cap, up or down, has a note, even if they're the only one. These
+  follow their apartment's own notes, in the table's order, and bring on the report's last line.
+- A note on the cap goes by `uncapped`, which allows for the minimum. If some household's adjustment differs
+  from its `uncapped` but no household's is over its cap, a line after all the notes, and before any last
+  line, says that the cap cut an adjustment before the minimum was applied.
 
 These are the program's own choices:
 - A cent that can't be split goes to the share that lost most by rounding. In a tie, it goes to the
@@ -107,9 +112,6 @@ These are the program's own choices:
 - An occupant with no `to` is staying, as if it were null. `"occupants": null` is the same as no field.
 - Of several pairs of occupants who share a date, the message names the one that starts sharing first,
   and that date.
-- The report doesn't point out an occupant who's over the cap. Their `uncapped` is in the JSON.
-- The report's note on the cap goes by `uncapped`, which allows for the minimum. So there's none for an
-  adjustment that the cap cut first, if the minimum would have brought it within the cap anyway.
 
 Where the minimum would break rule 2, 5 or 6, and only there, it gives way:
 - A share is raised no further than its cap allows. Its `shortfall` is still all that it was under.

@@ -91,7 +91,8 @@ The minimum also never takes anyone under their area part, or gives anyone an ad
 zero and their `uncapped`. What can't be taken off one household is taken off the others, and if they have no
 room, the raises shrink. If charges and credits still differ, the larger side shrinks. So with a low cap, a
 minimum can cost a household that's above its own, or lower a share until it's under its own. To have the
-minimums paid, agree on a cap that no `uncapped` is over.
+minimums paid, agree on a cap that no `uncapped` is over. The cap comes first, so it can move shares even
+then, and the report has a line if it did.
 
 ## Occupants who move in and out
 To split an apartment's share among its tenants, list them. That changes no apartment's figures. Add this
@@ -131,7 +132,8 @@ whose name in the JSON is `null`. So an empty list means vacant throughout.
   part of it, and is added to their `uncapped`. One who isn't under gets none.
 - **The cap.** Each `uncapped` is cut back to the apartment's cap. If they then add up to more than the
   apartment's adjustment, the charges shrink in proportion to match, and if to less, the credits do. So
-  when one occupant is over the cap, the others' amounts can move too.
+  when one occupant is over the cap, the others' amounts can move too. The report has a note for each
+  who is over it.
 
 **A month's heat is spread evenly over its days, so a move in mid-month is approximate.**
 

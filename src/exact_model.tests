@@ -468,6 +468,7 @@ test "with a minimum, an ordinary building's statement is exactly the model's" (
 
 test "with a minimum, a small building's statement is exactly the model's" (seed: u64) {
   expect_model(sketches.small(seed))
+  expect_model(sketches.with_occupants(sketches.small(seed), seed))
 }
 
 test "with no heat metered, a building's statement is exactly the model's" (seed: u64) {

@@ -287,6 +287,7 @@ test "a raise takes no occupant above their days' part of the minimum, nor pays 
 ) {
   _ = expect_fair_raises(sketches.with_occupants(sketch.building(), seed))
   _ = expect_fair_raises(ordinary_with_leases(seed, more))
+  _ = expect_fair_raises(sketches.with_occupants(sketches.small(seed), more))
 }
 
 // Without this, a change to the generator could leave the test above with no raise to look at.

@@ -1,6 +1,8 @@
 // Lays out a statement for people to read.
 import unicode
 import ./billing { Household, Statement }
+import ./subdividing { OccupantShare }
+import ./units { Money }
 import ./walls { Transfer }
 
 pub fn text(statement: Statement) -> Text {
@@ -64,7 +66,7 @@ fn occupants_table(households: [Household]) -> Text {
     for occupant in household.occupants {
       rows.push([
         household.name,
-        occupant.name else "(vacant)",
+        name_of(occupant),
         "{occupant.days}",
         "{occupant.metered_share}",
         signed(occupant.adjustment),
@@ -77,6 +79,8 @@ fn occupants_table(households: [Household]) -> Text {
 
   unicode.format_table(rows, [:left, :left, :right, :right, :right, :right, :right, :right])
 }
+
+fn name_of(occupant: OccupantShare) -> Text { occupant.name else "(vacant)" }
 
 fn heat_table(households: [Household]) -> Text {
   var rows: List<List<Text>> = [["Apartment", "Metered kWh", "From neighbors", "Saved by shelter"]]
@@ -111,8 +115,9 @@ fn transfers_table(transfers: [Transfer]) -> Text {
 }
 
 fn notes(statement: Statement) -> Text {
-  var lines = ""
-  for household in statement.households {
+  households = statement.households
+  var lines = "", is_occupant_capped = false
+  for household in households {
     name = as_in_tables(household.name)
     for note in poorly_read_notes(household) { lines.add("{name}: {note}.\n") }
     for estimate in household.estimates {
@@ -121,9 +126,22 @@ fn notes(statement: Statement) -> Text {
 
     for note in limit_notes(household) { lines.add("{name}: {note}.\n") }
     for note in minimum_notes(household) { lines.add("{name}: {note}.\n") }
+    for occupant in household.occupants {
+      note = cap_note(occupant.uncapped, household.cap) else continue
+      lines.add("{name}, {as_in_tables(name_of(occupant))}: {note}.\n")
+      is_occupant_capped = true
+    }
   }
 
-  if statement.households.any(household => household.for_limits != 0) {
+  if households.any(household => household.adjustment != household.uncapped)
+      and households.all(household => cap_note(household.uncapped, household.cap) is none) {
+    lines.add(
+      "The cap cut an adjustment before the minimum was applied, "
+        + "so some shares differ from those with no cap.\n"
+    )
+  }
+
+  if is_occupant_capped or households.any(household => household.for_limits != 0) {
     lines.add(
       "When a limit is reached, other adjustments may change too, so that the bill adds up.\n"
     )
@@ -161,13 +179,15 @@ fn limit_notes(household: Household) -> List<Text> {
     reached.push("a credit of {credit} would exceed the {paid_for_heat} that it paid for heat")
   }
 
-  if household.uncapped.abs() > household.cap {
-    reached.push(
-      "an adjustment of {signed(household.uncapped)} would exceed the cap of {household.cap}"
-    )
-  }
+  if cap_note(household.uncapped, household.cap) is some(note) { reached.push(note) }
 
   reached
+}
+
+// Returns none for an adjustment that's within the cap.
+fn cap_note(uncapped: Money, cap: Money) -> Text? {
+  if uncapped.abs() <= cap { return none }
+  "an adjustment of {signed(uncapped)} would exceed the cap of {cap}"
 }
 
 fn minimum_notes(household: Household) -> List<Text> {

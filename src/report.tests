@@ -142,9 +142,8 @@ test "the report's tables have every figure of the statement, each in its place"
 fn expect_notes(building: Building) {
   statement = billing.divide(building) catch :nothing_to_estimate_from(_) { return }
   report = text(statement)
-  lines = report.lines()
+  var expected = List<Text>(), is_limited = false
   for home in statement.households {
-    var expected = List<Text>()
     if home.meter_poorly_read { expected.push("{home.name}: {meter_note}") }
     if home.sensor_poorly_read { expected.push("{home.name}: {sensor_note}") }
     expected += home.estimates.map(
@@ -176,11 +175,34 @@ fn expect_notes(building: Building) {
       )
     }
 
-    expect lines.filter(line => line.starts_with("{home.name}: ")).map(line => "{line}") == expected
+    if home.for_limits != 0 { is_limited = true }
+    for each in home.occupants {
+      if -home.cap <= each.uncapped <= home.cap { continue }
+
+      who = "{home.name}, {each.name else "(vacant)"}"
+      expected.push(
+        "{who}: an adjustment of {with_sign(each.uncapped)} would exceed the cap of {home.cap}."
+      )
+      is_limited = true
+    }
   }
 
-  expect report.contains("When a limit is reached")
-    == statement.households.any(home => home.for_limits != 0)
+  if statement.households.all(home => -home.cap <= home.uncapped <= home.cap)
+      and not statement.households.all(home => home.adjustment == home.uncapped) {
+    expected.push(early_cap_line)
+  }
+
+  if is_limited {
+    expected.push(
+      "When a limit is reached, other adjustments may change too, so that the bill adds up."
+    )
+  }
+
+  // The notes are the last section, and no table has a line that ends with a period.
+  lines = report.lines().map(line => "{line}")
+  (tables, last) = (lines[..lines.size - expected.size], lines[lines.size - expected.size..])
+  expect last == expected
+  expect not tables[1..].any(line => line.ends_with("."))
 }
 
 test "the report tells each household of thin readings, every estimate and its own limit" (
@@ -192,6 +214,11 @@ test "the report tells each household of thin readings, every estimate and its o
 test "the report tells each household of its shortfall too" (seed: u64, more: u64) {
   expect_notes(sketches.with_minimum(sketches.ordinary(seed), more))
   expect_notes(sketches.small(seed))
+}
+
+test "the report tells each occupant who's over the cap" (seed: u64, more: u64) {
+  expect_notes(sketches.with_occupants(sketches.with_minimum(sketches.ordinary(seed), more), more))
+  expect_notes(sketches.with_occupants(sketches.small(seed), more))
 }
 
 test "a household that's exactly at a limit isn't told that it's over" {
@@ -245,6 +272,23 @@ fn expect_one_spelling(name: Str) {
 }
 
 test "every note shows any name just as the tables do" (name: Text) { expect_one_spelling(name) }
+
+test "an occupant's note shows both names just as their table does" (given: Text) {
+  name = "<wider than a heading: {given}\u{200f}\n>"
+  var building = samples.pair()
+  building.rules.cap = :amount(1)
+  building.apartments[1].name = name
+  building.apartments[1].occupants = [samples.occupant(name, "2026-01-01")]
+  building.walls[0].between.1 = name
+
+  // The row begins with the name twice, with two spaces between.
+  statement = billing.divide(building)
+  table = occupants_table(statement.households)
+  (both, _) = table.lines()[1].cut_last('>')
+  shown = both.first_bytes(both.size / 2)
+  expect notes(statement).lines()[2]
+    == "{shown}, {shown}: an adjustment of +144.00 would exceed the cap of 1.00."
+}
 
 test "every note shows each invisible character just as the tables do" {
   for code in 0..=0x10_ffff {
