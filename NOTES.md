@@ -56,8 +56,8 @@ The owner has settled these:
   usual. A bill with nothing to estimate from is still refused.
 - If a poorly read meter is the only one that was read in any heating month, its readings are the
   building's use, so they set everyone's estimates, its own too. The bill is still divided.
-- A poorly read sensor changes no amount, since nobody is charged without evidence. If a temperature was
-  never measured, that apartment's walls transfer nothing.
+- A poorly read sensor's few readings are used, and stand in for the whole season. If a temperature was
+  never measured, that apartment's walls transfer nothing, since nobody is charged without evidence.
 - The report has a note for a poorly read meter and then one for a poorly read sensor, before that
   household's others. Every note shows a name just as the tables do, and the JSON keeps it as given.
 - A building is refused if one wall is between A and B and another is between B and A, whatever their

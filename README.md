@@ -145,10 +145,12 @@ was colder while it stood empty. The remedy is to enter an agreed temperature fo
 Look for poorly read meters and sensors. The report has a note for each, before that household's others,
 and the JSON has `meter_poorly_read` and `sensor_poorly_read` for every household.
 
-An estimate is a guess, and the household may really have used more or less. A poorly read sensor changes
-no amount, because nobody is charged without evidence, so a household can still gain by a missing sensor.
-In the example, 1 Middle would save 76.26 by having none. One remedy is to enter temperatures that the
-owners agree on. A second is [a minimum share](#a-minimum-share), which limits what it can gain.
+An estimate is a guess, and the household may really have used more or less. **A poorly read sensor's few
+readings are used, and stand in for the whole season.** With no readings, its walls transfer nothing, because
+nobody is charged without evidence. A household can gain either way. In the example, 1 Middle pays 181.27.
+It would pay 105.01 with no sensor, and 69.52 with the temperatures 22, `null`, `null` and `null`. One remedy
+is to enter temperatures that the owners agree on. A second is [a minimum share](#a-minimum-share), which
+limits what it can gain.
 
 ## The library
 `shared_walls.divide` takes a `Building`, which you can parse or build yourself. It returns a `Statement`,

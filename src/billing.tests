@@ -157,11 +157,17 @@ test "one gap in four months isn't poorly read" {
   expect final_shares(samples.example()) == [312.09, 181.27, 298.32, 468.32]
 }
 
-test "a poorly read sensor is marked, and changes no amount" {
+test "a poorly read sensor is marked, and its few readings stand in for the whole season" {
   var building = samples.example()
   building.apartments[1].indoor_c = [21, none, none, none]
   expect poorly_read(building) == ([], ["1 Middle"])
   expect final_shares(building)[1] == 103.08
+
+  building.apartments[1].indoor_c = [22, none, none, none]
+  expect final_shares(building)[1] == 69.52
+
+  building.apartments[1].indoor_c = [none, none, none, none]
+  expect final_shares(building)[1] == 105.01
 }
 
 test "two months of four can fall on either side" {
