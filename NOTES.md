@@ -1,13 +1,7 @@
 # Notes
 
 ## Open questions for the owner
-Each says what the program does until the owners say otherwise.
-
-1. **Should the minimum outrank the cap?** It doesn't, since rules 2 and 6 must always hold, and the ticket
-   for the minimum doesn't name them. So a household can still pay less than its minimum. In the example,
-   with a minimum of 70 percent and no sensor in 1 Middle, a cap of 50.00 leaves it paying 119.52 against a
-   minimum of 162.20. A cap that's a percentage holds the minimum back most for those who heat least. Owners
-   who want the whole minimum paid need a cap that's large enough. The last section has the details.
+None.
 
 ## Rules that must always hold
 1. Our shares add up to the bill, to the cent.
@@ -83,6 +77,8 @@ The owner has settled these:
 - The minimums are `minimum_percent` of the bill, rounded and split just as the area parts are.
 - Where the minimum raises an apartment's `uncapped`, the raise goes to its occupants by how far each is
   under their days' part of that minimum, with no cap and no minimum. Otherwise it all goes by their heat.
+- The cap outranks the minimum, and so do rules 5 and 6. So a household can still pay less than its minimum,
+  and under a low cap a minimum can lower a share, or move money between others while raising nobody.
 - The minimum comes after the cap. Each share that's under it is raised to it, and the total is taken off
   the others, in proportion to how far above theirs they are. An odd cent is taken off the one whose part
   lost most by rounding, and in a tie, the one that's listed first.
@@ -113,7 +109,7 @@ These are the program's own choices:
 - Of several pairs of occupants who share a date, the message names the one that starts sharing first,
   and that date.
 
-Where the minimum would break rule 2, 5 or 6, and only there, it gives way:
+Where the minimum would break rule 2, 5 or 6, and only there, it gives way, as the owner has settled:
 - A share is raised no further than its cap allows. Its `shortfall` is still all that it was under.
 - Each adjustment is then held within its cap and between zero and its `uncapped`, and each share at or
   above its area part. So a minimum can move shares with no shortfall on the statement, if there would be

@@ -141,6 +141,13 @@ whose name in the JSON is `null`. So an empty list means vacant throughout.
 who was as warm as their neighbor whenever measured can be billed for heat from them, because the apartment
 was colder while it stood empty. The remedy is to enter an agreed temperature for the gap.
 
+There are three more limits to know of:
+- A gap in a tenant's meter reading follows the apartment's use, whoever lived there. The remedy is to enter
+  an agreed reading.
+- A credit that one occupant can't take, having paid too little for heat, goes to the apartment's other
+  occupants.
+- Each listed lease has the whole cap, so list a renewed lease as one occupant.
+
 ## Before you send the bills
 Look for poorly read meters and sensors. The report has a note for each, before that household's others,
 and the JSON has `meter_poorly_read` and `sensor_poorly_read` for every household.
@@ -263,9 +270,10 @@ statement, and that no other is refused if its meters were read in every heating
 - Each occupant's heat, which the exact model works out from who was there on each date, and that listing
   occupants changes no apartment's figures, on generated buildings with and without them.
 - Reading and writing JSON, the printed report and the exit codes. On generated buildings, the report
-  has to show each household's, occupant's and wall's figures, every estimate and shortfall and every
-  poorly read meter or sensor, and to spell a name in its notes as in its tables. Scripts run this page's
-  examples, and call the library from another project.
+  has to show each household's, occupant's and wall's figures, every estimate and shortfall, every share
+  that's left under its minimum, everyone who's over the cap and every poorly read meter or sensor. It has to
+  name the cap if that changed what anyone pays, and to spell a name in its notes as in its tables. Scripts
+  run this page's examples, and call the library from another project.
 
 **Checked at run time:** the ranges, as the input is read, and overflow. The proofs don't rule out a
 panic. A test runs the largest numbers over 120,000 months, and another runs 10,000 apartments over ten

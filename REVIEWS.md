@@ -1,4 +1,6 @@
 # Reviews
+Nothing below is still open. The second review's bug is mended, and so are the first one's cases 4, 5 and 6.
+The owner has settled the rest as the program answers them, and README.md gives those limits.
 
 ## 2027-01-09, after the minimum share (f508e2f)
 **No bug found.** Every answer that I saw is one that SPEC.md, README.md and NOTES.md allow.
