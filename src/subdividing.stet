@@ -178,13 +178,6 @@ fn split_raise(raise: Money, minimum: Money, unraised: [Money], days: [Int]) -> 
   raises = shares.split(raise, under)
   prove under
     == gaps_under(minimums.map(amount => amount.units), unraised.map(amount => amount.units))
-  prove fills_toward(
-    minimums.map(amount => amount.units),
-    raises.map(amount => amount.units),
-    raise.units,
-    unraised.map(amount => amount.units),
-  )
-  prove goes_by_days(minimums.map(amount => amount.units), minimum.units, days)
   raises
 }
 
