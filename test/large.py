@@ -145,3 +145,17 @@ unheated = with_minimum(extreme_building(0, 0), 100)
 unheated["apartments"][1]["heat_kwh"] = [0] * 120_000
 raised = cold_household(with_leases(unheated, date(1, 1, 1), count=1, days=730_485, gap=0))
 assert raised["shortfall"] == raised["final_share"] == Decimal("999999990000.00")
+
+# The same raise among 100,000 occupants, and then with a cap that gives each of them a note.
+with_leases(unheated, date(1, 1, 1), count=100_000, days=30, gap=6)
+raised = cold_household(unheated)
+for each in raised["occupants"]:
+    assert abs(each["final_share"] - raised["minimum_share"] * each["days"] / 3_652_425) < Decimal("0.01")
+unheated["rules"]["cap"]["amount"] = 1
+assert all(each["uncapped"] > 1 for each in cold_household(unheated)["occupants"])
+
+# No meter moved here, and every other one is poorly read.
+idle = large_building()
+for at, apartment in enumerate(idle["apartments"]):
+    apartment["heat_kwh"] = [0] + [None if at % 2 else 0] * 119
+assert all(home["metered_kwh"] == home["adjustment"] == 0 for home in divide(idle)["households"])
