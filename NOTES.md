@@ -76,7 +76,8 @@ The owner has settled these:
   included. So rule 4 is an apartment's, and not an occupant's.
 - The minimums are `minimum_percent` of the bill, rounded and split just as the area parts are.
 - Where the minimum raises an apartment's `uncapped`, the raise goes to its occupants by how far each is
-  under their days' part of that minimum, with no cap and no minimum. Otherwise it all goes by their heat.
+  under their days' part of that minimum, with no cap and no minimum. Where it lowers it, what's left to pay
+  for heat goes by the heat that each had.
 - The cap outranks the minimum, and so do rules 5 and 6. So a household can still pay less than its minimum,
   and under a low cap a minimum can lower a share, or move money between others while raising nobody.
 - The minimum comes after the cap. Each share that's under it is raised to it, and the total is taken off

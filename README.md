@@ -185,8 +185,8 @@ These are proved of every statement that `divide` returns.
 - The area parts add up to the agreed portion of the bill, to the nearest cent. Each is within a cent
   of its floor area's share of that. The rest goes by the meters in the same way, or by floor area if
   none moved.
-- If no reading is above zero, nobody is billed for any heat, whatever gaps there are. The meters' part
-  goes by floor area too, and every Neighbors and Exposure amount is zero.
+- If no reading is above zero, everyone's metered heat is zero, whatever gaps there are. The meters' part
+  goes by floor area too, and every Neighbors and Exposure amount is zero. A minimum can still move odd cents.
 - Nobody pays less than their area part, which is never negative.
 - A household's Neighbors, Exposure and Limits amounts add up to its adjustment. Each of those four
   columns adds up to zero.
@@ -251,8 +251,8 @@ then who pays how much instead is only tested, apart from the last rule above. T
 - Each split of their money is the one described above, to within a cent, given the days and the heat on
   the statement. How much of the heat each of them had is only tested.
 - With no cap, a raise takes nobody above their days' part of the minimum, and costs nothing to one who
-  already pays that. This goes by those same splits. That a run with no minimum gives just the amounts that
-  the raise starts from is only tested.
+  already pays that. The proof leaves open who gets the odd cents of those parts, and of what each would pay
+  with no minimum. That it holds to the cent, against a run with no minimum, is only tested.
 - A final share is the metered share plus the adjustment, and a balance is that less what they paid.
 
 It's also proved that a building whose parts don't fit together, such as one with a repeated name, a

@@ -115,7 +115,7 @@ pub fn divide(building: Building) -> Statement {
     }
   }
 
-  // If no meter recorded any heat, nobody is billed for any, whatever gaps there are. The meters'
+  // If no meter recorded any heat, none is estimated either, whatever gaps there are. The meters'
   // part goes by floor area too, and nothing is owed for neighbors or exposure.
   claim if succeeds and meters.recorded_nothing(building.apartments) {
     every at, household in result.households {
