@@ -179,6 +179,38 @@ test "a mistake in the occupants is refused, and the message says whose" with sc
   })
 }
 
+test "of several occupants who share dates, the first two to do so are named" with scenarios {
+  with_tool(() => {
+    var given = samples.example()
+    given.apartments[3].occupants = [
+      samples.occupant("Lease 6", "2026-02-01"),
+      samples.occupant("Lease 5", "2025-12-10", "2026-02-10"),
+      samples.occupant("Lease 4", "2025-11-01", "2025-12-15"),
+    ]
+    stderr = "shared-walls: the occupants Lease 4 and Lease 5 of Top are both there on 2025-12-10\n"
+    expect run_on(given) == CommandResult { exit_code: 1, stderr }
+  })
+}
+
+test "names that differ in case or spacing are kept apart, and `to` may be left out"
+    with scenarios {
+  with_tool(() => {
+    first = `"name":"1 West"`
+    lease = `, "occupants": [{"name": "Lease 1", "from": "2019-05-01", "paid": 350.00}]`
+    source = json.encode(samples.example())
+      .replace(first, first + lease)
+      .replace("1 East", "1 West ")
+      .replace("Top", "1 west")
+
+    printed = run_command("--json", input: source).stdout
+    homes = json.decode_strict<billing.Statement>(printed).households
+    expect homes.map(home => home.name) == ["1 West", "1 Middle", "1 West ", "1 west"]
+    expect homes.map(home => home.final_share) == [312.09, 181.27, 298.32, 468.32]
+    expect homes[0].occupants.map(each => (each.name, each.days, each.balance))
+      == [("Lease 1", 120, -37.91)]
+  })
+}
+
 test "--json has every household's occupants, and null for the vacancy's name" with scenarios {
   with_tool(() => {
     printed = run_on(samples.example_with_leases(), "--json").stdout

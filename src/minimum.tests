@@ -295,3 +295,21 @@ test "generated minimums raise apartments that have several occupants" {
   buildings = List.filled_by(20, seed => ordinary_with_leases(u64(seed), u64(seed)))
   expect buildings.sum(building => expect_fair_raises(building)) > 10
 }
+
+test "a percentage cap can keep a household with no heating from being raised at all" {
+  var building = samples.example_with_minimum()
+  building.rules.cap = :percent_of_metered_share(25)
+  expect final_shares(building) == [341.60, 86.90, 321.49, 510.01]
+
+  building.rules.minimum_percent = none
+  expect final_shares(building) == [341.59, 86.90, 323.35, 508.16]
+}
+
+test "under a low cap, a minimum can lower a share that's under it, and put another under" {
+  var building = samples.four_with_two_cold()
+  expect final_shares(building) == [18, 42, 50, 290]
+  expect shortfalls(building) == [20, 0, 30, 0]
+
+  building.rules.minimum_percent = none
+  expect final_shares(building) == [30, 60, 20, 290]
+}

@@ -505,3 +505,22 @@ test "the report names the cap if anyone would pay another amount with no cap" (
     }
   }
 }
+
+test "a household that a percentage cap keeps from being raised is told how far under it's left" {
+  var building = samples.example_with_minimum()
+  building.rules.cap = :percent_of_metered_share(25)
+  expect report_of(building).lines().filter(line => line.contains("leave"))
+    == ["1 Middle: the limits leave its share 75.30 under the minimum of 162.20."]
+}
+
+test "a household is told how far under it's left, with or without a shortfall" {
+  expect report_of(samples.four_with_two_cold()).lines().filter(line => line.contains("leave")) == [
+    "A: the limits leave its share 32.00 under the minimum of 50.00.",
+    "B: the limits leave its share 8.00 under the minimum of 50.00.",
+  ]
+}
+
+test "a lease that's listed as two can leave no occupant with a note on the cap" {
+  lines = notes(billing.divide(samples.example_with_capped_leases(samples.renewed_lease()))).lines()
+  expect not lines.any(line => line.starts_with("1 Middle, "))
+}

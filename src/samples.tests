@@ -117,3 +117,26 @@ pub fn draw_heat(edit building: Building, to: Int, from: Int) {
   building.apartments[to].indoor_c = [19]
   building.walls.push(wall(building.apartments[to].name, building.apartments[from].name, 20))
 }
+
+// A and B are a degree colder than C and D, and the cap is too low for their minimums.
+pub fn four_with_two_cold() -> Building {
+  var cold = four_using([0, 30, 50, 320])
+  cold.rules.cap = :amount(30)
+  draw_heat(edit cold, to: 0, from: 2)
+  draw_heat(edit cold, to: 1, from: 3)
+  for edit each in cold.walls { each.w_per_k = 50 }
+  cold
+}
+
+// The example with a cap of 50.00, where 1 Middle has these leases and then one for February.
+pub fn example_with_capped_leases(take earlier: List<Occupant>) -> Building {
+  var leased = example()
+  leased.rules.cap = :amount(50)
+  leased.apartments[1].occupants = earlier + [occupant("Lease 8", "2026-02-01")]
+  leased
+}
+
+// One tenant's lease from November to January, listed as two.
+pub fn renewed_lease() -> List<Occupant> {
+  [occupant("Lease 7", "2025-11-01", "2025-12-15"), occupant("Lease 7", "2025-12-16", "2026-01-31")]
+}

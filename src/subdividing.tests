@@ -179,3 +179,42 @@ test "the occupants' heat from neighbors only misses the apartment's by rounding
     if home.occupants.size == 1 { expect missed == 0 }
   }
 }
+
+test "a gap in a new tenant's meter reading follows whoever lived there before" {
+  var building = samples.example()
+  building.apartments[2].heat_kwh = [245, 360, 400, none]
+  building.apartments[2].occupants = [
+    occupant("Lease 2", "2023-04-01", "2026-01-31"),
+    occupant("Lease 3", "2026-02-01"),
+  ]
+  expect billing.divide(building).households[2].estimates.map(each => each.kwh) == [320.544]
+  expect occupants_of(building, 2).map(each => each.final_share) == [228.21, 70.81]
+
+  building.apartments[2].heat_kwh[3] = 0
+  expect occupants_of(building, 2).map(each => each.final_share) == [232.36, 20.78]
+}
+
+test "a credit that one occupant can't take goes to the other" {
+  var building = samples.example()
+  building.rules.exposure_percent = 0
+  building.apartments[1].heat_kwh = [200, 0, 0, 0]
+  building.apartments[1].indoor_c = [20.1, 22, 22, 22]
+  building.apartments[1].occupants = [
+    occupant("Lease 7", "2025-11-01", "2025-11-30"),
+    occupant("Lease 8", "2025-12-01"),
+  ]
+
+  occupants = occupants_of(building, 1)
+  expect occupants.map(each => each.drawn_kwh) == [71.136, -266.651]
+  expect occupants.map(each => each.adjustment) == [-33.10, 0]
+  expect occupants.map(each => each.final_share) == [18.13, 52.14]
+  expect occupants[1].area_part == 52.14
+}
+
+test "each listed lease has the whole cap, so listing one as two moves money" {
+  whole = samples.example_with_capped_leases([occupant("Lease 7", "2025-11-01", "2026-01-31")])
+  expect occupants_of(whole, 1).map(each => each.final_share) == [85.20, 34.32]
+
+  renewed = samples.example_with_capped_leases(samples.renewed_lease())
+  expect occupants_of(renewed, 1).map(each => each.final_share) == [41.16, 49.45, 28.91]
+}

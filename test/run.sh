@@ -32,5 +32,10 @@ expect_text err bill
 expect_exit 2 "$PROGRAM" missing
 expect_text err 'no such file or folder'
 
+# Every write to /dev/full fails as it would on a full disk.
+print_to_full_disk() { "$PROGRAM" "$example" > /dev/full; }
+expect_exit 3 print_to_full_disk
+expect_text err 'the output is incomplete'
+
 expect_exit 0 "$PROGRAM" --help
 expect_text out usage
