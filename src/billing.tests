@@ -1,4 +1,5 @@
 import ./building { Apartment, Rules }
+import ./outcomes { divide_extreme, divide_ordinary, final_shares }
 import ./samples
 import ./sketches
 
@@ -35,14 +36,6 @@ test "an estimate is billed like a reading, and is listed" {
   expect households[1].estimates.is_empty()
 }
 
-fn final_shares(building: Building) -> List<Money> {
-  divide(building).households.map(household => household.final_share)
-}
-
-fn pair_with(cap: Cap) -> Building {
-  Building { ..samples.pair(), rules: Rules { ..samples.rules(), cap } }
-}
-
 test "a household that turns its heating off pays its neighbor for the heat it drew" {
   expect metered_shares(samples.pair()) == [850, 150]
   expect final_shares(samples.pair()) == [706, 294]  // 144 kWh at 1.00.
@@ -55,13 +48,14 @@ test "equal temperatures leave the metered shares as they are" {
 }
 
 test "the cap may be an amount" {
-  expect final_shares(pair_with(:amount(100))) == [750, 250]
-  expect final_shares(pair_with(:amount(0))) == [850, 150]
+  expect final_shares(samples.with_cap(samples.pair(), :amount(100))) == [750, 250]
+  expect final_shares(samples.with_cap(samples.pair(), :amount(0))) == [850, 150]
 }
 
 test "a cap that's a percentage is rounded down" {
   // 33.33% of B's 150.00 is 49.995.
-  expect final_shares(pair_with(:percent_of_metered_share(33.33))) == [800.01, 199.99]
+  expect final_shares(samples.with_cap(samples.pair(), :percent_of_metered_share(33.33)))
+    == [800.01, 199.99]
 }
 
 test "a sunny apartment isn't credited more than it paid for heat" {
@@ -72,7 +66,7 @@ test "a sunny apartment isn't credited more than it paid for heat" {
 }
 
 test "a corner gets the agreed portion of its extra loss, and the cap applies to the net amount" {
-  var building = pair_with(:amount(110))
+  var building = samples.with_cap(samples.pair(), :amount(110))
   building.rules.exposure_percent = 50
   building.apartments[1].outside_w_per_k = 20  // That's 10 above the average, which loses 72 kWh.
 
@@ -110,11 +104,7 @@ test "capping one household doesn't raise another's charge" {
 // then it changes nothing.
 fn expect_cap_only_shrinks(building: Building) {
   no_cap = Rules { ..building.rules, cap: :amount(1_000_000_000_000) }
-  free = divide(Building { ..building, rules: no_cap }) catch :nothing_to_estimate_from(_)
-      | :estimate_too_large(_) {
-    return
-  }
-
+  free = divide_extreme(Building { ..building, rules: no_cap }) else return
   uncapped = free.households.map(home => home.adjustment)
 
   no_minimum = Rules { ..building.rules, minimum_percent: none }
@@ -139,7 +129,7 @@ test "in an ordinary building, a cap only shrinks adjustments" (seed: u64) {
 }
 
 test "with a minimum, a cap still only shrinks adjustments" (seed: u64, more: u64) {
-  expect_cap_only_shrinks(sketches.with_minimum(sketches.ordinary(seed), more))
+  expect_cap_only_shrinks(sketches.with_minimum(seed, more))
   expect_cap_only_shrinks(sketches.small(seed))
 }
 
@@ -206,31 +196,26 @@ test "a meter that was never read isn't also billed for the heat from its neighb
   expect estimates(building)[1] == [61.205, 79.484, 88.031, 72.950]
 }
 
-// Two equally cold months, in which B is 2 degrees colder than A.
-fn winter_pair(take heat_kwh: List<MonthlyHeat?>, w_per_k: units.Conductance) -> Building {
-  Building {
-    bill: 300,
-    rules: Rules { ..samples.rules(), area_percent: 0, cap: :amount(300) },
-    months: [samples.month("2025-12", 0), samples.month("2026-01", 0)],
-    apartments: [
-      Apartment { ..samples.apartment("A", [300, 300]), outside_w_per_k: 20, indoor_c: [21, 21] },
-      Apartment { ..samples.apartment("B", heat_kwh), outside_w_per_k: 20, indoor_c: [19, 19] },
-    ],
-    walls: [samples.wall("A", "B", w_per_k)],
-  }
+// B has these readings, and is 2 degrees colder than A.
+fn colder_neighbor(take heat_kwh: List<MonthlyHeat?>, w_per_k: units.Conductance) -> Building {
+  samples.winter_pair(
+    Apartment { ..samples.apartment("A", [300, 300]), indoor_c: [21, 21] },
+    Apartment { ..samples.apartment("B", heat_kwh), indoor_c: [19, 19] },
+    w_per_k,
+  )
 }
 
 test "a meter that was read for exactly half of the season sets its own estimates" {
-  expect estimates(winter_pair([100, none], 50)) == [[], [100]]
-  expect final_shares(winter_pair([100, none], 50)) == [169.20, 130.80]
+  expect estimates(colder_neighbor([100, none], 50)) == [[], [100]]
+  expect final_shares(colder_neighbor([100, none], 50)) == [169.20, 130.80]
 
-  expect estimates(winter_pair([none, none], 50)) == [[], [225.6, 225.6]]
-  expect final_shares(winter_pair([none, none], 50)) == [128.76, 171.24]
+  expect estimates(colder_neighbor([none, none], 50)) == [[], [225.6, 225.6]]
+  expect final_shares(colder_neighbor([none, none], 50)) == [128.76, 171.24]
 }
 
 test "an estimate stops at zero, and is still listed" {
-  expect divide(winter_pair([none, none], 250)).households[1].drawn_kwh == 744
-  expect estimates(winter_pair([none, none], 250)) == [[], [0, 0]]
+  expect divide(colder_neighbor([none, none], 250)).households[1].drawn_kwh == 744
+  expect estimates(colder_neighbor([none, none], 250)) == [[], [0, 0]]
 }
 
 // The example, with these readings in one apartment and the same in each of the others.
@@ -274,14 +259,14 @@ fn expect_gaps_cost_nothing(building: Building) {
   var gapless = copy building
   for edit apartment in gapless.apartments { apartment.heat_kwh = apartment.heat_kwh.map(_ => 0) }
 
-  homes = divide(building).households catch :nothing_to_estimate_from(_) { return }
+  homes = divide_ordinary(building)?.households else return
   for at, home in divide(gapless).households {
     expect Household { ..homes[at], estimates: [], meter_poorly_read: false } == home
   }
 }
 
 test "if no meter moved, gaps change nobody's bill" (sketch: sketches.Sketch, seed: u64) {
-  for building in [sketch.building(), sketches.with_minimum(sketches.ordinary(seed), seed)] {
+  for building in [sketch.building(), sketches.with_minimum(seed, seed)] {
     expect_gaps_cost_nothing(sketches.with_occupants(sketches.unheated(building), seed))
   }
 }
@@ -302,7 +287,7 @@ fn with_heat_moved(take building: Building, from: Int) -> Building {
 
 test "a poorly read meter's readings count for no more than anyone else's" (seed: u64) {
   building = sketches.ordinary(seed)
-  homes = divide(building).households catch :nothing_to_estimate_from(_) { return }
+  homes = divide_ordinary(building)?.households else return
   if homes.size == 1 { return }  // It has nobody to hand its heat to.
 
   for at, home in homes {
@@ -315,9 +300,6 @@ test "a poorly read meter's readings count for no more than anyone else's" (seed
 test "the minimums are rounded and split just as the area parts are" (sketch: sketches.Sketch) {
   var building = sketch.building()
   building.rules.minimum_percent = building.rules.area_percent
-  homes = divide(building).households catch :nothing_to_estimate_from(_) | :estimate_too_large(_) {
-    return
-  }
-
+  homes = divide_extreme(building)?.households else return
   expect homes.map(home => home.minimum_share) == homes.map(home => home.area_part)
 }

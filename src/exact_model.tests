@@ -463,7 +463,7 @@ test "with a minimum, an ordinary building's statement is exactly the model's" (
   seed: u64,
   more: u64,
 ) {
-  expect_model(sketches.with_occupants(sketches.with_minimum(sketches.ordinary(seed), more), more))
+  expect_model(sketches.with_minimum_and_occupants(seed, more))
 }
 
 test "with a minimum, a small building's statement is exactly the model's" (seed: u64) {
@@ -518,8 +518,7 @@ test "ordinary occupants reach each way in which the cap can act" {
 
 test "generated minimums reach each way in which the cap can act on them" {
   var is_free = false, is_met_despite_cap = false, is_raise_capped = false, is_raise_shrunk = false
-  var buildings =
-    List.filled_by(40, seed => sketches.with_minimum(sketches.ordinary(u64(seed)), u64(seed)))
+  var buildings = List.filled_by(40, seed => sketches.with_minimum(u64(seed), u64(seed)))
   buildings += List.filled_by(100, seed => sketches.small(u64(seed)))
   for building in buildings {
     homes = statement_of(building).households catch _ { continue }

@@ -59,31 +59,36 @@ test "--json prints the library's statement" with scenarios {
   })
 }
 
-// Returns the message with which the command refuses the sample, once a part of it is replaced.
-fn refusal(part: Str, replacement: Str) -> Text {
-  result = run_command("", input: pair.replace(part, replacement))
+// Returns the message with which the command refuses the input.
+fn refusal(input: Str) -> Text {
+  result = run_command("", input: input)
   expect result.exit_code == 1 and result.stdout == ""
   result.stderr.trim_prefix("shared-walls: ").trim_suffix("\n")
 }
 
 test "a mistake in the building is refused, and the message says where" with scenarios {
   with_tool(() => {
-    expect refusal("1000.00", "-1") == `"bill": must be 0 to 1000000000000`
-    expect refusal("1000.00", "1000.005") == `"bill": must have at most 2 digits after the point`
-    expect refusal("[21]", "[210]") == `"apartments[0].indoor_c[0]": must be -100 to 100`
-    expect refusal("[500]", "[-5]") == `"apartments[0].heat_kwh[0]": must be 0 to 1000000`
-    expect refusal(`"area_m2": 50`, `"area_m2": 0`)
+    expect refusal(pair.replace("1000.00", "-1")) == `"bill": must be 0 to 1000000000000`
+    expect refusal(pair.replace("1000.00", "1000.005"))
+      == `"bill": must have at most 2 digits after the point`
+    expect refusal(pair.replace("[21]", "[210]"))
+      == `"apartments[0].indoor_c[0]": must be -100 to 100`
+    expect refusal(pair.replace("[500]", "[-5]"))
+      == `"apartments[0].heat_kwh[0]": must be 0 to 1000000`
+    expect refusal(pair.replace(`"area_m2": 50`, `"area_m2": 0`))
       == `"apartments[0].area_m2": must be more than 0 and at most 1000000`
-    expect refusal(`"name": "B"`, `"name": " "`) == `"apartments[1].name": can't be blank`
-    expect refusal("2026-01", "2026-13")
+    expect refusal(pair.replace(`"name": "B"`, `"name": " "`))
+      == `"apartments[1].name": can't be blank`
+    expect refusal(pair.replace("2026-01", "2026-13"))
       == `"months[0].month": must be a year and month, such as 2026-01`
-    expect refusal(`"comfort_c": 20`, `"comfort_c": 10`)
+    expect refusal(pair.replace(`"comfort_c": 20`, `"comfort_c": 10`))
       == `"rules": heating_below_c can't be above comfort_c`
-    expect refusal(`"bill"`, `"rebate": 5, "bill"`)
+    expect refusal(pair.replace(`"bill"`, `"rebate": 5, "bill"`))
       == "line 2: the name at column 3 isn't allowed here"
-    expect refusal(`["A", "B"]`, `["A", "b"]`)
+    expect refusal(pair.replace(`["A", "B"]`, `["A", "b"]`))
       == "a wall names b, which isn't one of the apartments"
-    expect refusal("[19]", "[19, 19]") == "indoor_c of B needs one entry for each month"
+    expect refusal(pair.replace("[19]", "[19, 19]"))
+      == "indoor_c of B needs one entry for each month"
   })
 }
 
@@ -140,11 +145,10 @@ test "the report leaves out a name's direction mark, and the JSON keeps it" with
   })
 }
 
-// Runs the command on the example, with these as Top's occupants.
-fn run_with_top(occupants: Str, options: Str = "") -> CommandResult {
+// Returns the example's JSON, with these as Top's occupants.
+fn with_top(occupants: Str) -> Text {
   top = `"name":"Top"`
-  source = json.encode(samples.example()).replace(top, top + `, "occupants": ` + occupants)
-  run_command(options, input: source)
+  json.encode(samples.example()).replace(top, top + `, "occupants": ` + occupants)
 }
 
 const leases = """
@@ -154,27 +158,22 @@ const leases = """
   ]
   """
 
-fn lease_refusal(part: Str, replacement: Str) -> Text {
-  result = run_with_top(leases.replace(part, replacement))
-  expect result.exit_code == 1 and result.stdout == ""
-  result.stderr.trim_prefix("shared-walls: ").trim_suffix("\n")
-}
-
 test "a mistake in the occupants is refused, and the message says whose" with scenarios {
   with_tool(() => {
-    expect run_with_top(leases).exit_code == 0
-    expect lease_refusal("2025-12-15", "2025-12-16")
+    expect run_command("", input: with_top(leases)).exit_code == 0
+    expect refusal(with_top(leases.replace("2025-12-15", "2025-12-16")))
       == "the occupants Lease 4 and Lease 5 of Top are both there on 2025-12-16"
 
     dates = `2025-11-01", "to": "2025-12-15`
-    expect lease_refusal(dates, `2025-12-15", "to": "2025-12-14`)
+    expect refusal(with_top(leases.replace(dates, `2025-12-15", "to": "2025-12-14`)))
       == "the occupant Lease 4 of Top moves out before moving in"
-    expect lease_refusal(dates, `2025-01-01", "to": "2025-10-31`)
+    expect refusal(with_top(leases.replace(dates, `2025-01-01", "to": "2025-10-31`)))
       == "the occupant Lease 4 of Top has no day in the bill's months"
-    expect lease_refusal("2025-12-15", "2025-11-31")
+    expect refusal(with_top(leases.replace("2025-12-15", "2025-11-31")))
       == `"apartments[3].occupants[1].to": must be a date, such as 2026-01-02`
-    expect lease_refusal("Lease 4", " ") == `"apartments[3].occupants[1].name": can't be blank`
-    expect lease_refusal("0.00", each("-0.01", "1000000000000.01"))
+    expect refusal(with_top(leases.replace("Lease 4", " ")))
+      == `"apartments[3].occupants[1].name": can't be blank`
+    expect refusal(with_top(leases.replace("0.00", each("-0.01", "1000000000000.01"))))
       == `"apartments[3].occupants[1].paid": must be 0 to 1000000000000`
   })
 }
@@ -229,8 +228,8 @@ test "--json has every household's occupants, and null for the vacancy's name" w
 
 test "an empty list of occupants is a vacancy, and null is like no list" with scenarios {
   with_tool(() => {
-    expect run_with_top("[]").stdout.contains("\nTop        (vacant)   120  ")
-    expect run_with_top("null") == run_on(samples.example())
+    expect run_command("", input: with_top("[]")).stdout.contains("\nTop        (vacant)   120  ")
+    expect run_command("", input: with_top("null")) == run_on(samples.example())
   })
 }
 

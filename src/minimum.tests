@@ -1,14 +1,9 @@
 import ./billing { Household }
 import ./building { Building }
-import ./samples { draw_heat, four_using }
+import ./outcomes { divide_extreme, final_shares, homes_of, occupants_pay }
+import ./samples { draw_heat, four_using, with_cap }
 import ./sketches { Sketch }
 import ./units { Amount, FloorArea }
-
-fn homes_of(building: Building) -> List<Household> { billing.divide(building).households }
-
-fn final_shares(building: Building) -> List<Money> {
-  homes_of(building).map(home => home.final_share)
-}
 
 fn shortfalls(building: Building) -> List<Money> { homes_of(building).map(home => home.shortfall) }
 
@@ -35,10 +30,6 @@ test "occupants who are all under their parts of the minimum are raised to just 
   occupants = homes_of(building)[1].occupants
   expect occupants.map(each => each.final_share) == [82.45, 79.75]
   expect (occupants[0].adjustment, occupants[0].balance) == (47.11, 32.45)
-}
-
-fn occupants_pay(building: Building, at: Int) -> List<Money> {
-  homes_of(building)[at].occupants.map(each => each.final_share)
 }
 
 test "a tenant doesn't pay the minimum for the months when the apartment stood empty" {
@@ -76,7 +67,7 @@ test "occupants divide a share that the minimum lowered by the heat that each ha
 }
 
 test "the cap applies to the occupants once the raise is divided" {
-  building = capped_at(50, samples.example_with_late_lease())
+  building = with_cap(samples.example_with_late_lease(), :amount(50))
   expect final_shares(building)[1] == 121.28
   expect homes_of(building)[1].occupants.map(each => each.adjustment) == [14.22, 35.78]
   expect occupants_pay(building, 1) == [32.20, 89.08]
@@ -126,22 +117,17 @@ test "a share is raised no further than the cap, and only that much is taken off
   expect homes_of(building).all(home => home.adjustment == 0)
 }
 
-fn capped_at(cap: Amount, take building: Building) -> Building {
-  building.rules.cap = :amount(cap)
-  building
-}
-
 test "what the cap keeps from being taken off one household is taken off the others" {
   // A and B are raised by 40.00, of which D's part would be 30.77.
-  expect final_shares(capped_at(30, four_using([0, 40, 110, 250]))) == [30, 50, 100, 220]
+  expect final_shares(with_cap(four_using([0, 40, 110, 250]), :amount(30))) == [30, 50, 100, 220]
 }
 
 test "if nobody has room for it, the raises shrink in proportion" {
-  expect final_shares(capped_at(30, four_using([20, 35, 50, 295]))) == [40, 45, 50, 265]
+  expect final_shares(with_cap(four_using([20, 35, 50, 295]), :amount(30))) == [40, 45, 50, 265]
 }
 
 test "a raise shrinks before anyone else is taken under their minimum" {
-  var building = capped_at(15, four_using([0, 40, 50, 310]))
+  var building = with_cap(four_using([0, 40, 50, 310]), :amount(15))
   draw_heat(edit building, to: 1, from: 3)
   expect shortfalls(building) == [50, 0, 0, 0]
   expect final_shares(building) == [5, 50, 50, 295]
@@ -193,7 +179,7 @@ test "a cap that nobody is over doesn't move a cent that an area part held back"
 }
 
 test "the cap comes first, even if the minimum would bring everyone within it" {
-  var building = capped_at(12, four_using([50, 100, 55, 195]))
+  var building = with_cap(four_using([50, 100, 55, 195]), :amount(12))
   draw_heat(edit building, to: 1, from: 2)
   expect homes_of(building).map(home => home.uncapped) == [0, 11.83, -5, -6.83]
 
@@ -206,10 +192,7 @@ test "the cap comes first, even if the minimum would bring everyone within it" {
 fn expect_only_limits_change(building: Building) {
   var plain = copy building
   plain.rules.minimum_percent = none
-  before = billing.divide(plain) catch :nothing_to_estimate_from(_) | :estimate_too_large(_) {
-    return
-  }
-
+  before = divide_extreme(plain) else return
   after = billing.divide(building)
   expect after.transfers == before.transfers
 
@@ -247,16 +230,14 @@ test "in an ordinary building, a minimum changes no heat and no amount before Li
   seed: u64,
   more: u64,
 ) {
-  expect_only_limits_change(ordinary_with_leases(seed, more))
+  expect_only_limits_change(sketches.with_minimum_and_occupants(seed, more))
 }
 
 // Compares what the occupants of each raised apartment pay with and without the minimum, under a
 // cap that can't be reached. Returns how many apartments have a raise and several occupants.
 fn expect_fair_raises(given: Building) -> Int {
-  var building = capped_at(1_000_000_000_000, given)
-  homes = homes_of(building) catch :nothing_to_estimate_from(_) | :estimate_too_large(_) {
-    return 0
-  }
+  var building = with_cap(given, :amount(1_000_000_000_000))
+  homes = divide_extreme(building)?.households else return 0
 
   building.rules.minimum_percent = none
   var count = 0
@@ -276,23 +257,19 @@ fn expect_fair_raises(given: Building) -> Int {
   count
 }
 
-fn ordinary_with_leases(seed: u64, more: u64) -> Building {
-  sketches.with_occupants(sketches.with_minimum(sketches.ordinary(seed), more), more)
-}
-
 test "a raise takes no occupant above their days' part of the minimum, nor pays one" (
   sketch: Sketch,
   seed: u64,
   more: u64,
 ) {
   _ = expect_fair_raises(sketches.with_occupants(sketch.building(), seed))
-  _ = expect_fair_raises(ordinary_with_leases(seed, more))
+  _ = expect_fair_raises(sketches.with_minimum_and_occupants(seed, more))
   _ = expect_fair_raises(sketches.with_occupants(sketches.small(seed), more))
 }
 
 // Without this, a change to the generator could leave the test above with no raise to look at.
 test "generated minimums raise apartments that have several occupants" {
-  buildings = List.filled_by(20, seed => ordinary_with_leases(u64(seed), u64(seed)))
+  buildings = List.filled_by(20, seed => sketches.with_minimum_and_occupants(u64(seed), u64(seed)))
   expect buildings.sum(building => expect_fair_raises(building)) > 10
 }
 

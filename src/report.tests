@@ -1,4 +1,5 @@
 import ./building { Apartment, Building }
+import ./outcomes { divide_ordinary }
 import ./samples
 import ./sketches
 
@@ -10,10 +11,15 @@ const sensor_note =
 
 const early_cap_line = "The cap cut an adjustment before the minimum was applied, so some shares differ from those with no cap."
 
+const last_line =
+  "When a limit is reached, other adjustments may change too, so that the bill adds up."
+
 fn report_of(building: Building) -> Text { text(billing.divide(building)) }
 
+fn notes_of(building: Building) -> Text { notes(billing.divide(building)) }
+
 test "a bill with no estimates and no limits reached has no notes" {
-  expect notes(billing.divide(samples.pair())) == ""
+  expect notes_of(samples.pair()) == ""
 }
 
 test "estimated readings and temperatures are pointed out" {
@@ -44,10 +50,8 @@ test "a credit that stops at what was paid for heat is explained" {
   var building = samples.pair()
   building.apartments[0].heat_kwh = [10]
   building.apartments[1].heat_kwh = [690]
-  expect notes(billing.divide(building)).lines() == [
-    "A: a credit of 144.00 would exceed the 10.00 that it paid for heat.",
-    "When a limit is reached, other adjustments may change too, so that the bill adds up.",
-  ]
+  expect notes_of(building).lines()
+    == ["A: a credit of 144.00 would exceed the 10.00 that it paid for heat.", last_line]
 }
 
 test "the cap is only mentioned if what's left after a credit has stopped is still over it" {
@@ -58,11 +62,11 @@ test "the cap is only mentioned if what's left after a credit has stopped is sti
   expect not report_of(building).contains("the cap of")
 
   building.rules.cap = :amount(5)
-  expect notes(billing.divide(building)).lines() == [
+  expect notes_of(building).lines() == [
     "A: a credit of 144.00 would exceed the 10.00 that it paid for heat.",
     "A: an adjustment of -10.00 would exceed the cap of 5.00.",
     "B: an adjustment of +10.00 would exceed the cap of 5.00.",
-    "When a limit is reached, other adjustments may change too, so that the bill adds up.",
+    last_line,
   ]
 }
 
@@ -102,7 +106,7 @@ fn with_sign<D: Decimal>(amount: D) -> Text {
 }
 
 test "the report's tables have every figure of the statement, each in its place" (seed: u64) {
-  statement = billing.divide(sketches.ordinary(seed)) catch :nothing_to_estimate_from(_) { return }
+  statement = divide_ordinary(sketches.ordinary(seed)) else return
   report = text(statement)
 
   var shares: List<List<Text>> = statement.households.map(home => [
@@ -140,7 +144,7 @@ test "the report's tables have every figure of the statement, each in its place"
 }
 
 fn expect_notes(building: Building) {
-  statement = billing.divide(building) catch :nothing_to_estimate_from(_) { return }
+  statement = divide_ordinary(building) else return
   report = text(statement)
   var expected = List<Text>(), is_limited = false
   for home in statement.households {
@@ -192,11 +196,7 @@ fn expect_notes(building: Building) {
     expected.push(early_cap_line)
   }
 
-  if is_limited {
-    expected.push(
-      "When a limit is reached, other adjustments may change too, so that the bill adds up."
-    )
-  }
+  if is_limited { expected.push(last_line) }
 
   // The notes are the last section, and no table has a line that ends with a period.
   lines = report.lines().map(line => "{line}")
@@ -212,24 +212,24 @@ test "the report tells each household of thin readings, every estimate and its o
 }
 
 test "the report tells each household of its shortfall too" (seed: u64, more: u64) {
-  expect_notes(sketches.with_minimum(sketches.ordinary(seed), more))
+  expect_notes(sketches.with_minimum(seed, more))
   expect_notes(sketches.small(seed))
 }
 
 test "the report tells each occupant who's over the cap" (seed: u64, more: u64) {
-  expect_notes(sketches.with_occupants(sketches.with_minimum(sketches.ordinary(seed), more), more))
+  expect_notes(sketches.with_minimum_and_occupants(seed, more))
   expect_notes(sketches.with_occupants(sketches.small(seed), more))
 }
 
 test "a household that's exactly at a limit isn't told that it's over" {
   var building = samples.pair()
   building.rules.cap = :amount(144)
-  expect notes(billing.divide(building)) == ""
+  expect notes_of(building) == ""
 
   building.rules.cap = :amount(500)
   building.apartments[0].heat_kwh = [144]
   building.apartments[1].heat_kwh = [556]
-  expect notes(billing.divide(building)) == ""
+  expect notes_of(building) == ""
 }
 
 test "a note leaves out a name's direction mark, as the tables do" {
@@ -302,19 +302,19 @@ test "every note shows each invisible character just as the tables do" {
 test "a poorly read meter or sensor has a note, before the household's others" {
   var building = samples.example()
   building.apartments[3].heat_kwh = [0, none, none, none]
-  expect notes(billing.divide(building)).lines() == [
+  expect notes_of(building).lines() == [
     "1 Middle: an adjustment of +133.15 would exceed the cap of 120.00.",
     "1 East: no meter reading for 2026-01, estimated at 385.270 kWh.",
     "Top: {meter_note}",
     "Top: no meter reading for 2025-12, estimated at 479.342 kWh.",
     "Top: no meter reading for 2026-01, estimated at 530.884 kWh.",
     "Top: no meter reading for 2026-02, estimated at 439.937 kWh.",
-    "When a limit is reached, other adjustments may change too, so that the bill adds up.",
+    last_line,
   ]
 
   building = samples.example()
   building.apartments[1].indoor_c = [21, none, none, none]
-  expect notes(billing.divide(building)).lines() == [
+  expect notes_of(building).lines() == [
     "1 Middle: {sensor_note}",
     "1 East: no meter reading for 2026-01, estimated at 385.270 kWh.",
   ]
@@ -344,7 +344,7 @@ test "an occupant's name can't add a line or send a terminal a command" {
 
 test "the occupants' table has a row for each occupant, with each figure in its place" (seed: u64) {
   building = sketches.with_occupants(sketches.ordinary(seed), seed)
-  statement = billing.divide(building) catch :nothing_to_estimate_from(_) { return }
+  statement = divide_ordinary(building) else return
   rows: List<List<Text>> = statement.households.flat_map(home => home.occupants.map(each => [
     home.name,
     each.name else "(vacant)",
@@ -360,15 +360,15 @@ test "the occupants' table has a row for each occupant, with each figure in its 
 
 test "a shortfall has a note, after the household's others" {
   var building = samples.example_with_minimum()
-  expect notes(billing.divide(building)).lines() == [
+  expect notes_of(building).lines() == [
     "1 Middle: {sensor_note}",
     "1 Middle: its share came out 57.19 under the minimum of 162.20.",
     "1 East: no meter reading for 2026-01, estimated at 385.270 kWh.",
-    "When a limit is reached, other adjustments may change too, so that the bill adds up.",
+    last_line,
   ]
 
   building.rules.cap = :amount(50)
-  expect notes(billing.divide(building)).lines().filter(line => line.starts_with("1 Middle")) == [
+  expect notes_of(building).lines().filter(line => line.starts_with("1 Middle")) == [
     "1 Middle: {sensor_note}",
     "1 Middle: an adjustment of +92.68 would exceed the cap of 50.00.",
     "1 Middle: its share came out 57.19 under the minimum of 162.20.",
@@ -383,10 +383,8 @@ test "a household that's raised in full isn't told that it's left under" {
 }
 
 test "a household that's just at its minimum has no note" {
-  expect notes(billing.divide(samples.four_using([20, 50, 130, 200]))).lines() == [
-    "A: its share came out 30.00 under the minimum of 50.00.",
-    "When a limit is reached, other adjustments may change too, so that the bill adds up.",
-  ]
+  expect notes_of(samples.four_using([20, 50, 130, 200])).lines()
+    == ["A: its share came out 30.00 under the minimum of 50.00.", last_line]
 }
 
 // With no cap, C's minimum takes away its whole credit, so a cap can't give it one. That leaves
@@ -396,12 +394,12 @@ test "a household is told if the limits take it under its minimum" {
   building.rules.cap = :amount(15)
   samples.draw_heat(edit building, to: 0, from: 3)
   samples.draw_heat(edit building, to: 1, from: 2)
-  expect notes(billing.divide(building)).lines() == [
+  expect notes_of(building).lines() == [
     "A: the limits leave its share 2.50 under the minimum of 50.00.",
     "B: the limits leave its share 2.50 under the minimum of 50.00.",
     "C: its share came out 14.88 under the minimum of 50.00.",
     "D: an adjustment of -29.08 would exceed the cap of 15.00.",
-    "When a limit is reached, other adjustments may change too, so that the bill adds up.",
+    last_line,
   ]
 }
 
@@ -415,7 +413,7 @@ test "a household whose raise fell short is told how far under it's left" {
     "1 Middle: its share came out 27.28 under the minimum of 208.55.",
     "1 Middle: the limits leave its share 19.03 under the minimum of 208.55.",
     "1 East: no meter reading for 2026-01, estimated at 385.270 kWh.",
-    "When a limit is reached, other adjustments may change too, so that the bill adds up.",
+    last_line,
   ]
 }
 
@@ -423,8 +421,8 @@ test "the report says how far each final share is under its minimum, and only if
   seed: u64,
   more: u64,
 ) {
-  for building in [sketches.with_minimum(sketches.ordinary(seed), more), sketches.small(seed)] {
-    statement = billing.divide(building) catch :nothing_to_estimate_from(_) { continue }
+  for building in [sketches.with_minimum(seed, more), sketches.small(seed)] {
+    statement = divide_ordinary(building) else continue
     expected: List<Text> = statement.households
       .filter(home => home.final_share < home.minimum_share)
       .map(home => {
@@ -440,7 +438,7 @@ test "the report says how far each final share is under its minimum, and only if
 test "an occupant who's over the cap has a note, after their apartment's own" {
   var building = samples.example_with_late_lease()
   building.rules.cap = :amount(50)
-  expect notes(billing.divide(building)).lines().filter(line => line.starts_with("1 Middle")) == [
+  expect notes_of(building).lines().filter(line => line.starts_with("1 Middle")) == [
     "1 Middle: {sensor_note}",
     "1 Middle: an adjustment of +90.92 would exceed the cap of 50.00.",
     "1 Middle: its share came out 90.92 under the minimum of 162.20.",
@@ -461,11 +459,11 @@ test "an occupant's note brings on the last line, though no apartment is over th
   expect notes(statement).lines() == [
     "1 Middle, (vacant): an adjustment of +53.50 would exceed the cap of 50.00.",
     "1 East: no meter reading for 2026-01, estimated at 385.270 kWh.",
-    "When a limit is reached, other adjustments may change too, so that the bill adds up.",
+    last_line,
   ]
 
   building.rules.cap = :amount(53.50)
-  expect notes(billing.divide(building)).lines()
+  expect notes_of(building).lines()
     == ["1 East: no meter reading for 2026-01, estimated at 385.270 kWh."]
 }
 
@@ -476,11 +474,8 @@ test "a cap that only cut an adjustment before the minimum has a line, after all
 
   statement = billing.divide(building)
   expect statement.households.map(home => home.final_share) == [50, 109.90, 50, 190.10]
-  expect notes(statement).lines() == [
-    "C: its share came out 7.00 under the minimum of 50.00.",
-    early_cap_line,
-    "When a limit is reached, other adjustments may change too, so that the bill adds up.",
-  ]
+  expect notes(statement).lines()
+    == ["C: its share came out 7.00 under the minimum of 50.00.", early_cap_line, last_line]
 }
 
 fn all_final_shares(statement: Statement) -> List<Text> {
@@ -493,9 +488,9 @@ test "the report names the cap if anyone would pay another amount with no cap" (
   seed: u64,
   more: u64,
 ) {
-  for given in [sketches.with_minimum(sketches.ordinary(seed), more), sketches.small(seed)] {
+  for given in [sketches.with_minimum(seed, more), sketches.small(seed)] {
     var building = sketches.with_occupants(given, more)
-    statement = billing.divide(building) catch :nothing_to_estimate_from(_) { continue }
+    statement = divide_ordinary(building) else continue
     building.rules.cap = :amount(1_000_000_000_000)
     free = billing.divide(building)
 
@@ -521,6 +516,6 @@ test "a household is told how far under it's left, with or without a shortfall" 
 }
 
 test "a lease that's listed as two can leave no occupant with a note on the cap" {
-  lines = notes(billing.divide(samples.example_with_capped_leases(samples.renewed_lease()))).lines()
+  lines = notes_of(samples.example_with_capped_leases(samples.renewed_lease())).lines()
   expect not lines.any(line => line.starts_with("1 Middle, "))
 }

@@ -1,6 +1,6 @@
 // Small buildings for the tests to start from.
 import time { Date, YearMonth }
-import ./building { Apartment, Building, Month, Occupant, Rules, Wall }
+import ./building { Apartment, Building, Cap, Month, Occupant, Rules, Wall }
 import ./units { Amount, Conductance, FloorArea, MonthlyHeat, Portion, Temperature }
 
 pub fn month(text: Str, outdoor_c: Temperature = 10) -> Month {
@@ -49,6 +49,23 @@ pub fn pair() -> Building {
     ],
     walls: [wall("A", "B", 100)],
   }
+}
+
+// Two equal apartments in two equally cold months, and a bill of 300.00 that all goes by the
+// meters.
+pub fn winter_pair(take a: Apartment, take b: Apartment, w_per_k: Conductance) -> Building {
+  Building {
+    bill: 300,
+    rules: Rules { ..rules(), area_percent: 0, cap: :amount(300) },
+    months: [month("2025-12", 0), month("2026-01", 0)],
+    apartments: [Apartment { ..a, outside_w_per_k: 20 }, Apartment { ..b, outside_w_per_k: 20 }],
+    walls: [wall("A", "B", w_per_k)],
+  }
+}
+
+pub fn with_cap(take building: Building, cap: Cap) -> Building {
+  building.rules.cap = cap
+  building
 }
 
 // Turns round each wall that reverses an earlier one, since a building with such a wall is refused.

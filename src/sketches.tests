@@ -126,15 +126,20 @@ pub fn unheated(take building: Building) -> Building {
   building
 }
 
-// Sets a minimum. In half of the buildings it also raises the cap, which would mostly hold it back.
-pub fn with_minimum(take building: Building, seed: u64) -> Building {
-  var rng = random.new(seed)
+// An ordinary building with a minimum, which `more` chooses. In half of the buildings it also
+// raises the cap, which would mostly hold the minimum back.
+pub fn with_minimum(seed: u64, more: u64) -> Building {
+  var building = ordinary(seed), rng = random.new(more)
   building.rules.minimum_percent = Portion(units.Percent.units(rng.below(100_01)))
   if rng.below(2) == 0 {
     building.rules.cap = :amount(Amount(Money.units(building.bill.units / (1 + rng.below(50)))))
   }
 
   building
+}
+
+pub fn with_minimum_and_occupants(seed: u64, more: u64) -> Building {
+  with_occupants(with_minimum(seed, more), more)
 }
 
 // Four apartments with a minimum. Among so few, one household's limit often leaves the others with

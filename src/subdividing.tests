@@ -1,11 +1,8 @@
 import ./billing
 import ./building { Apartment, Building }
+import ./outcomes { divide_extreme, divide_ordinary, occupants_of, occupants_pay }
 import ./samples { month, occupant }
 import ./sketches { Sketch }
-
-fn occupants_of(building: Building, at: Int) -> List<OccupantShare> {
-  billing.divide(building).households[at].occupants
-}
 
 test "a lone occupant, or a vacancy throughout, has all of the apartment's figures" {
   var building = samples.example()
@@ -51,26 +48,17 @@ test "occupants come out in the order given, whoever moved in first" {
     occupant("Lease 5", "2025-12-16"),
     occupant("Lease 4", "2025-11-01", "2025-12-15"),
   ]
-  expect occupants_of(building, 3).map(each => each.final_share) == [314.47, 153.85]
+  expect occupants_pay(building, 3) == [314.47, 153.85]
 }
 
 // B's tenant keeps warm in December. In January it stands empty, and draws heat from A.
 fn moved_out() -> Building {
-  Building {
-    bill: 300,
-    rules: Rules { ..samples.rules(), area_percent: 0, cap: :amount(300) },
-    months: [month("2025-12", 0), month("2026-01", 0)],
-    apartments: [
-      Apartment { ..samples.apartment("A", [250, 350]), outside_w_per_k: 20, indoor_c: [20, 20] },
-      Apartment {
-        ..samples.apartment("B", [400, 0]),
-        outside_w_per_k: 20,
-        indoor_c: [21, 18],
-        occupants: [occupant("Lease 6", "2025-12-01", "2025-12-31", 100)],
-      },
-    ],
-    walls: [samples.wall("A", "B", 100)],
-  }
+  leases: List<Occupant> = [occupant("Lease 6", "2025-12-01", "2025-12-31", 100)]
+  samples.winter_pair(
+    Apartment { ..samples.apartment("A", [250, 350]), indoor_c: [20, 20] },
+    Apartment { ..samples.apartment("B", [400, 0]), indoor_c: [21, 18], occupants: leases },
+    w_per_k: 100,
+  )
 }
 
 test "a tenant doesn't pay for the heat that the apartment drew while it stood empty" {
@@ -107,14 +95,14 @@ test "heat below zero counts as zero" {
   building.apartments[1].heat_kwh = [400, 50]
   building.apartments[1].indoor_c = [19, 21]
   expect occupants_of(building, 1).map(each => each.metered_share) == [120, 15]
-  expect occupants_of(building, 1).map(each => each.final_share) == [135, 0]
+  expect occupants_pay(building, 1) == [135, 0]
 }
 
 test "if the building metered no heat, it all goes by days" {
   var building = moved_out()
   building.bill = 100.02
   for edit apartment in building.apartments { apartment.heat_kwh = [0, 0] }
-  expect occupants_of(building, 1).map(each => each.final_share) == [25.01, 25.00]
+  expect occupants_pay(building, 1) == [25.01, 25.00]
   expect occupants_of(building, 1).map(each => each.adjustment) == [0, 0]
 }
 
@@ -146,10 +134,7 @@ test "the months between the bill's don't count" {
 fn expect_apartments_unchanged(building: Building) {
   var unsplit = copy building
   for edit apartment in unsplit.apartments { apartment.occupants = none }
-  expected = billing.divide(unsplit) catch :nothing_to_estimate_from(_) | :estimate_too_large(_) {
-    return
-  }
-
+  expected = divide_extreme(unsplit) else return
   var statement = billing.divide(building)
   for edit home in statement.households { home.occupants = [] }
   expect statement == expected
@@ -168,7 +153,7 @@ test "in an ordinary building, listing occupants changes no apartment's figures"
 
 test "the occupants' heat from neighbors only misses the apartment's by rounding" (seed: u64) {
   building = sketches.with_occupants(sketches.ordinary(seed), seed)
-  statement = billing.divide(building) catch :nothing_to_estimate_from(_) { return }
+  statement = divide_ordinary(building) else return
   for home in statement.households {
     if home.occupants.is_empty() { continue }
 
@@ -188,10 +173,10 @@ test "a gap in a new tenant's meter reading follows whoever lived there before" 
     occupant("Lease 3", "2026-02-01"),
   ]
   expect billing.divide(building).households[2].estimates.map(each => each.kwh) == [320.544]
-  expect occupants_of(building, 2).map(each => each.final_share) == [228.21, 70.81]
+  expect occupants_pay(building, 2) == [228.21, 70.81]
 
   building.apartments[2].heat_kwh[3] = 0
-  expect occupants_of(building, 2).map(each => each.final_share) == [232.36, 20.78]
+  expect occupants_pay(building, 2) == [232.36, 20.78]
 }
 
 test "a credit that one occupant can't take goes to the other" {
@@ -213,8 +198,8 @@ test "a credit that one occupant can't take goes to the other" {
 
 test "each listed lease has the whole cap, so listing one as two moves money" {
   whole = samples.example_with_capped_leases([occupant("Lease 7", "2025-11-01", "2026-01-31")])
-  expect occupants_of(whole, 1).map(each => each.final_share) == [85.20, 34.32]
+  expect occupants_pay(whole, 1) == [85.20, 34.32]
 
   renewed = samples.example_with_capped_leases(samples.renewed_lease())
-  expect occupants_of(renewed, 1).map(each => each.final_share) == [41.16, 49.45, 28.91]
+  expect occupants_pay(renewed, 1) == [41.16, 49.45, 28.91]
 }

@@ -1,10 +1,6 @@
 import ./billing
+import ./outcomes { occupants_of }
 import ./samples { month, occupant, wall }
-import ./subdividing { OccupantShare }
-
-fn occupants_of(building: Building, at: Int) -> List<OccupantShare> {
-  billing.divide(building).households[at].occupants
-}
 
 test "each month's reading or estimate goes by days, and the other heat follows the season" {
   occupants = occupants_of(samples.example_with_leases(), 2)
