@@ -1,7 +1,7 @@
 // Generates buildings of many sizes.
 import random
 import time { Date }
-import ./building { Apartment, Building, Cap, Month, Occupant, Rules }
+import ./building { Apartment, Building, Cap, Month, Occupant, Rules, Wall }
 import ./samples
 import ./units { Amount, Conductance, FloorArea, Kwh, MonthlyHeat, Money, Portion, Temperature }
 
@@ -21,14 +21,16 @@ pub data HomeSketch {
   indoor_c: [Temperature?; 14],
 }
 
-pub data WallSketch { first: u8, second: u8, w_per_k: SmallConductance }
+// The two numbers pick an apartment, and one of the others.
+pub data WallSketch { first: u8, step: u8, w_per_k: SmallConductance }
 
-// Forty of these stay within the building's total.
-pub type SmallConductance = Conductance where it <= 250_000
+// Twelve of these stay within the building's total, and so does a quarter of forty.
+pub type SmallConductance = Conductance where it <= 800_000
 
 pub fn Sketch.building(self) -> Building {
   (month_count, home_count) = (@outdoor_c.size, @homes.size)
-  Building {
+  walls = if home_count == 1 { [] } else { @walls.map(wall => wall.among(home_count)) }
+  within_total_conductance(Building {
     bill: @bill,
     rules: @rules,
     months: List.filled_by(month_count, at => nth_month(at, @outdoor_c[at])),
@@ -39,18 +41,29 @@ pub fn Sketch.building(self) -> Building {
       heat_kwh: copy @homes[at].heat_kwh[..month_count],
       indoor_c: copy @homes[at].indoor_c[..month_count],
     }),
-    walls: samples.in_one_order(
-      @walls
-        .map(
-          wall => samples.wall(
-            "{wall.first % home_count}",
-            "{wall.second % home_count}",
-            wall.w_per_k,
-          )
-        )
-        .filter(wall => wall.between.0 != wall.between.1)
-    ),
-  }
+    walls: samples.in_one_order(walls),
+  })
+}
+
+fn WallSketch.among(self, home_count: Int) -> Wall {
+  first = @first % home_count
+  second = (first + 1 + @step % (home_count - 1)) % home_count
+  samples.wall("{first}", "{second}", @w_per_k)
+}
+
+// Cuts every W/K to a quarter, if together they're more than a building may have.
+fn within_total_conductance(take building: Building) -> Building {
+  total = building.walls.sum(wall => wall.w_per_k.units)
+    + building.apartments.sum(home => home.outside_w_per_k.units)
+  if total <= units.max_conductance.units { return building }
+
+  for edit wall in building.walls { wall.w_per_k = quarter_of(wall.w_per_k) }
+  for edit home in building.apartments { home.outside_w_per_k = quarter_of(home.outside_w_per_k) }
+  building
+}
+
+fn quarter_of(w_per_k: Conductance) -> Conductance {
+  Conductance(units.WattsPerKelvin.units(w_per_k.units / 4))
 }
 
 // A sketch's values lean toward the ends of their ranges, where most adjustments are zero or

@@ -1,59 +1,16 @@
 // Compares whole statements with a slow model, mostly in floating point, which calls none of the
-// library.
+// library. It doesn't round as the library does, so it only has to come near. exact_model.tests has
+// the model that has to agree to the cent.
 import random
 import ./billing { Statement }
-import ./building { Apartment, Building, Cap, Month, Rules, Wall }
+import ./building { Apartment, Building, Cap, Month, Rules }
 import ./samples
+import ./sketches { HomeSketch, Sketch }
 import ./units { Amount, Conductance, FloorArea, MonthlyHeat, Portion, Temperature }
 
 const month_names = ["2027-11", "2027-12", "2028-02"]
 const month_days = [30, 31, 29]
 const month_hours = [720.0, 744.0, 696.0]
-
-// Any values that the input allows, in a shape that's nearly always a valid building.
-data Sketch {
-  bill: Amount,
-  rules: Rules,
-  outdoor_c: [Temperature; 3],
-  homes: [HomeSketch; 4],
-  walls: List<WallSketch> where it.size <= 8,
-}
-
-data HomeSketch {
-  area_m2: FloorArea,
-  outside_w_per_k: SmallConductance,
-  heat_kwh: [MonthlyHeat?; 3],
-  indoor_c: [Temperature?; 3],
-}
-
-data WallSketch {
-  first: Int where 0 <= it < 4,
-  step: Int where 1 <= it < 4,
-  w_per_k: SmallConductance,
-}
-
-// Twelve of these stay within the building's total.
-type SmallConductance = Conductance where it <= 800_000
-
-fn Sketch.building(self) -> Building {
-  Building {
-    bill: @bill,
-    rules: @rules,
-    months: List.filled_by(3, at => samples.month(month_names[at], @outdoor_c[at])),
-    apartments: List.filled_by(4, at => Apartment {
-      name: "{at}",
-      area_m2: @homes[at].area_m2,
-      outside_w_per_k: @homes[at].outside_w_per_k,
-      heat_kwh: copy @homes[at].heat_kwh[..],
-      indoor_c: copy @homes[at].indoor_c[..],
-    }),
-    walls: samples.in_one_order(
-      @walls.map(
-        wall => samples.wall("{wall.first}", "{(wall.first + wall.step) % 4}", wall.w_per_k)
-      )
-    ),
-  }
-}
 
 fn heating_months(building: Building) -> List<Int> {
   [0, 1, 2].filter(month => building.months[month].outdoor_c < building.rules.heating_below_c)
@@ -250,8 +207,17 @@ fn expect_minimum(building: Building, before: Statement) {
   }
 }
 
-test "any building is divided as the model says" (sketch: Sketch) {
-  expect_model(sketch.building())
+// The tolerances are for four apartments, three months and up to eight walls.
+test "any building is divided as the model says" (
+  sketch: Sketch,
+  homes: [HomeSketch; 4],
+  outdoor_c: [Temperature; 3],
+) {
+  walls = copy sketch.walls.first_items(8)
+  expect_model(Building {
+    ..Sketch { ..sketch, outdoor_c: copy outdoor_c[..], homes: copy homes[..], walls }.building(),
+    months: List.filled_by(3, at => samples.month(month_names[at], outdoor_c[at])),
+  })
 }
 
 // Generated values lean toward the ends of their ranges, where most adjustments are zero or capped.
