@@ -33,7 +33,7 @@ pub data Household is Json {
   metered_share: Money,  // The area's part and the meter's part together.
   for_neighbors: Money,  // Here and below, a negative amount is a credit.
   for_exposure: Money,
-  for_limits: Money,  // The change that it took to keep everyone within their limits.
+  for_limits: Money,  // The change that the credit limit, the cap and the minimum made.
   adjustment: Money,  // The sum of the amounts above whose names begin with "for".
   final_share: Money,
   cap: Money,

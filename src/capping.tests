@@ -28,7 +28,7 @@ test "each household has its own limits" {
   expect apply([-80, 80], limits) == [0, 0]
 }
 
-// NOTES.md asks the owner about this.
+// The owner has accepted this, as NOTES.md records under Limits.
 test "a lower cap can cut less from a small charge, which stays under what was wanted" {
   wanted: List<Money> = [10, 100, 100, -170, -40]
   expect capped(wanted, 100) == [6.67, 66.67, 66.66, -100, -40]

@@ -24,7 +24,7 @@ test "a wall's mean difference stands in for a gap, and an exposed apartment kee
   expect occupants.map(each => each.sheltered_kwh) == [-320.165, -157.963]
 }
 
-// NOTES.md asks the owner about this.
+// The owner has accepted this, and README.md warns of it.
 test "the mean that stands in for a tenant's gap includes the months when it stood empty" {
   building = Building {
     ..samples.pair(),
