@@ -116,38 +116,55 @@ fn transfers_table(transfers: [Transfer]) -> Text {
 
 fn notes(statement: Statement) -> Text {
   households = statement.households
-  var lines = "", is_occupant_capped = false
-  for household in households {
-    name = as_in_tables(household.name)
-    for note in poorly_read_notes(household) { lines.add("{name}: {note}.\n") }
-    for estimate in household.estimates {
-      lines.add("{name}: no meter reading for {estimate.month}, estimated at {estimate.kwh} kWh.\n")
-    }
+  var lines = ""
+  for household in households { add_notes(edit lines, household) }
 
-    for note in limit_notes(household) { lines.add("{name}: {note}.\n") }
-    for note in minimum_notes(household) { lines.add("{name}: {note}.\n") }
-    for occupant in household.occupants {
-      note = cap_note(occupant.uncapped, household.cap) else continue
-      lines.add("{name}, {as_in_tables(name_of(occupant))}: {note}.\n")
-      is_occupant_capped = true
-    }
-  }
-
-  if households.any(household => household.adjustment != household.uncapped)
-      and households.all(household => cap_note(household.uncapped, household.cap) is none) {
+  if did_cap_cut_only_before_minimum(households) {
     lines.add(
       "The cap cut an adjustment before the minimum was applied, "
         + "so some shares differ from those with no cap.\n"
     )
   }
 
-  if is_occupant_capped or households.any(household => household.for_limits != 0) {
+  if households.any(household => was_limited(household)) {
     lines.add(
       "When a limit is reached, other adjustments may change too, so that the bill adds up.\n"
     )
   }
 
   lines
+}
+
+// Adds a household's own notes, and then its occupants'.
+fn add_notes(edit lines: Text, household: Household) {
+  name = as_in_tables(household.name)
+  for note in poorly_read_notes(household) { lines.add("{name}: {note}.\n") }
+  for estimate in household.estimates {
+    lines.add("{name}: no meter reading for {estimate.month}, estimated at {estimate.kwh} kWh.\n")
+  }
+
+  for note in limit_notes(household) { lines.add("{name}: {note}.\n") }
+  for note in minimum_notes(household) { lines.add("{name}: {note}.\n") }
+  for occupant in household.occupants {
+    if is_over_cap(occupant.uncapped, household.cap) {
+      note = cap_note(occupant.uncapped, household.cap)
+      lines.add("{name}, {as_in_tables(name_of(occupant))}: {note}.\n")
+    }
+  }
+}
+
+fn is_over_cap(uncapped: Money, cap: Money) -> Bool { uncapped.abs() > cap }
+
+// The cap changed an adjustment, though the minimum then left no household with a note on the cap.
+fn did_cap_cut_only_before_minimum(households: [Household]) -> Bool {
+  households.any(household => household.adjustment != household.uncapped)
+    and not households.any(household => is_over_cap(household.uncapped, household.cap))
+}
+
+// A limit changed the household's adjustment, or one of its occupants is over the cap.
+fn was_limited(household: Household) -> Bool {
+  household.for_limits != 0
+    or household.occupants.any(occupant => is_over_cap(occupant.uncapped, household.cap))
 }
 
 // Makes a name safe to print by laying it out as a table's only cell, so that the two can't differ.
@@ -179,14 +196,14 @@ fn limit_notes(household: Household) -> List<Text> {
     reached.push("a credit of {credit} would exceed the {paid_for_heat} that it paid for heat")
   }
 
-  if cap_note(household.uncapped, household.cap) is some(note) { reached.push(note) }
+  if is_over_cap(household.uncapped, household.cap) {
+    reached.push(cap_note(household.uncapped, household.cap))
+  }
 
   reached
 }
 
-// Returns none for an adjustment that's within the cap.
-fn cap_note(uncapped: Money, cap: Money) -> Text? {
-  if uncapped.abs() <= cap { return none }
+fn cap_note(uncapped: Money, cap: Money) -> Text {
   "an adjustment of {signed(uncapped)} would exceed the cap of {cap}"
 }
 
