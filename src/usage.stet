@@ -5,6 +5,7 @@ import ./meters { Reading }
 import ./season { Demand }
 import ./shares
 import ./units { Conductance, Kwh, units_per_watt_hour }
+import ./walls
 
 // One occupant's part of their apartment's days and heat.
 pub data Usage { days: Int, metered: Kwh, drawn: Kwh, sheltered: Kwh }
@@ -118,13 +119,10 @@ fn split_shelter(saved: Kwh, demands: [Demand], occupancy: Occupancy) -> List<Kw
 
 // Returns the walls of each apartment.
 fn sides_of(building: Building) -> List<List<Side>> {
-  var positions = Map<Text, Size>()
-  for at, apartment in building.apartments { positions[apartment.name] = at }
-
+  positions = walls.positions_of(building.walls, building.apartments)
   var sides = List.filled(building.apartments.size, List<Side>())
-  for wall in building.walls {
-    first = positions.get(wall.between.0) else panic("the walls were validated")
-    second = positions.get(wall.between.1) else panic("the walls were validated")
+  for at, wall in building.walls {
+    (first, second) = positions[at]
     sides[first].push(Side { neighbor: second, w_per_k: wall.w_per_k })
     sides[second].push(Side { neighbor: first, w_per_k: wall.w_per_k })
   }

@@ -30,19 +30,37 @@ pub fn transfers(walls: [Wall], apartments: [Apartment], demands: [Demand]) -> L
     every transfer in result { not is_uphill(transfer, apartments) }
   }
 
-  var positions = Map<Text, Size>()
+  positions = positions_of(walls, apartments)
+  List.filled_by(walls.size, at => {
+    (first, second) = positions[at]
+    transfer(apartments[first], apartments[second], walls[at].w_per_k, demands)
+  })
+}
+
+// Returns, for each wall of a valid building, where its two apartments are among the others.
+pub fn positions_of(walls: [Wall], apartments: [Apartment]) -> List<(Size, Size)> {
+  claim result.size == walls.size
+  claim every at, wall in walls {
+    (first, second) = result[at]
+    first < apartments.size
+      and second < apartments.size
+      and apartments[first].name == wall.between.0
+      and apartments[second].name == wall.between.1
+  }
+
+  var by_name = Map<Text, Size>()
   for at, apartment in apartments {
-    invariant every name, position in positions {
+    invariant every name, position in by_name {
       position < at and apartments[position].name == name
     }
 
-    positions[apartment.name] = at
+    by_name[apartment.name] = at
   }
 
   walls.map(wall => {
-    first = positions.get(wall.between.0) else panic("the walls were validated")
-    second = positions.get(wall.between.1) else panic("the walls were validated")
-    transfer(apartments[first], apartments[second], wall.w_per_k, demands)
+    first = by_name.get(wall.between.0) else panic("the walls were validated")
+    second = by_name.get(wall.between.1) else panic("the walls were validated")
+    (first, second)
   })
 }
 
