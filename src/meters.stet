@@ -14,10 +14,19 @@ data Habit { watt_hours: i128 = 0, need: i128 = 0 } where watt_hours >= 0, need 
 // degree-hours. It's negative if they cost it heat.
 data Spared { kwh: Kwh, degree_hours: Int where it > 0 }
 
-// Returns each apartment's readings for each month. A gap follows the household's own habit, so one
-// that keeps its heating off isn't billed like its neighbors. A poorly read meter is given the
-// building's habit, less the heat that its household was spared, which it pays for separately.
-// If no meter recorded any heat, every gap is 0.
+// How one meter's gaps in the heating months are filled.
+type Method =
+  // No meter was read in any heating month.
+  | impossible
+  // No meter recorded any heat, so there was none to lose to neighbors or to make up for exposure.
+  | zero
+  // By the household's own habit, so one that keeps its heating off isn't billed like the others.
+  | own(Habit)
+  // For a poorly read meter, by the building's habit. The heat that its household was spared comes
+  // off, since it pays for that separately.
+  | common(Habit, Spared)
+
+// Returns each apartment's readings for each month, with an estimate in each gap.
 pub fn fill_gaps(apartments: [Apartment], demands: [Demand], spared: [Kwh]) -> List<List<Reading>> {
   require spared.size == apartments.size
   require apartments.all(apartment => apartment.heat_kwh.size == demands.size)
@@ -50,26 +59,29 @@ pub fn fill_gaps(apartments: [Apartment], demands: [Demand], spared: [Kwh]) -> L
   prove common.watt_hours == building_use(apartments, cold)
   prove common.need == building_need(apartments, cold)
 
-  // If nobody heated, a household had no heat to lose to its neighbors or to make up for exposure.
   is_heated = apartments.any(apartment => apartment.heat_kwh.any(given => (given else 0) > 0))
   degree_hours = season.total_degree_hours(demands)
   var filled = List<List<Reading>>()
   for at, apartment in apartments {
     invariant filled.size == at
 
-    (habit, less): (Habit, Spared?) = if season.is_poorly_read(apartment.heat_kwh, demands) {
-      (common, Spared { kwh: if is_heated { spared[at] } else { 0 }, degree_hours })
+    method: Method = if common.need == 0 {
+      :impossible
+    } else if not is_heated {
+      :zero
+    } else if season.is_poorly_read(apartment.heat_kwh, demands) {
+      :common(common, Spared { kwh: spared[at], degree_hours })
     } else {
-      (habits[at], none)
+      :own(habits[at])
     }
 
-    readings = fill(apartment, demands, habit, less)
+    readings = fill(apartment, demands, method)
     prove every month, reading in readings {
       if reading.is_estimate {
         is_estimate(reading.kwh.units, apartment, month, spared[at].units, apartments, cold)
       }
     } by {
-      if reading.is_estimate and less is none {
+      if reading.is_estimate and method is :own(_) {
         area_cancels(
           reading.kwh.units,
           own_use(apartment, cold),
@@ -183,14 +195,12 @@ pub spec fn is_fully_read(apartment: Apartment, demands: [Demand]) -> Bool {
   }
 }
 
-fn fill(apartment: Apartment, demands: [Demand], habit: Habit, less: Spared?) -> List<Reading> {
+fn fill(apartment: Apartment, demands: [Demand], method: Method) -> List<Reading> {
   require apartment.heat_kwh.size == demands.size
   claim if succeeds { is_faithful(result, apartment.heat_kwh) }
   claim if succeeds {
     every at, reading in result {
-      if reading.is_estimate {
-        follows(reading.kwh.units, apartment, demands[at], habit, less)
-      }
+      if reading.is_estimate { follows(reading.kwh.units, apartment, demands[at], method) }
     }
   }
 
@@ -198,7 +208,7 @@ fn fill(apartment: Apartment, demands: [Demand], habit: Habit, less: Spared?) ->
 
   var readings = List<Reading>()
   for at, given in apartment.heat_kwh {
-    kwh = given else estimate(apartment, demands[at], habit, less)
+    kwh = given else estimate(apartment, demands[at], method)
     readings.push(Reading { kwh, is_estimate: given is none })
   }
 
@@ -229,17 +239,17 @@ fn need_of(apartment: Apartment, demand: Demand) -> Int {
   demand.degree_hours * apartment.area_m2.units
 }
 
-fn estimate(apartment: Apartment, demand: Demand, habit: Habit, less: Spared?) -> MonthlyHeat {
-  claim if succeeds { follows(result.units, apartment, demand, habit, less) }
+fn estimate(apartment: Apartment, demand: Demand, method: Method) -> MonthlyHeat {
+  claim if succeeds { follows(result.units, apartment, demand, method) }
   claim if demand.hours == 0 { succeeds }
 
   if demand.hours == 0 { return 0 }
-  if habit.need == 0 { fail Problem.nothing_to_estimate_from(apartment.name) }
 
-  rounded = if less is some(spared) {
-    use_less_spared(apartment, demand, habit, spared)
-  } else {
-    habit.watt_hours.mul_div(need_of(apartment, demand), habit.need, :half_even)
+  rounded = match method {
+    :impossible => fail Problem.nothing_to_estimate_from(apartment.name)
+    :zero => return 0
+    :own(habit) => habit.watt_hours.mul_div(need_of(apartment, demand), habit.need, :half_even)
+    :common(habit, spared) => use_less_spared(apartment, demand, habit, spared)
   }
 
   watt_hours = max(rounded else panic("the input's ranges keep this within 128 bits"), 0)
@@ -253,32 +263,38 @@ fn estimate(apartment: Apartment, demand: Demand, habit: Habit, less: Spared?) -
 // Returns the month's watt-hours by the habit, less its part of the heat that was spared. To round
 // just once, the two are put over one denominator, which can take more than 128 bits.
 fn use_less_spared(apartment: Apartment, demand: Demand, habit: Habit, spared: Spared) -> i128? {
+  claim if result is some(watt_hours) {
+    is_difference(
+      max(watt_hours, 0),
+      habit.watt_hours * (demand.degree_hours * apartment.area_m2.units),
+      habit.need,
+      spared.kwh.units * demand.degree_hours,
+      spared.degree_hours,
+    )
+  }
+
   (used, need) = (Integer.from_i128(habit.watt_hours), Integer.from_i128(habit.need))
   usual = used.mul_int(need_of(apartment, demand)).mul_int(spared.degree_hours)
   part = need.mul_int(spared.kwh.units).mul_int(demand.degree_hours)
   (try usual.sub(part).div_rounded(need.mul_int(spared.degree_hours), :half_even)).to_i128()
 }
 
-// What `estimate` gives for any habit. `is_estimate` also says which habit that has to be.
-spec fn follows(
-  watt_hours: Int,
-  apartment: Apartment,
-  demand: Demand,
-  habit: Habit,
-  less: Spared?,
-) -> Bool {
-  usual = habit.watt_hours * (demand.degree_hours * apartment.area_m2.units)
+// What `estimate` gives by any method. `is_estimate` also says which method that has to be.
+spec fn follows(watt_hours: Int, apartment: Apartment, demand: Demand, method: Method) -> Bool {
   if demand.degree_hours == 0 { return watt_hours == 0 }
-  if less is some(spared) {
-    is_difference(
+
+  need = demand.degree_hours * apartment.area_m2.units
+  match method {
+    :impossible => false
+    :zero => watt_hours == 0
+    :own(habit) => is_nearest(watt_hours, habit.watt_hours * need, habit.need)
+    :common(habit, spared) => is_difference(
       watt_hours,
-      usual,
+      habit.watt_hours * need,
       habit.need,
       spared.kwh.units * demand.degree_hours,
       spared.degree_hours,
     )
-  } else {
-    is_nearest(watt_hours, usual, habit.need)
   }
 }
 
