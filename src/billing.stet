@@ -103,11 +103,11 @@ pub fn divide(building: Building) -> Statement {
   claim if succeeds {
     every at, household in result.households {
       if metered_watt_hours(result.households) == 0 {
-        is_area_share(heat_cents(household), heat_cost(result), building, at)
+        is_area_share(meter_cents(household), meter_cost(result), building, at)
       } else {
         is_share(
-          heat_cents(household),
-          heat_cost(result),
+          meter_cents(household),
+          meter_cost(result),
           household.metered_kwh.units,
           metered_watt_hours(result.households),
         )
@@ -120,7 +120,7 @@ pub fn divide(building: Building) -> Statement {
   claim if succeeds and meters.recorded_nothing(building.apartments) {
     every at, household in result.households {
       household.metered_kwh == 0
-        and is_area_share(heat_cents(household), heat_cost(result), building, at)
+        and is_area_share(meter_cents(household), meter_cost(result), building, at)
         and household.for_neighbors == 0
         and household.for_exposure == 0
     }
@@ -181,7 +181,7 @@ pub fn divide(building: Building) -> Statement {
       result.households.map(household => household.for_neighbors.units),
       result.households.map(household => household.drawn_kwh.units),
       building.rules.neighbor_percent,
-      heat_cost(result),
+      meter_cost(result),
       metered_watt_hours(result.households),
     )
   }
@@ -191,7 +191,7 @@ pub fn divide(building: Building) -> Statement {
       result.households.map(household => household.for_exposure.units),
       result.households.map(household => household.sheltered_kwh.units),
       building.rules.exposure_percent,
-      heat_cost(result),
+      meter_cost(result),
       metered_watt_hours(result.households),
     )
   }
@@ -207,7 +207,7 @@ pub fn divide(building: Building) -> Statement {
   claim if succeeds and has_no_minimum(building.rules) {
     capping.is_matched(
       result.households.map(household => household.uncapped.units),
-      result.households.map(household => floored_cents(household)),
+      result.households.map(household => held_wanted_cents(household)),
     )
   }
 
@@ -215,7 +215,7 @@ pub fn divide(building: Building) -> Statement {
   claim if succeeds and has_no_minimum(building.rules) {
     capping.is_matched(
       result.households.map(household => household.adjustment.units),
-      result.households.map(household => capped_cents(household)),
+      result.households.map(household => held_uncapped_cents(household)),
     )
   }
 
@@ -224,9 +224,9 @@ pub fn divide(building: Building) -> Statement {
   // The cap does nothing unless someone is over it, before or after the minimum. What the minimum
   // adds to `uncapped` is the raise that the occupants divide, and the rest goes by their heat.
   claim if succeeds {
-    any floored: [Int], capped: [Int] {
-      follows_the_steps(result.households, floored, capped)
-        and split_uncapped(result.households, floored, building.rules)
+    any before_cap: [Int], after_cap: [Int] {
+      follows_the_steps(result.households, before_cap, after_cap)
+        and split_uncapped(result.households, before_cap, building.rules)
     }
   }
 
@@ -368,7 +368,7 @@ pub fn divide(building: Building) -> Statement {
   minimums = shares.split(minimum_cost, areas)
 
   // If no meter moved, there's still a bill to pay, and only floor area to go by.
-  heat_parts = if price.metered > 0 {
+  meter_parts = if price.metered > 0 {
     shares.split(price.cost, metered.map(heat => heat.units))
   } else {
     shares.split(price.cost, areas)
@@ -377,24 +377,24 @@ pub fn divide(building: Building) -> Statement {
   for_neighbors = price.charges_for(drawn, rules.neighbor_percent)
   for_exposure = price.charges_for(sheltered, rules.exposure_percent)
   wanted = List.filled_by(apartments.size, at => for_neighbors[at] + for_exposure[at])
-  needs = List.filled_by(apartments.size, at => minimums[at] - area_parts[at] - heat_parts[at])
-  proof needs_add_up(needs, minimums, area_parts, heat_parts)
+  needs = List.filled_by(apartments.size, at => minimums[at] - area_parts[at] - meter_parts[at])
+  proof needs_add_up(needs, minimums, area_parts, meter_parts)
 
   // A credit stops at what the household paid for heat, so that it still pays its area's part. This
   // is settled before the cap, or capping one charge would leave more for the others to pay.
-  floors = List.filled_by(apartments.size, at => Limit {
+  no_cap_limits = List.filled_by(apartments.size, at => Limit {
     charge: max(max(wanted[at], needs[at]), 0),
-    credit: heat_parts[at],
+    credit: meter_parts[at],
   })
 
-  floored = capping.apply(wanted, floors)
-  caps = List.filled_by(apartments.size, at => cap_on(rules.cap, area_parts[at] + heat_parts[at]))
-  capped = capping.apply(floored, caps)
+  before_cap = capping.apply(wanted, no_cap_limits)
+  caps = List.filled_by(apartments.size, at => cap_on(rules.cap, area_parts[at] + meter_parts[at]))
+  after_cap = capping.apply(before_cap, caps)
 
   // The minimum comes last, but it can't undo those limits.
-  uncapped = minimum.apply(floored, needs, floors)
-  adjustments = minimum.apply_under_cap(floored, capped, uncapped, needs, caps)
-  prove every at, need in needs { uncapped[at] <= max(floored[at], need) }
+  uncapped = minimum.apply(before_cap, needs, no_cap_limits)
+  adjustments = minimum.apply_under_cap(before_cap, after_cap, uncapped, needs, caps)
+  prove every at, need in needs { uncapped[at] <= max(before_cap[at], need) }
   usages = usage.by_apartment(building, demands, readings, sheltered)
 
   households = List.filled_by(apartments.size, at => Household {
@@ -406,27 +406,27 @@ pub fn divide(building: Building) -> Statement {
     drawn_kwh: drawn[at],
     sheltered_kwh: sheltered[at],
     area_part: area_parts[at],
-    metered_share: area_parts[at] + heat_parts[at],
+    metered_share: area_parts[at] + meter_parts[at],
     for_neighbors: for_neighbors[at],
     for_exposure: for_exposure[at],
     for_limits: adjustments[at] - wanted[at],
     adjustment: adjustments[at],
-    final_share: area_parts[at] + heat_parts[at] + adjustments[at],
+    final_share: area_parts[at] + meter_parts[at] + adjustments[at],
     cap: caps[at].charge,
     uncapped: uncapped[at],
     minimum_share: minimums[at],
-    shortfall: max(needs[at] - capped[at], 0),
+    shortfall: max(needs[at] - after_cap[at], 0),
     occupants: subdividing.among(
       apartments[at].occupants else [],
       usages[at],
       Dues {
         area_part: area_parts[at],
-        meter_part: heat_parts[at],
+        meter_part: meter_parts[at],
         uncapped: uncapped[at],
         adjustment: adjustments[at],
         cap: caps[at].charge,
         minimum: minimums[at],
-        raise: max(uncapped[at] - floored[at], 0),
+        raise: max(uncapped[at] - before_cap[at], 0),
       },
       rules,
       is_metered: price.metered > 0,
@@ -437,10 +437,10 @@ pub fn divide(building: Building) -> Statement {
   prove every at, household in households {
     wanted_cents(household) == wanted[at].units
       and needed_cents(household) == needs[at].units
-      and heat_cents(household) == floors[at].credit.units
+      and meter_cents(household) == no_cap_limits[at].credit.units
   }
 
-  proof columns_add_up(households, area_parts, heat_parts, adjustments)
+  proof columns_add_up(households, area_parts, meter_parts, adjustments)
   prove households.map(household => household.for_neighbors.units)
     == for_neighbors.map(amount => amount.units)
   prove households.map(household => household.for_exposure.units)
@@ -509,45 +509,45 @@ pub fn divide(building: Building) -> Statement {
   } by {
     prove every at, household in households { has_room(rules.cap, household) }
     prove every at, household in households {
-      max(needs[at], -floors[at].credit) <= wanted[at] <= floors[at].charge
+      max(needs[at], -no_cap_limits[at].credit) <= wanted[at] <= no_cap_limits[at].charge
         and -caps[at].credit <= wanted[at] <= caps[at].charge
     }
 
     prove every at, amount in wanted {
-      max(needs[at], -floors[at].credit) <= amount <= floors[at].charge
+      max(needs[at], -no_cap_limits[at].credit) <= amount <= no_cap_limits[at].charge
         and -caps[at].credit <= amount <= caps[at].charge
     }
 
     prove wanted.sum(amount => amount.units) == 0
-    prove floored == wanted
-    prove capped == wanted
+    prove before_cap == wanted
+    prove after_cap == wanted
     prove uncapped == wanted
   }
 
   prove if has_no_minimum(rules) {
-    minimums.all(share => share == 0) and uncapped == floored and adjustments == capped
+    minimums.all(share => share == 0) and uncapped == before_cap and adjustments == after_cap
   } by {
     prove minimum_cost == 0
     prove minimums.all(share => share == 0)
-    prove uncapped == floored
+    prove uncapped == before_cap
   }
 
   prove every at, household in households {
     if is_under_cap(household) { -caps[at].credit <= uncapped[at] <= caps[at].charge }
   }
 
-  prove if capping.held_cents(needs, floors).sum() <= 0 {
+  prove if capping.held_cents(needs, no_cap_limits).sum() <= 0 {
     every at, need in needs { need <= uncapped[at] }
   }
 
-  proof limits_are_shown(households, wanted, needs, floors, caps, floored, uncapped)
+  proof limits_are_shown(households, wanted, needs, no_cap_limits, caps, before_cap, uncapped)
   prove follows_the_steps(
     households,
-    floored.map(amount => amount.units),
-    capped.map(amount => amount.units),
+    before_cap.map(amount => amount.units),
+    after_cap.map(amount => amount.units),
   )
 
-  prove split_uncapped(households, floored.map(amount => amount.units), rules)
+  prove split_uncapped(households, before_cap.map(amount => amount.units), rules)
 
   Statement { bill: building.bill, households, transfers }
 }
@@ -632,12 +632,12 @@ spec fn is_area_share(cents: Int, total: Int, building: Building, at: Int) -> Bo
 }
 
 // What the household pays for its own meter's heat.
-spec fn heat_cents(household: Household) -> Int {
+spec fn meter_cents(household: Household) -> Int {
   household.metered_share.units - household.area_part.units
 }
 
 // The meters' part of the bill.
-spec fn heat_cost(statement: Statement) -> Int {
+spec fn meter_cost(statement: Statement) -> Int {
   statement.bill.units - area_cents(statement.households)
 }
 
@@ -692,12 +692,12 @@ spec fn wanted_cents(household: Household) -> Int {
 }
 
 // The same, with a credit cut back to what the household paid for heat.
-spec fn floored_cents(household: Household) -> Int {
-  max(wanted_cents(household), -heat_cents(household))
+spec fn held_wanted_cents(household: Household) -> Int {
+  max(wanted_cents(household), -meter_cents(household))
 }
 
 // The adjustment that it would get with no cap, cut back to its cap.
-spec fn capped_cents(household: Household) -> Int {
+spec fn held_uncapped_cents(household: Household) -> Int {
   max(-household.cap.units, min(household.uncapped.units, household.cap.units))
 }
 
@@ -714,44 +714,45 @@ spec fn needed_cents(household: Household) -> Int {
 
 // The same, or at which it would pay just its area part, if that's more.
 spec fn least_uncapped_cents(household: Household) -> Int {
-  max(needed_cents(household), -heat_cents(household))
+  max(needed_cents(household), -meter_cents(household))
 }
 
 // The nearest to its minimum that it can get within its cap, and between zero and its `uncapped`.
 spec fn least_cents(household: Household) -> Int {
   max(
-    min(capped_cents(household), 0),
-    min(needed_cents(household), max(capped_cents(household), 0)),
+    min(held_uncapped_cents(household), 0),
+    min(needed_cents(household), max(held_uncapped_cents(household), 0)),
   )
 }
 
-// `floored` is the adjustments once the credits have been cut back, and `capped` after the cap too.
-spec fn follows_the_steps(households: [Household], floored: [Int], capped: [Int]) -> Bool {
+// `before_cap` is the adjustments once the credits have been cut back, and `after_cap` after the
+// cap too.
+spec fn follows_the_steps(households: [Household], before_cap: [Int], after_cap: [Int]) -> Bool {
   opaque
   needs = households.map(household => needed_cents(household))
-  floored.size == households.size
-    and capped.size == households.size
-    and capping.is_matched(floored, households.map(household => floored_cents(household)))
-    and capping.is_matched(capped, held_to_caps(floored, households))
+  before_cap.size == households.size
+    and after_cap.size == households.size
+    and capping.is_matched(before_cap, households.map(household => held_wanted_cents(household)))
+    and capping.is_matched(after_cap, held_to_caps(before_cap, households))
     and every at, household in households {
-      household.shortfall.units == max(needs[at] - capped[at], 0)
+      household.shortfall.units == max(needs[at] - after_cap[at], 0)
     }
     and minimum.is_applied(
       households.map(household => household.uncapped.units),
-      floored,
+      before_cap,
       needs,
-      least: households.map(household => -heat_cents(household)),
+      least: households.map(household => -meter_cents(household)),
       most: households.map(
         household => max(max(wanted_cents(household), needed_cents(household)), 0)
       ),
     )
     and minimum.is_applied_under_cap(
       households.map(household => household.adjustment.units),
-      floored,
-      capped,
+      before_cap,
+      after_cap,
       households.map(household => household.uncapped.units),
       needs,
-      held: households.map(household => capped_cents(household)),
+      held_uncapped: households.map(household => held_uncapped_cents(household)),
     )
 }
 
@@ -793,18 +794,18 @@ spec fn occupants_add_up(household: Household) -> Bool {
 
 spec fn bills_occupants(household: Household) -> Bool {
   occupants = household.occupants
-  subdividing.has_metered_shares(occupants, household.area_part.units, heat_cents(household))
+  subdividing.has_metered_shares(occupants, household.area_part.units, meter_cents(household))
     and subdividing.has_adjustments(occupants, household.adjustment, household.cap)
 }
 
-// `floored` is the households' adjustments with no cap and no minimum.
-spec fn split_uncapped(households: [Household], floored: [Int], rules: Rules) -> Bool {
+// `before_cap` is the households' adjustments with no cap and no minimum.
+spec fn split_uncapped(households: [Household], before_cap: [Int], rules: Rules) -> Bool {
   opaque
-  floored.size == households.size and every at, household in households {
+  before_cap.size == households.size and every at, household in households {
     subdividing.has_uncapped(
       household.occupants,
-      heat_cents(household) + min(household.uncapped.units, floored[at]),
-      raise: max(household.uncapped.units - floored[at], 0),
+      meter_cents(household) + min(household.uncapped.units, before_cap[at]),
+      raise: max(household.uncapped.units - before_cap[at], 0),
       minimum: household.minimum_share.units,
       rules: rules,
       is_metered: metered_watt_hours(households) > 0,
@@ -815,19 +816,19 @@ spec fn split_uncapped(households: [Household], floored: [Int], rules: Rules) ->
 proof fn columns_add_up(
   households: [Household],
   by_area: [Money],
-  by_heat: [Money],
+  by_meter: [Money],
   adjustments: [Money],
 ) {
   require by_area.size == households.size,
-    by_heat.size == households.size,
+    by_meter.size == households.size,
     adjustments.size == households.size
   require every at, household in households {
-    household.metered_share.units == by_area[at].units + by_heat[at].units
+    household.metered_share.units == by_area[at].units + by_meter[at].units
       and household.final_share.units == household.metered_share.units + adjustments[at].units
   }
 
   claim households.sum(household => household.metered_share.units)
-    == by_area.sum(part => part.units) + by_heat.sum(part => part.units)
+    == by_area.sum(part => part.units) + by_meter.sum(part => part.units)
   claim households.sum(household => household.final_share.units)
     == households.sum(household => household.metered_share.units)
       + adjustments.sum(amount => amount.units)
@@ -844,16 +845,16 @@ proof fn limits_add_up(households: [Household]) {
       - households.sum(household => household.for_exposure.units)
 }
 
-proof fn needs_add_up(needs: [Money], minimums: [Money], by_area: [Money], by_heat: [Money]) {
-  require minimums.size == needs.size, by_area.size == needs.size, by_heat.size == needs.size
+proof fn needs_add_up(needs: [Money], minimums: [Money], by_area: [Money], by_meter: [Money]) {
+  require minimums.size == needs.size, by_area.size == needs.size, by_meter.size == needs.size
   require every at, need in needs {
-    need.units == minimums[at].units - by_area[at].units - by_heat[at].units
+    need.units == minimums[at].units - by_area[at].units - by_meter[at].units
   }
 
   claim needs.sum(need => need.units)
     == minimums.sum(share => share.units)
       - by_area.sum(part => part.units)
-      - by_heat.sum(part => part.units)
+      - by_meter.sum(part => part.units)
 }
 
 // The limits that were applied are the ones that the households' figures imply.
@@ -861,17 +862,17 @@ proof fn limits_are_shown(
   households: [Household],
   wanted: [Money],
   needs: [Money],
-  floors: [Limit],
+  no_cap_limits: [Limit],
   caps: [Limit],
-  floored: [Money],
+  before_cap: [Money],
   uncapped: [Money],
 ) {
   spec size = households.size
-  spec least_uncapped = capping.held_cents(needs, floors)
+  spec least_uncapped = capping.held_cents(needs, no_cap_limits)
   spec least = minimum.nearest_cents(needs, uncapped, caps)
 
-  require wanted.size == size, needs.size == size, floors.size == size, caps.size == size
-  require floored.size == size, uncapped.size == size
+  require wanted.size == size, needs.size == size, no_cap_limits.size == size, caps.size == size
+  require before_cap.size == size, uncapped.size == size
   require every at, household in households {
     wanted_cents(household) == wanted[at].units
       and needed_cents(household) == needs[at].units
@@ -879,21 +880,23 @@ proof fn limits_are_shown(
   }
 
   require every at, household in households {
-    floors[at].credit.units == heat_cents(household)
-      and floors[at].charge.units == max(max(wanted[at].units, needs[at].units), 0)
+    no_cap_limits[at].credit.units == meter_cents(household)
+      and no_cap_limits[at].charge.units == max(max(wanted[at].units, needs[at].units), 0)
       and caps[at].credit == household.cap
       and caps[at].charge == household.cap
   }
 
-  claim households.map(household => floored_cents(household)) == capping.held_cents(wanted, floors)
-  claim households.map(household => capped_cents(household)) == capping.held_cents(uncapped, caps)
-  claim held_to_caps(floored.map(amount => amount.units), households)
-    == capping.held_cents(floored, caps)
+  claim households.map(household => held_wanted_cents(household))
+    == capping.held_cents(wanted, no_cap_limits)
+  claim households.map(household => held_uncapped_cents(household))
+    == capping.held_cents(uncapped, caps)
+  claim held_to_caps(before_cap.map(amount => amount.units), households)
+    == capping.held_cents(before_cap, caps)
   claim households.map(household => needed_cents(household)) == needs.map(need => need.units)
-  claim households.map(household => -heat_cents(household))
-    == floors.map(limit => -limit.credit.units)
+  claim households.map(household => -meter_cents(household))
+    == no_cap_limits.map(limit => -limit.credit.units)
   claim households.map(household => max(max(wanted_cents(household), needed_cents(household)), 0))
-    == floors.map(limit => limit.charge.units)
+    == no_cap_limits.map(limit => limit.charge.units)
   claim households.sum(household => least_uncapped_cents(household)) == least_uncapped.sum()
   claim households.sum(household => least_cents(household)) == least.sum()
   claim every at, household in households {

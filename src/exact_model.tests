@@ -219,41 +219,42 @@ fn statement_of(building: Building) -> Statement {
 
   areas = homes.map(home => home.area_m2.units)
   area_cost = rounded(i128(building.bill.units) * rules.area_percent.units, 100_00)
-  heat_cost = building.bill.units - area_cost
+  meter_cost = building.bill.units - area_cost
   by_area = apportioned(area_cost, areas)
   minimum_cost = rounded(i128(building.bill.units) * (rules.minimum_percent else 0).units, 100_00)
   minimums = apportioned(minimum_cost, areas)
-  by_heat = apportioned(heat_cost, if metered.sum() == 0 { areas } else { metered })
-  neighbors = priced(drawn, rules.neighbor_percent.units, heat_cost, metered.sum())
-  exposure = priced(saved, rules.exposure_percent.units, heat_cost, metered.sum())
+  by_meter = apportioned(meter_cost, if metered.sum() == 0 { areas } else { metered })
+  neighbors = priced(drawn, rules.neighbor_percent.units, meter_cost, metered.sum())
+  exposure = priced(saved, rules.exposure_percent.units, meter_cost, metered.sum())
 
   caps = List.filled_by(homes.size, at => match rules.cap {
     :amount(amount) => amount.units
-    :percent_of_metered_share(percent) => (by_area[at] + by_heat[at]) * percent.units / 100_00
+    :percent_of_metered_share(percent) => (by_area[at] + by_meter[at]) * percent.units / 100_00
   })
 
-  floored =
-    matched(List.filled_by(homes.size, at => max(neighbors[at] + exposure[at], -by_heat[at])))
-  capped = matched(List.filled_by(homes.size, at => max(min(floored[at], caps[at]), -caps[at])))
+  before_cap =
+    matched(List.filled_by(homes.size, at => max(neighbors[at] + exposure[at], -by_meter[at])))
+  after_cap =
+    matched(List.filled_by(homes.size, at => max(min(before_cap[at], caps[at]), -caps[at])))
 
-  by_meter = List.filled_by(homes.size, at => by_area[at] + by_heat[at])
+  metered_shares = List.filled_by(homes.size, at => by_area[at] + by_meter[at])
   uncapped = with_minimum(List.filled_by(homes.size, at => Payer {
-    metered: by_meter[at],
-    share: by_meter[at] + floored[at],
+    metered: metered_shares[at],
+    share: metered_shares[at] + before_cap[at],
     minimum: minimums[at],
     least: by_area[at],
     most: building.bill.units,
   }))
 
   within_cap = with_minimum(List.filled_by(homes.size, at => Payer {
-    metered: by_meter[at],
-    share: by_meter[at] + capped[at],
+    metered: metered_shares[at],
+    share: metered_shares[at] + after_cap[at],
     minimum: minimums[at],
-    least: by_meter[at] + max(min(uncapped[at], 0), -caps[at]),
-    most: by_meter[at] + min(max(uncapped[at], 0), caps[at]),
+    least: metered_shares[at] + max(min(uncapped[at], 0), -caps[at]),
+    most: metered_shares[at] + min(max(uncapped[at], 0), caps[at]),
   }))
 
-  is_over = any at, cap in caps { floored[at].abs() > cap or uncapped[at].abs() > cap }
+  is_over = any at, cap in caps { before_cap[at].abs() > cap or uncapped[at].abs() > cap }
   adjustments = if is_over { within_cap } else { uncapped }
 
   var households = List.filled_by(homes.size, at => Household {
@@ -265,21 +266,21 @@ fn statement_of(building: Building) -> Statement {
     drawn_kwh: Kwh.units(drawn[at]),
     sheltered_kwh: Kwh.units(saved[at]),
     area_part: Money.units(by_area[at]),
-    metered_share: Money.units(by_area[at] + by_heat[at]),
+    metered_share: Money.units(by_area[at] + by_meter[at]),
     for_neighbors: Money.units(neighbors[at]),
     for_exposure: Money.units(exposure[at]),
     for_limits: Money.units(adjustments[at] - neighbors[at] - exposure[at]),
     adjustment: Money.units(adjustments[at]),
-    final_share: Money.units(by_area[at] + by_heat[at] + adjustments[at]),
+    final_share: Money.units(by_area[at] + by_meter[at] + adjustments[at]),
     cap: Money.units(caps[at]),
     uncapped: Money.units(uncapped[at]),
     minimum_share: Money.units(minimums[at]),
-    shortfall: Money.units(max(minimums[at] - by_meter[at] - capped[at], 0)),
+    shortfall: Money.units(max(minimums[at] - metered_shares[at] - after_cap[at], 0)),
   })
 
   for at, home in homes {
     households[at].occupants =
-      occupants_of(building, home, households[at], floored[at], metered.sum() > 0)
+      occupants_of(building, home, households[at], before_cap[at], metered.sum() > 0)
   }
 
   Statement { bill: building.bill, households, transfers }
@@ -351,12 +352,12 @@ fn held_to(total: Int, amounts: [Int], cap: Int) -> List<Int> {
   List.filled_by(amounts.size, at => charges[at] - credits[at])
 }
 
-// `unlimited` is the apartment's adjustment with no cap and no minimum.
+// `before_cap` is the apartment's adjustment with no cap and no minimum.
 fn occupants_of(
   building: Building,
   home: Apartment,
   household: Household,
-  unlimited: Int,
+  before_cap: Int,
   is_any_heat_metered: Bool,
 ) -> List<OccupantShare> {
   occupants = home.occupants else return []
@@ -387,8 +388,8 @@ fn occupants_of(
       0,
     ),
   )
-  is_raised = household.uncapped.units > unlimited
-  start = if is_raised { unlimited } else { household.uncapped.units }
+  is_raised = household.uncapped.units > before_cap
+  start = if is_raised { before_cap } else { household.uncapped.units }
   for_heat = if had.all(heat => heat == 0) or not is_any_heat_metered {
     apportioned(meter_part + start, by_days)
   } else {
@@ -399,7 +400,7 @@ fn occupants_of(
   if is_raised {
     parts = apportioned(household.minimum_share.units, by_days)
     under = List.filled_by(days.size, who => max(parts[who] - by_area[who] - for_heat[who], 0))
-    for who, cents in apportioned(household.uncapped.units - unlimited, under) {
+    for who, cents in apportioned(household.uncapped.units - before_cap, under) {
       uncapped[who] += cents
     }
   }
@@ -477,7 +478,7 @@ test "with no heat metered, a building's statement is exactly the model's" (seed
 
 // Without these, a change to the generator could leave the tests above comparing zeros.
 test "ordinary buildings reach each way in which the limits can act" {
-  var is_free = false, is_charge_capped = false, is_credit_capped = false, is_floored = false
+  var is_free = false, is_charge_capped = false, is_credit_capped = false, is_credit_stopped = false
   for seed in 0..40 {
     homes = statement_of(sketches.ordinary(u64(seed))).households catch _ { continue }
     if homes.count(home => home.adjustment != 0) < 10 { continue }
@@ -487,11 +488,11 @@ test "ordinary buildings reach each way in which the limits can act" {
       wanted = home.for_neighbors + home.for_exposure
       if home.uncapped > home.cap { is_charge_capped = true }
       if -home.uncapped > home.cap { is_credit_capped = true }
-      if home.metered_share + wanted < home.area_part { is_floored = true }
+      if home.metered_share + wanted < home.area_part { is_credit_stopped = true }
     }
   }
 
-  expect is_free and is_charge_capped and is_credit_capped and is_floored
+  expect is_free and is_charge_capped and is_credit_capped and is_credit_stopped
 }
 
 test "ordinary occupants reach each way in which the cap can act" {

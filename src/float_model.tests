@@ -104,22 +104,23 @@ fn sheltered(building: Building, home: Apartment) -> F64 {
 fn money(building: Building, statement: Statement) -> (List<F64>, List<F64>) {
   (rules, households) = (building.rules, statement.households)
   area_cost = F64(building.bill) * F64(rules.area_percent) / 100.0
-  heat_cost = F64(building.bill) - area_cost
+  meter_cost = F64(building.bill) - area_cost
   metered = households.sum(home => F64(home.metered_kwh))
   passed = max(metered, households.sum(home => max(F64(home.drawn_kwh), 0.0)))
   saved = max(metered, households.sum(home => max(F64(home.sheltered_kwh), 0.0)))
 
-  var shares = List<F64>(), floored = List<F64>(), caps = List<F64>()
+  var shares = List<F64>(), held = List<F64>(), caps = List<F64>()
   for at, home in households {
     by_area = area_fraction(building, building.apartments[at])
-    heat_part = heat_cost * (if metered > 0.0 { F64(home.metered_kwh) / metered } else { by_area })
-    shares.push(area_cost * by_area + heat_part)
+    meter_part =
+      meter_cost * (if metered > 0.0 { F64(home.metered_kwh) / metered } else { by_area })
+    shares.push(area_cost * by_area + meter_part)
 
     wanted = if metered == 0.0 {
       0.0
     } else {
-      heat_cost * F64(home.drawn_kwh) / passed * F64(rules.neighbor_percent) / 100.0
-        + heat_cost * F64(home.sheltered_kwh) / saved * F64(rules.exposure_percent) / 100.0
+      meter_cost * F64(home.drawn_kwh) / passed * F64(rules.neighbor_percent) / 100.0
+        + meter_cost * F64(home.sheltered_kwh) / saved * F64(rules.exposure_percent) / 100.0
     }
 
     cap = match rules.cap {
@@ -127,12 +128,12 @@ fn money(building: Building, statement: Statement) -> (List<F64>, List<F64>) {
       :percent_of_metered_share(percent) => shares[at] * F64(percent) / 100.0
     }
 
-    floored.push(max(wanted, -heat_part))
+    held.push(max(wanted, -meter_part))
     caps.push(cap)
   }
 
-  uncapped = matched(floored)
-  (shares, matched(List.filled_by(caps.size, at => max(min(uncapped[at], caps[at]), -caps[at]))))
+  before_cap = matched(held)
+  (shares, matched(List.filled_by(caps.size, at => max(min(before_cap[at], caps[at]), -caps[at]))))
 }
 
 // Scales the larger side, charges or credits, down to the smaller.
@@ -196,7 +197,7 @@ fn expect_minimum(building: Building, before: Statement) {
     )
   })
 
-  (under, above) = (over.sum(gap => max(-gap, 0.0)), over.sum(gap => max(gap, 0.0)))
+  (under, above) = (over.sum(margin => max(-margin, 0.0)), over.sum(margin => max(margin, 0.0)))
   for at, household in households {
     minimum = minimum_cost * area_fraction(building, building.apartments[at])
     expect is_near(household.minimum_share, minimum, 2)

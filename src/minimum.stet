@@ -51,7 +51,7 @@ pub fn apply(adjustments: [Money], needs: [Money], limits: [Limit]) -> List<Mone
   prove at_minimum.map(amount => amount.units) == capping.held_cents(needs, limits)
   prove every at, amount in held { amount >= at_minimum[at] }
   prove every at, amount in spread { amount >= at_minimum[at] }
-  proof gaps_add_up(held.map(amount => amount.units), at_minimum.map(amount => amount.units))
+  proof margins_add_up(held.map(amount => amount.units), at_minimum.map(amount => amount.units))
   prove if capping.held_cents(needs, limits).sum() <= 0 {
     spread.sum(amount => amount.units) <= 0 and shrunk == spread
   }
@@ -96,20 +96,20 @@ pub fn apply(adjustments: [Money], needs: [Money], limits: [Limit]) -> List<Mone
 }
 
 // Applies the minimum after the cap, without letting the cap enlarge an adjustment or change its
-// sign. `floored` is before both, `capped` after the cap alone and `uncapped` after the minimum
-// alone.
+// sign. `before_cap` is before both, `after_cap` after the cap alone and `uncapped` after the
+// minimum alone.
 pub fn apply_under_cap(
-  floored: [Money],
-  capped: [Money],
+  before_cap: [Money],
+  after_cap: [Money],
   uncapped: [Money],
   needs: [Money],
   caps: [Limit],
 ) -> List<Money> {
-  spec held = capping.held_cents(uncapped, caps)
+  spec held_uncapped = capping.held_cents(uncapped, caps)
   spec nearest = nearest_cents(needs, uncapped, caps)
 
-  require capped.size == caps.size, uncapped.size == caps.size, needs.size == caps.size
-  proved require capped.sum(amount => amount.units) == 0, needs.sum(need => need.units) <= 0
+  require after_cap.size == caps.size, uncapped.size == caps.size, needs.size == caps.size
+  proved require after_cap.sum(amount => amount.units) == 0, needs.sum(need => need.units) <= 0
   proved require uncapped.sum(amount => amount.units) == 0
   claim result.size == caps.size
   claim result.sum(amount => amount.units) == 0
@@ -120,19 +120,19 @@ pub fn apply_under_cap(
 
   claim is_applied_under_cap(
     result.map(amount => amount.units),
-    floored.map(amount => amount.units),
-    capped.map(amount => amount.units),
+    before_cap.map(amount => amount.units),
+    after_cap.map(amount => amount.units),
     uncapped.map(amount => amount.units),
     needs.map(need => need.units),
-    held,
+    held_uncapped,
   )
 
   // If nobody is short, with or without the cap, nothing changes.
-  claim if uncapped == floored and every at, cap in caps {
-    max(needs[at], -cap.credit) <= capped[at] <= cap.charge
-      and min(floored[at], 0) <= capped[at] <= max(floored[at], 0)
+  claim if uncapped == before_cap and every at, cap in caps {
+    max(needs[at], -cap.credit) <= after_cap[at] <= cap.charge
+      and min(before_cap[at], 0) <= after_cap[at] <= max(before_cap[at], 0)
   } {
-    result == capped
+    result == after_cap
   }
 
   claim if nearest.sum() <= 0 and every at, need in needs { need <= uncapped[at] } {
@@ -141,20 +141,20 @@ pub fn apply_under_cap(
 
   // A cap that nobody is over changes nothing. Applying the minimum anew could move an odd cent.
   is_under_cap = every at, cap in caps { -cap.credit <= uncapped[at] <= cap.charge }
-  prove is_under_cap == (held == uncapped.map(amount => amount.units))
-  prove (capped == floored)
-    == (capped.map(amount => amount.units) == floored.map(amount => amount.units))
-  if is_under_cap and capped == floored { return uncapped }
+  prove is_under_cap == (held_uncapped == uncapped.map(amount => amount.units))
+  prove (after_cap == before_cap)
+    == (after_cap.map(amount => amount.units) == before_cap.map(amount => amount.units))
+  if is_under_cap and after_cap == before_cap { return uncapped }
 
   limits = List.filled_by(caps.size, at => Limit {
     charge: uncapped[at].clamp(0, caps[at].charge),
     credit: (-uncapped[at]).clamp(0, caps[at].credit),
   })
 
-  prove limits.map(limit => -limit.credit.units) == held.map(cents => min(cents, 0))
-  prove limits.map(limit => limit.charge.units) == held.map(cents => max(cents, 0))
+  prove limits.map(limit => -limit.credit.units) == held_uncapped.map(cents => min(cents, 0))
+  prove limits.map(limit => limit.charge.units) == held_uncapped.map(cents => max(cents, 0))
   prove capping.held_cents(needs, limits) == nearest
-  apply(capped, needs, limits)
+  apply(after_cap, needs, limits)
 }
 
 // Raises each adjustment to its need, and takes the total off those that are above theirs.
@@ -172,27 +172,27 @@ fn raise(adjustments: [Money], needs: [Money]) -> List<Money> {
   claim if every at, need in needs { need <= adjustments[at] } { result == adjustments }
 
   lifted = List.filled_by(needs.size, at => max(adjustments[at], needs[at]))
-  spec over = gaps(adjustments.map(amount => amount.units), needs.map(need => need.units))
-  spec left = gaps(lifted.map(amount => amount.units), needs.map(need => need.units))
-  proof gaps_add_up(adjustments.map(amount => amount.units), needs.map(need => need.units))
-  proof gaps_add_up(lifted.map(amount => amount.units), needs.map(need => need.units))
-  prove left.size == over.size and every at, gap in over { left[at] == max(gap, 0) }
+  spec over = margins(adjustments.map(amount => amount.units), needs.map(need => need.units))
+  spec left = margins(lifted.map(amount => amount.units), needs.map(need => need.units))
+  proof margins_add_up(adjustments.map(amount => amount.units), needs.map(need => need.units))
+  proof margins_add_up(lifted.map(amount => amount.units), needs.map(need => need.units))
+  prove left.size == over.size and every at, margin in over { left[at] == max(margin, 0) }
   prove positive_sum(left) == positive_sum(over)
   prove negative_sum(left) == 0
   prove lifted.sum(amount => amount.units) == negative_sum(over)
   take_off(lifted, needs)
 }
 
-// If the amounts add up to more than zero, takes that much off those that are above their floors,
-// in proportion to how far above they are. If that's too little, they all end at their floors.
-fn take_off(amounts: [Money], floors: [Money]) -> List<Money> {
-  spec over = gaps(amounts.map(amount => amount.units), floors.map(floor => floor.units))
+// If the amounts add up to more than zero, takes that much off those that are above their least,
+// in proportion to how far above they are. If that's too little, they all end at their least.
+fn take_off(amounts: [Money], least: [Money]) -> List<Money> {
+  spec over = margins(amounts.map(amount => amount.units), least.map(lowest => lowest.units))
   spec owed = max(min(amounts.sum(amount => amount.units), positive_sum(over)), 0)
 
-  require floors.size == amounts.size
+  require least.size == amounts.size
   claim result.size == amounts.size
   claim result.sum(amount => amount.units) == amounts.sum(amount => amount.units) - owed
-  claim every at, amount in amounts { min(amount, floors[at]) <= result[at] <= amount }
+  claim every at, amount in amounts { min(amount, least[at]) <= result[at] <= amount }
   claim if owed == 0 { result == amounts }
   claim if owed > 0 {
     every at, amount in amounts {
@@ -200,7 +200,7 @@ fn take_off(amounts: [Money], floors: [Money]) -> List<Money> {
     }
   }
 
-  room = List.filled_by(amounts.size, at => max(amounts[at].units - floors[at].units, 0))
+  room = List.filled_by(amounts.size, at => max(amounts[at].units - least[at].units, 0))
   total = min(amounts.sum(amount => amount.units), room.sum())
   if total <= 0 { return amounts }
 
@@ -224,67 +224,67 @@ pub spec fn is_applied(
   }
 }
 
-// `held` is each `uncapped` amount, cut back to its cap.
+// `held_uncapped` is each `uncapped` amount, cut back to its cap.
 pub spec fn is_applied_under_cap(
   after: [Int],
-  floored: [Int],
-  capped: [Int],
+  before_cap: [Int],
+  after_cap: [Int],
   uncapped: [Int],
   needs: [Int],
-  held: [Int],
+  held_uncapped: [Int],
 ) -> Bool {
   opaque
-  if capped == floored and held == uncapped {
+  if after_cap == before_cap and held_uncapped == uncapped {
     after == uncapped
   } else {
     is_applied(
       after,
-      capped,
+      after_cap,
       needs,
-      held.map(cents => min(cents, 0)),
-      held.map(cents => max(cents, 0)),
+      held_uncapped.map(cents => min(cents, 0)),
+      held_uncapped.map(cents => max(cents, 0)),
     )
   }
 }
 
 // The nearest to each need that's within its cap, and between zero and its `uncapped` amount.
 pub spec fn nearest_cents(needs: [Money], uncapped: [Money], caps: [Limit]) -> [Int] {
-  held = capping.held_cents(uncapped, caps)
-  range_list(0, min(needs.size, held.size))
-    .map(at => max(min(held[at], 0), min(needs[at].units, max(held[at], 0))))
+  held_uncapped = capping.held_cents(uncapped, caps)
+  range_list(0, min(needs.size, held_uncapped.size))
+    .map(at => max(min(held_uncapped[at], 0), min(needs[at].units, max(held_uncapped[at], 0))))
 }
 
 // Each that was under its target is just at it. The total is taken off the others, in proportion to
 // how far above theirs they were.
 spec fn is_raised(after: [Int], before: [Int], targets: [Int]) -> Bool {
-  over = gaps(before, targets)
+  over = margins(before, targets)
   after.size == before.size
     and targets.size == before.size
     and after.sum() == before.sum()
-    and every at, gap in over {
-      if gap <= 0 {
+    and every at, margin in over {
+      if margin <= 0 {
         after[at] == targets[at]
       } else {
-        is_share(before[at] - after[at], negative_sum(over), gap, positive_sum(over))
+        is_share(before[at] - after[at], negative_sum(over), margin, positive_sum(over))
       }
     }
 }
 
-// How far each amount is above its floor. It's negative for one that's below.
-spec fn gaps(amounts: [Int], floors: [Int]) -> [Int] {
-  range_list(0, min(amounts.size, floors.size)).map(at => amounts[at] - floors[at])
+// How far each amount is above its least. It's negative for one that's below.
+spec fn margins(amounts: [Int], least: [Int]) -> [Int] {
+  range_list(0, min(amounts.size, least.size)).map(at => amounts[at] - least[at])
 }
 
 spec fn lesser(these: [Int], those: [Int]) -> [Int] {
   range_list(0, min(these.size, those.size)).map(at => min(these[at], those[at]))
 }
 
-proof fn gaps_add_up(amounts: [Int], floors: [Int]) {
-  spec over = gaps(amounts, floors)
+proof fn margins_add_up(amounts: [Int], least: [Int]) {
+  spec over = margins(amounts, least)
 
-  require floors.size == amounts.size
+  require least.size == amounts.size
 
-  claim positive_sum(over) - negative_sum(over) == amounts.sum() - floors.sum()
+  claim positive_sum(over) - negative_sum(over) == amounts.sum() - least.sum()
 }
 
 proof fn none_is_less(these: [Money], those: [Money]) {

@@ -191,9 +191,9 @@ fn poorly_read_notes(household: Household) -> List<Text> {
 fn limit_notes(household: Household) -> List<Text> {
   var reached = List<Text>()
   credit = -(household.for_neighbors + household.for_exposure)
-  paid_for_heat = household.metered_share - household.area_part
-  if credit > paid_for_heat {
-    reached.push("a credit of {credit} would exceed the {paid_for_heat} that it paid for heat")
+  meter_part = household.metered_share - household.area_part
+  if credit > meter_part {
+    reached.push("a credit of {credit} would exceed the {meter_part} that it paid for heat")
   }
 
   if is_over_cap(household.uncapped, household.cap) {

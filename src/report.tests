@@ -377,10 +377,10 @@ fn expect_notes(building: Building) {
     )
 
     wanted = home.for_neighbors + home.for_exposure
-    for_heat = home.metered_share - home.area_part
-    if wanted < -for_heat {
+    meter_part = home.metered_share - home.area_part
+    if wanted < -meter_part {
       expected.push(
-        "{home.name}: a credit of {-wanted} would exceed the {for_heat} that it paid for heat."
+        "{home.name}: a credit of {-wanted} would exceed the {meter_part} that it paid for heat."
       )
     }
 

@@ -39,14 +39,14 @@ pub fn split_wide(total: Money, weights: [i128]) -> List<Money> {
   lost = weights.map(weight => total.units * weight % whole)
   order = List.filled_by(weights.size, at => at).sorted_by(at => -lost[at])
   odd_cents = total.units - cents.sum()
-  spec floors = cents
-  proof odd_cents_are_owed(floors, lost, order, weights, total.units)
+  spec rounded_down = cents
+  proof odd_cents_are_owed(rounded_down, lost, order, weights, total.units)
 
   for rank, at in order[..odd_cents] {
-    invariant cents.size == floors.size and cents.sum() == floors.sum() + rank
-    invariant every later in rank..order.size { cents[order[later]] == floors[order[later]] }
+    invariant cents.size == rounded_down.size and cents.sum() == rounded_down.sum() + rank
+    invariant every later in rank..order.size { cents[order[later]] == rounded_down[order[later]] }
     invariant every each, share in cents {
-      share == floors[each] or (share == floors[each] + 1 and lost[each] > 0)
+      share == rounded_down[each] or (share == rounded_down[each] + 1 and lost[each] > 0)
     }
 
     cents[at] += 1
@@ -137,18 +137,18 @@ proof fn sides_are_scaled(shares: [Int], ups: [Int], downs: [Int], amounts: [Int
 
 // The odd cents go to different shares, each of which lost something by being rounded down.
 proof fn odd_cents_are_owed(
-  floors: [Int],
+  rounded_down: [Int],
   lost: [i128],
   order: [Int],
   weights: [i128],
   total: Int,
 ) {
   spec whole = weights.sum()
-  spec odd_cents = total - floors.sum()
+  spec odd_cents = total - rounded_down.sum()
 
-  require floors.size == weights.size, lost.size == weights.size
+  require rounded_down.size == weights.size, lost.size == weights.size
   require every at, weight in weights {
-    floors[at] * whole + lost[at] == total * weight and 0 <= lost[at] < whole
+    rounded_down[at] * whole + lost[at] == total * weight and 0 <= lost[at] < whole
   }
 
   require is_permutation(order, range_list(0, weights.size))
@@ -164,7 +164,7 @@ proof fn odd_cents_are_owed(
     if rank < odd_cents { lost[at] > 0 }
   }
 
-  losses_add_up(floors, lost, weights, total, whole)
+  losses_add_up(rounded_down, lost, weights, total, whole)
   ranked = order.map(at => lost[at])
   prove ranked.sum() == lost.sum()
 
@@ -175,14 +175,14 @@ proof fn odd_cents_are_owed(
   }
 }
 
-proof fn losses_add_up(floors: [Int], lost: [i128], weights: [i128], total: Int, whole: Int) {
-  require floors.size == weights.size, lost.size == weights.size
-  require every at, weight in weights { floors[at] * whole + lost[at] == total * weight }
-  claim floors.sum() * whole + lost.sum() == total * weights.sum()
+proof fn losses_add_up(rounded_down: [Int], lost: [i128], weights: [i128], total: Int, whole: Int) {
+  require rounded_down.size == weights.size, lost.size == weights.size
+  require every at, weight in weights { rounded_down[at] * whole + lost[at] == total * weight }
+  claim rounded_down.sum() * whole + lost.sum() == total * weights.sum()
 
   if weights.size > 0 {
     last = weights.size - 1
-    losses_add_up(floors[..last], lost[..last], weights[..last], total, whole)
+    losses_add_up(rounded_down[..last], lost[..last], weights[..last], total, whole)
   }
 }
 

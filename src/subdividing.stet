@@ -83,15 +83,15 @@ pub fn among(
   meter_parts = shares.split(dues.meter_part, if metered.sum() > 0 { metered } else { days })
 
   heat = usages.map(own => heat_had(own, rules))
-  heat_cost = dues.meter_part + dues.uncapped - dues.raise
+  unraised_for_heat = dues.meter_part + dues.uncapped - dues.raise
   for_heat = if is_metered and heat.sum() > 0 {
-    shares.split_wide(heat_cost, heat)
+    shares.split_wide(unraised_for_heat, heat)
   } else {
-    shares.split(heat_cost, days)
+    shares.split(unraised_for_heat, days)
   }
 
   unraised = List.filled_by(usages.size, at => area_parts[at] + for_heat[at])
-  prove unraised.sum(amount => amount.units) == dues.area_part.units + heat_cost.units
+  prove unraised.sum(amount => amount.units) == dues.area_part.units + unraised_for_heat.units
   raises = split_raise(dues.raise, dues.minimum, unraised, days)
   uncapped = List.filled_by(usages.size, at => for_heat[at] + raises[at] - meter_parts[at])
   adjustments = capping.apply_to_total(uncapped, dues.cap, dues.adjustment)
@@ -131,7 +131,7 @@ pub fn among(
   prove has_metered_shares(parts, dues.area_part.units, dues.meter_part.units)
   prove has_adjustments(parts, dues.adjustment, dues.cap)
   prove has_uncapped(
-    parts, heat_cost.units, dues.raise.units, dues.minimum.units, rules, is_metered,
+    parts, unraised_for_heat.units, dues.raise.units, dues.minimum.units, rules, is_metered,
   ) by {
     prove every at, share in parts { weight_of(share, rules) == heat[at] }
     prove parts.sum(share => weight_of(share, rules)) == heat.sum()
@@ -142,7 +142,7 @@ pub fn among(
     spec raised_by = raises.map(amount => amount.units)
     prove parts.map(share => share.days) == days
     prove unraised_cents(parts, raised_by) == unraised.map(amount => amount.units)
-    prove goes_by_heat(parts, raised_by, heat_cost.units, rules, is_metered)
+    prove goes_by_heat(parts, raised_by, unraised_for_heat.units, rules, is_metered)
     prove is_raise_split(
       raised_by,
       dues.raise.units,
@@ -177,7 +177,7 @@ fn split_raise(raise: Money, minimum: Money, unraised: [Money], days: [Int]) -> 
   prove under.sum() >= minimums.sum(amount => amount.units) - unraised.sum(amount => amount.units)
   raises = shares.split(raise, under)
   prove under
-    == gaps_under(minimums.map(amount => amount.units), unraised.map(amount => amount.units))
+    == amounts_under(minimums.map(amount => amount.units), unraised.map(amount => amount.units))
   raises
 }
 
@@ -298,14 +298,14 @@ spec fn goes_by_days(cents: [Int], total: Int, days: [Int]) -> Bool {
 // The raise goes by how far each is under their minimum. It takes nobody above theirs, and costs
 // nothing to one who pays it already.
 spec fn fills_toward(minimums: [Int], raises: [Int], raise: Int, unraised: [Int]) -> Bool {
-  under = gaps_under(minimums, unraised)
+  under = amounts_under(minimums, unraised)
   raises.size == under.size and every at, cents in raises {
     is_share(cents, raise, under[at], under.sum())
       and unraised[at] <= unraised[at] + cents <= max(unraised[at], minimums[at])
   }
 }
 
-spec fn gaps_under(minimums: [Int], cents: [Int]) -> [Int] {
+spec fn amounts_under(minimums: [Int], cents: [Int]) -> [Int] {
   range_list(0, min(minimums.size, cents.size)).map(at => max(minimums[at] - cents[at], 0))
 }
 
