@@ -1,22 +1,22 @@
 // Raises the shares that are under their minimums, at the expense of the others. It works on the
 // adjustments, and a household's *need* is the adjustment at which it would pay just its minimum.
+part proofs/minimum
+
 import ./capping { Limit }
 import ./shares { is_share, negative_sum, positive_sum }
-import ./units { Money }
+import ./units { Money, in_cents, total_cents }
 
 // Raises each adjustment to its need, as far as the limits allow.
 pub fn apply(adjustments: [Money], needs: [Money], limits: [Limit]) -> List<Money> {
   require needs.size == adjustments.size, limits.size == adjustments.size
-  proved require adjustments.sum(amount => amount.units) == 0, needs.sum(need => need.units) <= 0
-  claim result.size == adjustments.size
-  claim result.sum(amount => amount.units) == 0
-  claim every at, limit in limits { -limit.credit <= result[at] <= limit.charge }
+  proved require total_cents(adjustments) == 0, total_cents(needs) <= 0
+  claim total_cents(result) == 0 and are_within(result, limits)
   claim is_applied(
-    result.map(amount => amount.units),
-    adjustments.map(amount => amount.units),
-    needs.map(need => need.units),
-    limits.map(limit => -limit.credit.units),
-    limits.map(limit => limit.charge.units),
+    in_cents(result),
+    in_cents(adjustments),
+    in_cents(needs),
+    least: limits.map(limit => -limit.credit.units),
+    most: limits.map(limit => limit.charge.units),
   )
 
   // If nobody is short or over a limit, nothing changes.
@@ -27,7 +27,7 @@ pub fn apply(adjustments: [Money], needs: [Money], limits: [Limit]) -> List<Mone
   }
 
   // Nobody is raised above their need.
-  claim if every at, limit in limits { -limit.credit <= adjustments[at] <= limit.charge } {
+  claim if are_within(adjustments, limits) {
     every at, need in needs { result[at] <= max(adjustments[at], need) }
   }
 
@@ -38,66 +38,15 @@ pub fn apply(adjustments: [Money], needs: [Money], limits: [Limit]) -> List<Mone
 
   targets = List.filled_by(needs.size, at => min(needs[at], limits[at].charge))
   raised = raise(adjustments, targets)
-  held = List.filled_by(needs.size, at => raised[at].clamp(-limits[at].credit, limits[at].charge))
+  settled = give_way(raised, adjustments, targets, limits)
 
-  // What a limit kept from being taken off one household is taken off the others, down to their
-  // minimums. If that's too little, the raises shrink, before anyone else goes under a minimum.
-  at_minimum = List.filled_by(needs.size, at => max(targets[at], -limits[at].credit))
-  unraised =
-    List.filled_by(needs.size, at => max(min(targets[at], adjustments[at]), -limits[at].credit))
-  spread = take_off(held, at_minimum)
-  shrunk = take_off(spread, unraised)
-
-  prove at_minimum.map(amount => amount.units) == capping.held_cents(needs, limits)
-  prove every at, amount in held { amount >= at_minimum[at] }
-  prove every at, amount in spread { amount >= at_minimum[at] }
-  proof margins_add_up(held.map(amount => amount.units), at_minimum.map(amount => amount.units))
-  prove if capping.held_cents(needs, limits).sum() <= 0 {
-    spread.sum(amount => amount.units) <= 0 and shrunk == spread
-  }
-
-  prove capping.held_cents(shrunk, limits) == shrunk.map(amount => amount.units)
-  prove targets.map(amount => amount.units)
-    == lesser(needs.map(need => need.units), limits.map(limit => limit.charge.units))
-  prove is_raised(
-    raised.map(amount => amount.units),
-    adjustments.map(amount => amount.units),
-    targets.map(amount => amount.units),
-  )
-  prove if every at, limit in limits { -limit.credit <= raised[at] <= limit.charge } {
-    held == raised and shrunk == raised
-  }
-
-  settled = capping.apply(shrunk, limits)
-  prove if every at, limit in limits { -limit.credit <= raised[at] <= limit.charge } {
-    settled == raised
-  }
-
-  prove if every at, limit in limits { -limit.credit <= adjustments[at] <= limit.charge } {
-    every at, need in needs { settled[at] <= max(adjustments[at], need) }
-  } by {
-    prove every at, amount in raised { amount <= max(adjustments[at], targets[at]) }
-    prove every at, amount in raised { amount <= held[at] }
-    none_is_less(held, raised)
-    prove held.sum(amount => amount.units) >= 0
-    prove shrunk.sum(amount => amount.units) >= 0
-    prove every at, amount in shrunk { settled[at] <= amount }
-  }
-
-  proof applied_by(
-    raised.map(amount => amount.units),
-    settled.map(amount => amount.units),
-    adjustments.map(amount => amount.units),
-    needs.map(need => need.units),
-    limits.map(limit => -limit.credit.units),
-    limits.map(limit => limit.charge.units),
-  )
+  proof raising_is_applying(settled, raised, adjustments, targets, needs, limits)
+  prove capping.held_cents(targets, limits) == capping.held_cents(needs, limits)
   settled
 }
 
 // Applies the minimum after the cap, without letting the cap enlarge an adjustment or change its
-// sign. `before_cap` is before both, `after_cap` after the cap alone and `uncapped` after the
-// minimum alone.
+// sign. `before_cap` and `after_cap` have no minimum, and `uncapped` has the minimum but no cap.
 pub fn apply_under_cap(
   before_cap: [Money],
   after_cap: [Money],
@@ -105,26 +54,19 @@ pub fn apply_under_cap(
   needs: [Money],
   caps: [Limit],
 ) -> List<Money> {
-  spec held_uncapped = capping.held_cents(uncapped, caps)
   spec nearest = nearest_cents(needs, uncapped, caps)
 
   require after_cap.size == caps.size, uncapped.size == caps.size, needs.size == caps.size
-  proved require after_cap.sum(amount => amount.units) == 0, needs.sum(need => need.units) <= 0
-  proved require uncapped.sum(amount => amount.units) == 0
-  claim result.size == caps.size
-  claim result.sum(amount => amount.units) == 0
-  claim every at, cap in caps {
-    -cap.credit <= result[at] <= cap.charge
-      and min(uncapped[at], 0) <= result[at] <= max(uncapped[at], 0)
-  }
-
+  proved require total_cents(after_cap) == 0, total_cents(uncapped) == 0, total_cents(needs) <= 0
+  claim total_cents(result) == 0 and are_within(result, caps)
+  claim every at, amount in uncapped { min(amount, 0) <= result[at] <= max(amount, 0) }
   claim is_applied_under_cap(
-    result.map(amount => amount.units),
-    before_cap.map(amount => amount.units),
-    after_cap.map(amount => amount.units),
-    uncapped.map(amount => amount.units),
-    needs.map(need => need.units),
-    held_uncapped,
+    in_cents(result),
+    in_cents(before_cap),
+    in_cents(after_cap),
+    in_cents(uncapped),
+    in_cents(needs),
+    capping.held_cents(uncapped, caps),
   )
 
   // If nobody is short, with or without the cap, nothing changes.
@@ -139,11 +81,10 @@ pub fn apply_under_cap(
     every at, least in nearest { result[at].units >= least }
   }
 
+  proof cents_show_the_cap(before_cap, after_cap, uncapped, caps)
+
   // A cap that nobody is over changes nothing. Applying the minimum anew could move an odd cent.
   is_under_cap = every at, cap in caps { -cap.credit <= uncapped[at] <= cap.charge }
-  prove is_under_cap == (held_uncapped == uncapped.map(amount => amount.units))
-  prove (after_cap == before_cap)
-    == (after_cap.map(amount => amount.units) == before_cap.map(amount => amount.units))
   if is_under_cap and after_cap == before_cap { return uncapped }
 
   limits = List.filled_by(caps.size, at => Limit {
@@ -151,47 +92,85 @@ pub fn apply_under_cap(
     credit: (-uncapped[at]).clamp(0, caps[at].credit),
   })
 
-  prove limits.map(limit => -limit.credit.units) == held_uncapped.map(cents => min(cents, 0))
-  prove limits.map(limit => limit.charge.units) == held_uncapped.map(cents => max(cents, 0))
-  prove capping.held_cents(needs, limits) == nearest
+  proof limits_hold_uncapped(limits, uncapped, needs, caps)
   apply(after_cap, needs, limits)
 }
 
-// Raises each adjustment to its need, and takes the total off those that are above theirs.
-fn raise(adjustments: [Money], needs: [Money]) -> List<Money> {
-  require needs.size == adjustments.size
-  proved require adjustments.sum(amount => amount.units) == 0, needs.sum(need => need.units) <= 0
+// Raises each adjustment to its target, and takes the total off those that are above theirs.
+fn raise(adjustments: [Money], targets: [Money]) -> List<Money> {
+  require targets.size == adjustments.size
+  proved require total_cents(adjustments) == 0, total_cents(targets) <= 0
   claim result.size == adjustments.size
-  claim result.sum(amount => amount.units) == 0
-  claim is_raised(
-    result.map(amount => amount.units),
-    adjustments.map(amount => amount.units),
-    needs.map(need => need.units),
-  )
-  claim every at, need in needs { need <= result[at] <= max(adjustments[at], need) }
-  claim if every at, need in needs { need <= adjustments[at] } { result == adjustments }
+  claim total_cents(result) == 0
+  claim is_raised(in_cents(result), in_cents(adjustments), in_cents(targets))
+  claim every at, target in targets { target <= result[at] <= max(adjustments[at], target) }
+  claim if every at, target in targets { target <= adjustments[at] } { result == adjustments }
 
-  lifted = List.filled_by(needs.size, at => max(adjustments[at], needs[at]))
-  spec over = margins(adjustments.map(amount => amount.units), needs.map(need => need.units))
-  spec left = margins(lifted.map(amount => amount.units), needs.map(need => need.units))
-  proof margins_add_up(adjustments.map(amount => amount.units), needs.map(need => need.units))
-  proof margins_add_up(lifted.map(amount => amount.units), needs.map(need => need.units))
-  prove left.size == over.size and every at, margin in over { left[at] == max(margin, 0) }
-  prove positive_sum(left) == positive_sum(over)
-  prove negative_sum(left) == 0
-  prove lifted.sum(amount => amount.units) == negative_sum(over)
-  take_off(lifted, needs)
+  lifted = List.filled_by(targets.size, at => max(adjustments[at], targets[at]))
+  proof lifting_keeps_the_room(lifted, adjustments, targets)
+  take_off(lifted, targets)
+}
+
+// Brings the raised adjustments back within their limits, in the order that NOTES.md gives.
+fn give_way(raised: [Money], before: [Money], targets: [Money], limits: [Limit]) -> List<Money> {
+  require raised.size == limits.size, before.size == limits.size, targets.size == limits.size
+  proved require total_cents(raised) == 0
+  proved require every at, target in targets { target <= min(raised[at], limits[at].charge) }
+  claim total_cents(result) == 0 and are_within(result, limits)
+  claim if are_within(raised, limits) { result == raised }
+
+  // If only credits are over their limits, nobody else is charged more for that than they were.
+  claim if every at, limit in limits { raised[at] <= limit.charge } {
+    every at, limit in limits { result[at] <= max(raised[at], -limit.credit) }
+  }
+
+  claim if capping.held_cents(targets, limits).sum() <= 0 {
+    every at, least in capping.held_cents(targets, limits) { result[at].units >= least }
+  }
+
+  held = List.filled_by(limits.size, at => raised[at].clamp(-limits[at].credit, limits[at].charge))
+
+  // What a limit kept from being taken off one household is taken off the others, down to their
+  // minimums.
+  at_minimum = List.filled_by(limits.size, at => max(targets[at], -limits[at].credit))
+  spread = take_off(held, at_minimum)
+
+  // If that's too little, the raises shrink, before anyone else goes under a minimum.
+  unraised =
+    List.filled_by(limits.size, at => max(min(targets[at], before[at]), -limits[at].credit))
+  shrunk = take_off(spread, unraised)
+
+  // If charges and credits still differ, the larger side shrinks.
+  settled = capping.apply(shrunk, limits)
+
+  proof {
+    margins_add_up(in_cents(held), in_cents(at_minimum))
+    prove in_cents(at_minimum) == capping.held_cents(targets, limits)
+    prove every at, amount in held { amount >= at_minimum[at] }
+    prove every at, amount in spread { amount >= at_minimum[at] }
+    prove if total_cents(at_minimum) <= 0 { total_cents(spread) <= 0 and shrunk == spread }
+    prove capping.held_cents(shrunk, limits) == in_cents(shrunk)
+    prove if are_within(raised, limits) { held == raised and shrunk == raised }
+    prove if every at, limit in limits { raised[at] <= limit.charge } {
+      every at, amount in shrunk { settled[at] <= amount }
+    } by {
+      none_is_less(held, raised)
+      prove total_cents(shrunk) >= 0
+    }
+  }
+
+  settled
 }
 
 // If the amounts add up to more than zero, takes that much off those that are above their least,
 // in proportion to how far above they are. If that's too little, they all end at their least.
 fn take_off(amounts: [Money], least: [Money]) -> List<Money> {
-  spec over = margins(amounts.map(amount => amount.units), least.map(lowest => lowest.units))
-  spec owed = max(min(amounts.sum(amount => amount.units), positive_sum(over)), 0)
+  spec over = margins(in_cents(amounts), in_cents(least))
+  spec owed = max(min(total_cents(amounts), positive_sum(over)), 0)
 
   require least.size == amounts.size
   claim result.size == amounts.size
-  claim result.sum(amount => amount.units) == amounts.sum(amount => amount.units) - owed
+  claim total_cents(result) == total_cents(amounts) - owed
   claim every at, amount in amounts { min(amount, least[at]) <= result[at] <= amount }
   claim if owed == 0 { result == amounts }
   claim if owed > 0 {
@@ -202,10 +181,17 @@ fn take_off(amounts: [Money], least: [Money]) -> List<Money> {
 
   room = List.filled_by(amounts.size, at => max(amounts[at].units - least[at].units, 0))
   total = min(amounts.sum(amount => amount.units), room.sum())
+  prove room == over.map(margin => max(margin, 0)) and room.sum() == positive_sum(over)
   if total <= 0 { return amounts }
 
   taken = shares.split(Money.units(total), room)
   List.filled_by(amounts.size, at => amounts[at] - taken[at])
+}
+
+// There's an adjustment for each limit, and it's within it.
+pub spec fn are_within(adjustments: [Money], limits: [Limit]) -> Bool {
+  adjustments.size == limits.size
+    and every at, limit in limits { -limit.credit <= adjustments[at] <= limit.charge }
 }
 
 // Each is raised to its need, or to the most that it may be, and the total is taken off the others.
@@ -277,31 +263,4 @@ spec fn margins(amounts: [Int], least: [Int]) -> [Int] {
 
 spec fn lesser(these: [Int], those: [Int]) -> [Int] {
   range_list(0, min(these.size, those.size)).map(at => min(these[at], those[at]))
-}
-
-proof fn margins_add_up(amounts: [Int], least: [Int]) {
-  spec over = margins(amounts, least)
-
-  require least.size == amounts.size
-
-  claim positive_sum(over) - negative_sum(over) == amounts.sum() - least.sum()
-}
-
-proof fn none_is_less(these: [Money], those: [Money]) {
-  require these.size == those.size, every at, amount in those { amount <= these[at] }
-  claim these.sum(amount => amount.units) >= those.sum(amount => amount.units)
-}
-
-proof fn applied_by(
-  raised: [Int],
-  after: [Int],
-  before: [Int],
-  needs: [Int],
-  least: [Int],
-  most: [Int],
-) {
-  require least.size == before.size, most.size == before.size
-  require is_raised(raised, before, lesser(needs, most))
-  require if every at, cents in raised { least[at] <= cents <= most[at] } { after == raised }
-  claim is_applied(after, before, needs, least, most)
 }

@@ -30,6 +30,11 @@ pub fn portion_of(amount: Money, portion: Portion, rounding: Round) -> Money {
   amount.mul_div(portion.units, 100_00, rounding) else panic("a portion is at most the whole")
 }
 
+// Claims work in whole cents, whose sums can't overflow.
+pub spec fn in_cents(amounts: [Money]) -> [Int] { amounts.map(amount => amount.units) }
+
+pub spec fn total_cents(amounts: [Money]) -> Int { amounts.sum(amount => amount.units) }
+
 // The value is the fraction, rounded to the nearest whole number. A half may go either way.
 pub spec fn is_nearest(value: Int, numerator: Int, denominator: Int) -> Bool {
   -denominator <= 2 * (value * denominator - numerator) <= denominator
