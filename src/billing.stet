@@ -10,7 +10,7 @@ import ./minimum
 import ./pricing { Price }
 import ./season
 import ./shares { is_share }
-import ./subdividing { Dues, OccupantShare }
+import ./subdividing { Dues, NoCapDues, OccupantShare }
 import ./units { Kwh, Money, MonthlyHeat, is_nearest, portion_of }
 import ./usage
 import ./walls { Transfer }
@@ -422,11 +422,11 @@ pub fn divide(building: Building) -> Statement {
       Dues {
         area_part: area_parts[at],
         meter_part: meter_parts[at],
-        uncapped: uncapped[at],
-        adjustment: adjustments[at],
-        cap: caps[at].charge,
-        minimum: minimums[at],
+        for_heat: meter_parts[at] + min(uncapped[at], before_cap[at]),
         raise: max(uncapped[at] - before_cap[at], 0),
+        minimum: minimums[at],
+        cap: caps[at].charge,
+        adjustment: adjustments[at],
       },
       rules,
       is_metered: price.metered > 0,
@@ -802,14 +802,13 @@ spec fn bills_occupants(household: Household) -> Bool {
 spec fn split_uncapped(households: [Household], before_cap: [Int], rules: Rules) -> Bool {
   opaque
   before_cap.size == households.size and every at, household in households {
-    subdividing.has_uncapped(
-      household.occupants,
-      meter_cents(household) + min(household.uncapped.units, before_cap[at]),
+    dues = NoCapDues {
+      for_heat: meter_cents(household) + min(household.uncapped.units, before_cap[at]),
       raise: max(household.uncapped.units - before_cap[at], 0),
       minimum: household.minimum_share.units,
-      rules: rules,
-      is_metered: metered_watt_hours(households) > 0,
-    )
+    }
+
+    subdividing.has_uncapped(household.occupants, dues, rules, metered_watt_hours(households) > 0)
   }
 }
 

@@ -1,9 +1,11 @@
 // Divides an apartment's share of the bill among its occupants.
+part proofs/subdividing
+
 import json { Json }
 import ./building { Occupant, Rules }
 import ./capping
 import ./shares { is_share }
-import ./units { Kwh, Money }
+import ./units { Kwh, Money, in_cents, total_cents }
 import ./usage { Usage }
 
 // One occupant's part of their household's figures. The days that nobody covers make one more
@@ -25,16 +27,16 @@ pub data OccupantShare {
 
 pub OccupantShare is Json { writes_null = true }
 
-// The apartment's amounts, which its occupants' have to add up to, and its limits.
+// The apartment's amounts, which its occupants' have to add up to, and its limits. With no cap, it
+// would pay `area_part`, `for_heat` and `raise`.
 pub data Dues {
   area_part: Money,
   meter_part: Money,
-  uncapped: Money,
-  adjustment: Money,
-  cap: Money,
+  for_heat: Money,             // The meter's part and the adjustment with no cap, before any raise.
+  raise: Money where it >= 0,  // What the minimum adds to that.
   minimum: Money,
-  // How much the minimum added to `uncapped`. It's zero if it took some off.
-  raise: Money where it >= 0,
+  cap: Money,
+  adjustment: Money,
 }
 
 // Returns a share for each usage. One that comes after the occupants' is the vacancy's.
@@ -47,57 +49,40 @@ pub fn among(
   is_metered: Bool,
 ) -> List<OccupantShare> {
   proved require dues.raise == 0
-    or dues.area_part.units + dues.meter_part.units + dues.uncapped.units <= dues.minimum.units
+    or dues.area_part.units + dues.for_heat.units + dues.raise.units <= dues.minimum.units
   claim result.size == usages.size
   claim result.map(share => share.days) == usages.map(own => own.days)
   claim result.sum(share => share.metered_kwh.units) == usages.sum(own => own.metered.units)
   claim result.sum(share => share.sheltered_kwh.units) == usages.sum(own => own.sheltered.units)
   claim are_named_and_settled(result, occupants)
   claim every share in result { is_protected(share, dues.cap) }
-  claim if not usages.is_empty() {
-    result.sum(share => share.area_part.units) == dues.area_part.units
-      and result.sum(share => share.metered_share.units)
-        == dues.area_part.units + dues.meter_part.units
-      and result.sum(share => share.uncapped.units) == dues.uncapped.units
-      and result.sum(share => share.adjustment.units) == dues.adjustment.units
-      and result.sum(share => share.final_share.units)
-        == dues.area_part.units + dues.meter_part.units + dues.adjustment.units
-  }
-
+  claim if not usages.is_empty() { add_up_to(result, dues) }
   claim has_metered_shares(result, dues.area_part.units, dues.meter_part.units)
-  claim has_uncapped(
-    result,
-    dues.meter_part.units + dues.uncapped.units - dues.raise.units,
-    dues.raise.units,
-    dues.minimum.units,
-    rules,
-    is_metered,
-  )
+  claim has_uncapped(result, dues.with_no_cap(), rules, is_metered)
   claim has_adjustments(result, dues.adjustment, dues.cap)
 
   if usages.is_empty() { return [] }
 
+  // The metered shares.
   days = usages.map(own => own.days)
   metered = usages.map(own => own.metered.units)
   area_parts = shares.split(dues.area_part, days)
   meter_parts = shares.split(dues.meter_part, if metered.sum() > 0 { metered } else { days })
 
+  // With no cap, each pays for the heat that they had, and then their part of any raise.
   heat = usages.map(own => heat_had(own, rules))
-  unraised_for_heat = dues.meter_part + dues.uncapped - dues.raise
   for_heat = if is_metered and heat.sum() > 0 {
-    shares.split_wide(unraised_for_heat, heat)
+    shares.split_wide(dues.for_heat, heat)
   } else {
-    shares.split(unraised_for_heat, days)
+    shares.split(dues.for_heat, days)
   }
 
-  unraised = List.filled_by(usages.size, at => area_parts[at] + for_heat[at])
-  prove unraised.sum(amount => amount.units) == dues.area_part.units + unraised_for_heat.units
-  raises = split_raise(dues.raise, dues.minimum, unraised, days)
+  raises = split_raise(dues, area_parts, for_heat, days)
   uncapped = List.filled_by(usages.size, at => for_heat[at] + raises[at] - meter_parts[at])
+
+  // The cap.
   adjustments = capping.apply_to_total(uncapped, dues.cap, dues.adjustment)
 
-  proof raises_add_up(uncapped, for_heat, raises, meter_parts)
-  prove uncapped.sum(amount => amount.units) == dues.uncapped.units
   parts = List.filled_by(usages.size, at => {
     final_share = area_parts[at] + meter_parts[at] + adjustments[at]
     paid: Money = occupants.get(at)?.paid else 0
@@ -117,67 +102,44 @@ pub fn among(
     }
   })
 
-  prove parts.map(share => share.uncapped.units) == uncapped.map(amount => amount.units)
-  prove parts.map(share => share.area_part.units) == area_parts.map(amount => amount.units)
-  prove parts.map(share => meter_cents(share)) == meter_parts.map(amount => amount.units)
-  prove parts.map(share => share.adjustment.units) == adjustments.map(amount => amount.units)
-  proof columns_add_up(parts)
-  prove parts.sum(share => share.area_part.units) == dues.area_part.units
-  prove parts.sum(share => meter_cents(share)) == dues.meter_part.units
-  prove parts.sum(share => share.uncapped.units) == dues.uncapped.units
-  prove parts.sum(share => share.metered_kwh.units) == metered.sum()
-  prove parts.sum(share => share.days) == days.sum()
-  prove parts.sum(share => share.adjustment.units) == dues.adjustment.units
-  prove has_metered_shares(parts, dues.area_part.units, dues.meter_part.units)
-  prove has_adjustments(parts, dues.adjustment, dues.cap)
-  prove has_uncapped(
-    parts, unraised_for_heat.units, dues.raise.units, dues.minimum.units, rules, is_metered,
-  ) by {
+  proof {
+    raises_add_up(uncapped, for_heat, raises, meter_parts)
+    columns_are_shown(parts, area_parts, meter_parts, uncapped, adjustments)
+    metered_shares_are_split(parts, days, metered, area_parts, meter_parts, dues)
     prove every at, share in parts { weight_of(share, rules) == heat[at] }
-    prove parts.sum(share => weight_of(share, rules)) == heat.sum()
-    prove every at, share in parts {
-      meter_cents(share) + share.uncapped.units - raises[at].units == for_heat[at].units
-    }
-
-    spec raised_by = raises.map(amount => amount.units)
-    prove parts.map(share => share.days) == days
-    prove unraised_cents(parts, raised_by) == unraised.map(amount => amount.units)
-    prove goes_by_heat(parts, raised_by, unraised_for_heat.units, rules, is_metered)
-    prove is_raise_split(
-      raised_by,
-      dues.raise.units,
-      dues.minimum.units,
-      unraised_cents(parts, raised_by),
-      parts.map(share => share.days),
-    )
+    uncapped_is_split(parts, days, heat, area_parts, for_heat, raises, dues, rules, is_metered)
   }
 
   parts
 }
 
 // Splits the minimum by days, and the raise by how far each share is under its part of that.
-fn split_raise(raise: Money, minimum: Money, unraised: [Money], days: [Int]) -> List<Money> {
-  require days.size == unraised.size
-  proved require raise == 0 or unraised.sum(amount => amount.units) + raise.units <= minimum.units
+fn split_raise(dues: Dues, area_parts: [Money], for_heat: [Money], days: [Int]) -> List<Money> {
+  spec unraised = added_cents(area_parts, for_heat)
+
+  require area_parts.size == days.size, for_heat.size == days.size
+  proved require dues.raise == 0
+    or total_cents(area_parts) + total_cents(for_heat) + dues.raise.units <= dues.minimum.units
   claim result.size == days.size
-  claim result.sum(amount => amount.units) == raise.units
+  claim total_cents(result) == dues.raise.units
   claim every amount in result { amount >= 0 }
-  claim is_raise_split(
-    result.map(amount => amount.units),
-    raise.units,
-    minimum.units,
-    unraised.map(amount => amount.units),
-    days,
-  )
+  claim is_raise_split(in_cents(result), dues.with_no_cap(), unraised, days)
 
-  if raise == 0 { return List.filled(days.size, raise) }
+  if dues.raise == 0 { return List.filled(days.size, dues.raise) }
 
-  minimums = shares.split(minimum, days)
-  under = List.filled_by(days.size, at => max(minimums[at].units - unraised[at].units, 0))
-  prove under.sum() >= minimums.sum(amount => amount.units) - unraised.sum(amount => amount.units)
-  raises = shares.split(raise, under)
-  prove under
-    == amounts_under(minimums.map(amount => amount.units), unraised.map(amount => amount.units))
+  minimums = shares.split(dues.minimum, days)
+  under =
+    List.filled_by(days.size, at => max((minimums[at] - area_parts[at] - for_heat[at]).units, 0))
+  raises = shares.split(dues.raise, under)
+
+  proof {
+    prove unraised.sum() == total_cents(area_parts) + total_cents(for_heat)
+    prove under == amounts_under(in_cents(minimums), unraised)
+    prove under.sum() >= total_cents(minimums) - unraised.sum()
+    prove goes_by_days(in_cents(minimums), dues.minimum.units, days)
+    prove fills_toward(in_cents(minimums), in_cents(raises), dues.raise.units, unraised)
+  }
+
   raises
 }
 
@@ -203,6 +165,17 @@ pub spec fn are_named_and_settled(parts: [OccupantShare], occupants: [Occupant])
   }
 }
 
+// Each of their amounts adds up to the apartment's.
+pub spec fn add_up_to(parts: [OccupantShare], dues: Dues) -> Bool {
+  metered_share = dues.area_part.units + dues.meter_part.units
+  parts.sum(share => share.area_part.units) == dues.area_part.units
+    and parts.sum(share => share.metered_share.units) == metered_share
+    and parts.sum(share => share.uncapped.units)
+      == dues.for_heat.units + dues.raise.units - dues.meter_part.units
+    and parts.sum(share => share.adjustment.units) == dues.adjustment.units
+    and parts.sum(share => share.final_share.units) == metered_share + dues.adjustment.units
+}
+
 // They pay at least their area's part, and their adjustment is within the cap, and between zero and
 // the one that they'd get with no cap.
 pub spec fn is_protected(share: OccupantShare, cap: Money) -> Bool {
@@ -225,22 +198,26 @@ pub spec fn has_metered_shares(parts: [OccupantShare], area_part: Int, meter_par
   }
 }
 
-// With no cap, each pays their part of `for_heat`, which is before any raise, and of the raise.
+// The dues that decide the occupants' `uncapped`, in cents.
+pub spec data NoCapDues { for_heat: Int, raise: Int, minimum: Int }
+
+pub spec fn Dues.with_no_cap(self) -> NoCapDues {
+  NoCapDues { for_heat: @for_heat.units, raise: @raise.units, minimum: @minimum.units }
+}
+
+// With no cap, each pays their part of what's due for heat, and of the raise.
 pub spec fn has_uncapped(
   parts: [OccupantShare],
-  for_heat: Int,
-  raise: Int,
-  minimum: Int,
+  dues: NoCapDues,
   rules: Rules,
   is_metered: Bool,
 ) -> Bool {
   opaque
   parts.is_empty() or any raises: [Int] {
-    goes_by_heat(parts, raises, for_heat, rules, is_metered)
+    goes_by_heat(parts, raises, dues.for_heat, rules, is_metered)
       and is_raise_split(
         raises,
-        raise,
-        minimum,
+        dues,
         unraised_cents(parts, raises),
         parts.map(share => share.days),
       )
@@ -275,17 +252,12 @@ spec fn unraised_cents(parts: [OccupantShare], raises: [Int]) -> [Int] {
 }
 
 // Any raise takes the shares toward their parts of the minimum, which go by days.
-spec fn is_raise_split(
-  raises: [Int],
-  raise: Int,
-  minimum: Int,
-  unraised: [Int],
-  days: [Int],
-) -> Bool {
+spec fn is_raise_split(raises: [Int], dues: NoCapDues, unraised: [Int], days: [Int]) -> Bool {
   opaque
-  if raise == 0 { return raises.all(cents => cents == 0) }
+  if dues.raise == 0 { return raises.all(cents => cents == 0) }
   any minimums: [Int] {
-    goes_by_days(minimums, minimum, days) and fills_toward(minimums, raises, raise, unraised)
+    goes_by_days(minimums, dues.minimum, days)
+      and fills_toward(minimums, raises, dues.raise, unraised)
   }
 }
 
@@ -303,6 +275,10 @@ spec fn fills_toward(minimums: [Int], raises: [Int], raise: Int, unraised: [Int]
     is_share(cents, raise, under[at], under.sum())
       and unraised[at] <= unraised[at] + cents <= max(unraised[at], minimums[at])
   }
+}
+
+spec fn added_cents(these: [Money], those: [Money]) -> [Int] {
+  range_list(0, min(these.size, those.size)).map(at => these[at].units + those[at].units)
 }
 
 spec fn amounts_under(minimums: [Int], cents: [Int]) -> [Int] {
@@ -327,29 +303,4 @@ spec fn weight_of(share: OccupantShare, rules: Rules) -> Int {
   agreed = rules.neighbor_percent.units * share.drawn_kwh.units
     + rules.exposure_percent.units * share.sheltered_kwh.units
   max(100 * 100 * share.metered_kwh.units + agreed, 0)
-}
-
-proof fn raises_add_up(uncapped: [Money], for_heat: [Money], raises: [Money], by_meter: [Money]) {
-  require for_heat.size == uncapped.size,
-    raises.size == uncapped.size,
-    by_meter.size == uncapped.size
-  require every at, amount in uncapped {
-    amount.units == for_heat[at].units + raises[at].units - by_meter[at].units
-  }
-
-  claim uncapped.sum(amount => amount.units)
-    == for_heat.sum(part => part.units)
-      + raises.sum(part => part.units)
-      - by_meter.sum(part => part.units)
-}
-
-proof fn columns_add_up(parts: [OccupantShare]) {
-  require every share in parts {
-    share.final_share.units == share.metered_share.units + share.adjustment.units
-  }
-
-  claim parts.sum(share => share.metered_share.units)
-    == parts.sum(share => share.area_part.units) + parts.sum(share => meter_cents(share))
-  claim parts.sum(share => share.final_share.units)
-    == parts.sum(share => share.metered_share.units) + parts.sum(share => share.adjustment.units)
 }
