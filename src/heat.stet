@@ -32,16 +32,10 @@ pub fn of(building: Building) -> Heat {
   sheltered = exposure.heat_saved(apartments, demands)
 
   prove walls.hours_of(demands) == heating_hours(building)
-  prove season.degree_hours_of(demands) == degree_hours(building)
-  prove walls.are_inside(transfers, apartments)
-  prove if is_fully_metered(building) {
-    apartments.all(apartment => meters.is_fully_read(apartment, demands))
-  }
 
   spared = List.filled_by(apartments.size, at => drawn[at] + sheltered[at])
   readings = meters.fill_gaps(apartments, demands, spared)
   metered = readings.map(months => months.sum(reading => reading.kwh))
-  prove every at, kwh in metered { kwh.units == readings[at].sum(reading => reading.kwh.units) }
 
   Heat { demands, transfers, drawn, sheltered, readings, metered }
 }

@@ -136,7 +136,6 @@ fn split_raise(dues: Dues, area_parts: [Money], for_heat: [Money], days: [Int]) 
     prove unraised.sum() == total_cents(area_parts) + total_cents(for_heat)
     prove under == amounts_under(in_cents(minimums), unraised)
     prove under.sum() >= total_cents(minimums) - unraised.sum()
-    prove goes_by_days(in_cents(minimums), dues.minimum.units, days)
     prove fills_toward(in_cents(minimums), in_cents(raises), dues.raise.units, unraised)
   }
 

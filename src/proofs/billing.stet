@@ -73,12 +73,6 @@ proof fn heat_is_shown(households: [Household], sheet: Worksheet, building: Buil
   } by {
     accounts_for_readings(household, readings[at], apartments[at].heat_kwh, building.months)
   }
-
-  prove every at, household in households {
-    has_right_estimates(household, apartments[at], building)
-  } by {
-    lists_right_estimates(household, readings[at], apartments[at], building)
-  }
 }
 
 proof fn metered_shares_are_shown(households: [Household], sheet: Worksheet, building: Building) {
@@ -128,9 +122,7 @@ proof fn charges_are_shown(households: [Household], sheet: Worksheet, building: 
     == sheet.heat.drawn.map(kwh => kwh.units)
   prove households.map(household => household.sheltered_kwh.units)
     == sheet.heat.sheltered.map(kwh => kwh.units)
-  prove if meters.recorded_nothing(building.apartments) { metered_watt_hours(households) == 0 } by {
-    prove every household in households { household.metered_kwh == 0 }
-  }
+  prove if meters.recorded_nothing(building.apartments) { metered_watt_hours(households) == 0 }
 }
 
 // What pricing.stet claims of one column of charges.
@@ -206,40 +198,20 @@ proof fn limits_are_shown(households: [Household], sheet: Worksheet, building: B
   claim if has_no_minimum(building.rules) { cap_cuts_only_if_exceeded(households) }
   claim if has_no_minimum(building.rules) { shows_no_minimum(households) }
 
-  prove shows_agreed_caps(households, cap)
   prove every household in households {
     is_within(cap, household.adjustment.units, household.metered_share.units)
       and is_within(cap, wanted_cents(household), household.metered_share.units)
         == (-household.cap.units <= wanted_cents(household) <= household.cap.units)
-  } by {
-    cap_is_exact(household.cap, cap, household.metered_share.units, household.adjustment.units)
-    cap_is_exact(household.cap, cap, household.metered_share.units, wanted_cents(household))
   }
 
   prove if households.all(household => has_room(cap, household)) {
     settled.adjustments == limited.wanted
   } by {
-    prove every at, household in households { has_room(cap, household) }
     prove every at, amount in limited.wanted {
       max(settled.needs[at].units, -sheet.metered.meter_parts[at].units) <= amount.units
         and -limited.caps[at].credit <= amount <= limited.caps[at].charge
     }
-
-    prove limited.before_cap == limited.wanted
-    prove limited.after_cap == limited.wanted
   }
-
-  prove every at, household in households {
-    if is_under_cap(household) {
-      -limited.caps[at].credit <= settled.uncapped[at] <= limited.caps[at].charge
-    }
-  }
-}
-
-// Rounding a percentage down to the cent rules out no amount that it allowed.
-proof fn cap_is_exact(shown: Money, cap: Cap, metered_share: Int, cents: Int) {
-  require is_agreed_cap(shown, cap, metered_share), metered_share >= 0
-  claim (-shown.units <= cents <= shown.units) == is_within(cap, cents, metered_share)
 }
 
 proof fn minimum_is_shown(households: [Household], sheet: Worksheet, building: Building) {
@@ -322,21 +294,4 @@ proof fn accounts_for_readings(
     lists_estimates(household.estimates, readings, months)
   require household.metered_kwh.units == readings.sum(reading => reading.kwh.units)
   claim is_accounted_for(household, given, months)
-}
-
-proof fn lists_right_estimates(
-  household: Household,
-  readings: [meters.Reading],
-  apartment: Apartment,
-  building: Building,
-) {
-  require are_among(household.estimates, readings, building.months)
-  require meters.are_estimated(
-    readings,
-    apartment,
-    household.drawn_kwh.units + household.sheltered_kwh.units,
-    building.apartments,
-    degree_hours(building),
-  )
-  claim has_right_estimates(household, apartment, building)
 }

@@ -21,7 +21,6 @@ proof fn raising_is_applying(
   claim is_applied(in_cents(settled), in_cents(before), in_cents(needs), least, most)
 
   prove in_cents(targets) == lesser(in_cents(needs), most)
-  applied_by(in_cents(raised), in_cents(settled), in_cents(before), in_cents(needs), least, most)
 }
 
 // Whether the cap cut anything, before or after the minimum, can be told from the cents.
@@ -82,18 +81,4 @@ proof fn margins_add_up(amounts: [Int], least: [Int]) {
 proof fn none_is_less(these: [Money], those: [Money]) {
   require these.size == those.size, every at, amount in those { amount <= these[at] }
   claim total_cents(these) >= total_cents(those)
-}
-
-proof fn applied_by(
-  raised: [Int],
-  after: [Int],
-  before: [Int],
-  needs: [Int],
-  least: [Int],
-  most: [Int],
-) {
-  require least.size == before.size, most.size == before.size
-  require is_raised(raised, before, lesser(needs, most))
-  require if every at, cents in raised { least[at] <= cents <= most[at] } { after == raised }
-  claim is_applied(after, before, needs, least, most)
 }

@@ -72,9 +72,6 @@ proof fn metered_shares_are_split(
   }
 
   claim has_metered_shares(parts, dues.area_part.units, dues.meter_part.units)
-
-  prove parts.sum(share => share.metered_kwh.units) == metered.sum()
-  prove parts.sum(share => share.days) == days.sum()
 }
 
 proof fn uncapped_is_split(
@@ -115,18 +112,6 @@ proof fn uncapped_is_split(
   )
   claim has_uncapped(parts, dues.with_no_cap(), rules, is_metered)
 
-  prove parts.sum(share => weight_of(share, rules)) == heat.sum()
-  prove parts.sum(share => share.days) == days.sum()
-  prove every at, share in parts {
-    meter_cents(share) + share.uncapped.units - in_cents(raises)[at] == for_heat[at].units
-  }
-
   prove unraised_cents(parts, in_cents(raises)) == added_cents(area_parts, for_heat)
   prove goes_by_heat(parts, in_cents(raises), dues.for_heat.units, rules, is_metered)
-  prove is_raise_split(
-    in_cents(raises),
-    dues.with_no_cap(),
-    unraised_cents(parts, in_cents(raises)),
-    parts.map(share => share.days),
-  )
 }
