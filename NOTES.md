@@ -48,7 +48,6 @@ marked *(ours)*, which are the program's own choices.
 
 **Input**
 - Names that differ only in case or spacing, such as "1 West" and "1 West ", are two apartments.
-- A meter reading is the heat used in one month, and not the meter's running total.
 - An occupant with no `to` is staying, and `"occupants": null` is the same as no field *(ours)*.
 
 **Heat**

@@ -1,7 +1,12 @@
 # Heat Through Shared Walls
 
-Divides a very well insulated building's heating bill, allowing for apartments that stay warm on their
-neighbors' heat. It's a Stet library, with a small command that drives it.
+In a very well insulated building, one household can turn its heating off and live on warmth from next door.
+This program divides the building's heating bill with that in mind. From meter readings, temperatures, floor
+areas and walls, it estimates who warmed whom, and adjusts each household's share under the owners' rules.
+It's a Stet library, with a small command that drives it.
+
+## Dividing a bill
+Run these commands in this folder:
 
     stet build
     tmp/main example/building.json           # a report for people
@@ -18,9 +23,10 @@ In the example, 1 Middle has turned its heating off. The report begins:
     Top               527.31     -16.91    -42.08    0.00      -58.99       468.32
     Total            1260.00       0.00      0.00    0.00        0.00      1260.00
 
-It goes on to list the heat behind those amounts, wall by wall, and each estimate and limit that
-applied. The command exits with 1 for a mistake in the building, 2 for a wrong option or an unreadable
-file, and 3 if its output was lost.
+It goes on to list the heat behind those amounts, and each estimate and limit that applied. The command exits
+with 1 for a mistake in the building, 2 for a wrong option or an unreadable file, and 3 if its output was lost.
+
+**Read [the warnings](#before-you-send-the-bills) before you send anyone a bill.**
 
 ## The input
 Start from [example/building.json](example/building.json). Every field is required, except
@@ -38,63 +44,54 @@ Start from [example/building.json](example/building.json). Every field is requir
 | `rules.minimum_percent` | How much of the bill sets [each household's minimum](#a-minimum-share). Missing or `null` means none. |
 | `months` | Each `month`, with its mean `outdoor_c`. |
 | `apartments` | Each `name` and `area_m2`, and `outside_w_per_k` for all its outside surfaces together. |
-| | `heat_kwh` used and mean `indoor_c`, with an entry for each month and `null` for a gap. |
+| | The `heat_kwh` used in each month and its mean `indoor_c`, with `null` for a gap. |
 | | `occupants`, to split its share among [those who moved in and out](#occupants-who-move-in-and-out). |
 | `walls` | Each shared wall, floor or ceiling: the two names it's `between`, and its `w_per_k`. |
-| | List each once. If two apartments share several, name the pair in one order, or it's refused. |
+| | If two apartments share several, name the pair in one order, or the building is refused. |
 
 A surface's W/K is its area times its U-value. Numbers are exact decimals, with up to 3 places for kWh,
-6 for W/K and 2 for the rest. So that nothing overflows, a bill is at most 10¹², an area or a reading
-at most a million, a temperature within ±100 °C, and all walls together at most ten million W/K.
+6 for W/K and 2 for the rest. A percentage is from 0 to 100. So that nothing overflows, a bill is at most
+10¹², an area or a reading at most a million, a temperature within ±100 °C, and all walls together at most
+ten million W/K.
 
 ## How the bill is divided
-1. **Gaps.** A missing meter reading is the household's own use in other heating months, scaled by
-   *degree-hours*: a month's hours times how far it was below `comfort_c` outdoors. A meter or a sensor is
-   *poorly read* if its readings cover less than half of the heating months' degree-hours. A poorly read
-   meter's gap is instead the building's use for that floor area, less the month's part of the
-   household's heat from neighbors and saved by shelter (steps 3 and 4), and at least zero. Outside the
-   heating months, a gap is zero. If no reading in the building is above zero, in any month, every gap is
-   zero and the whole bill goes by floor area. **Any reading above zero, however small, brings back the
-   usual estimates,** which can then take nearly all of the meters' part.
-2. **The metered share** is a part by floor area and a part by the meters. The meters' part also sets
-   the price of a kWh.
-3. **Neighbors.** In heating months, a wall passes its W/K times the difference in temperature times
-   the hours. Where a temperature is missing, the wall's mean difference in the other heating months
-   stands in. The colder side pays the warmer one.
+1. **Gaps.** A missing meter reading is estimated from the household's own use in other heating months,
+   scaled by *degree-hours*: a month's hours times how far it was below `comfort_c` outdoors. A meter or a
+   sensor is *poorly read* if its readings cover less than half of the heating months' degree-hours. A poorly
+   read meter's gap is instead the building's use for that floor area, less the month's part of the
+   household's heat in steps 3 and 4, and at least zero. A gap is zero outside the heating months, or if no
+   reading in the building is above zero.
+2. **The metered share** is an *area part*, which goes by floor area, and a *meter's part*, which goes by the
+   meters, or by floor area if none moved. The meters' parts set the price of a kWh.
+3. **Neighbors.** In heating months, a wall passes its W/K times the difference in temperature times the
+   hours. Where a temperature is missing, the wall's mean difference in the other heating months stands in.
+   The colder side pays the warmer one.
 4. **Exposure.** An apartment with more outside W/K than the building's average for its floor area is
-   credited that excess times the degree-hours. Those with less than the average pay for it.
-5. **Limits.** First, each net credit is cut back to what the household paid for heat, and the charges
-   shrink in proportion to match. That's the adjustment with no cap, `uncapped` in the JSON. Then each is
-   cut back to the cap. If charges and credits then differ, the larger side shrinks in proportion.
-6. **The minimum,** if the owners set one, comes last. `uncapped` allows for it too.
+   credited that excess times the degree-hours. Those with less pay for the heat that they saved by shelter.
+5. **Limits.** A household's *adjustment* starts as its amounts from steps 3 and 4 together. First, a credit is
+   cut back to the meter's part. Then each charge or credit is cut back to the cap. After each cut, the larger
+   side, charges or credits, shrinks in proportion until the two match.
+6. **The minimum,** if the owners set one, raises the shares that are under it.
 
-[NOTES.md](NOTES.md) has the finer rules, and any question that's still open.
+In the JSON, `uncapped` is the adjustment that all six steps would give if there were no cap.
+[NOTES.md](NOTES.md) has the finer rules.
 
-## A minimum share
-`minimum_percent` of the bill, from 0 to 100, is rounded and split by floor area, just as the area parts
-are. That gives each household's `minimum_share`. A share that comes out of step 5 under its minimum is
-raised to it, and its `shortfall` is how far under it was. The total is taken off the households that are
-above theirs, in proportion to how far above they are. The change is part of the adjustment, and shows
-under Limits.
+### A minimum share
+`minimum_percent` of the bill is rounded and split by floor area, just as the area parts are, which gives each
+household's `minimum_share`. A share that comes out of step 5 under its minimum is raised to it, and its
+`shortfall` is how far under it was. The total is taken off the other households, in proportion to how far
+above their minimums they are. The change shows under Limits.
 
 In the example, set `"minimum_percent": 70` and make all of 1 Middle's temperatures `null`. It then pays
 162.20 in place of 105.01, and the report says:
 
     1 Middle: its share came out 57.19 under the minimum of 162.20.
 
-**The cap outranks the minimum, so a household can still pay less than its minimum.** With a cap of 50.00,
-1 Middle is raised only to 119.52. Every household that ends under its minimum is told by how much:
+The cap outranks the minimum. With a cap of 50.00, 1 Middle is raised only to 119.52, and the report adds:
 
     1 Middle: the limits leave its share 42.68 under the minimum of 162.20.
 
-The minimum also never takes anyone under their area part, or gives anyone an adjustment that isn't between
-zero and their `uncapped`. What can't be taken off one household is taken off the others, and if they have no
-room, the raises shrink. If charges and credits still differ, the larger side shrinks. So with a low cap, a
-minimum can cost a household that's above its own, or lower a share until it's under its own. To have the
-minimums paid, agree on a cap that no `uncapped` is over. The cap comes first, so it can move shares even
-then, and the report has a line if it did.
-
-## Occupants who move in and out
+### Occupants who move in and out
 To split an apartment's share among its tenants, list them. That changes no apartment's figures. Add this
 to 1 East in the example:
 
@@ -113,51 +110,51 @@ The report then has this table after its first one, and the JSON has more figure
     1 East     Lease 3     50         143.34      -11.64       131.70  130.00    +1.70
     1 East     (vacant)    25          70.96       -5.24        65.72    0.00   +65.72
 
-Both dates are included, and `to` is `null` for someone who's staying. `paid` is their advance payments,
-and has the bill's range. Names may repeat. Only days in the bill's months count, and each occupant needs
-at least one. No two may share a date. The days that nobody covers make one more occupant, the *vacancy*,
-whose name in the JSON is `null`. So an empty list means vacant throughout.
+Both dates are included, and `to` is `null` for someone who's staying. `paid` is their advance payments, and
+has the bill's range. Names may repeat, but no two occupants may share a date. Only days in the bill's months
+count, and each occupant needs at least one. The days that nobody covers make one more occupant, the *vacancy*,
+whose name in the JSON is `null`. An empty list means that the apartment was vacant throughout.
 
-- **Heat.** Each month's reading or estimate goes by their days in that month. Each wall is worked out as
-  in step 3, over their days, with the wall's mean difference standing in for a gap. The heat saved by
-  shelter goes by the degree-hours of their days.
-- **The metered share.** The area part goes by days, and the meter's part by their metered kWh, or by days
-  if that's all zero.
-- **With no cap,** the apartment would pay its meter's part plus its `uncapped` for heat. That goes by the
-  heat that each had: their metered kWh, plus the agreed percentages of their kWh from neighbors and saved
-  by shelter, and at least zero. It goes by days if all are zero, or if the building metered no heat. That
-  amount, less their meter's part, is their `uncapped`.
-- **The minimum.** If it raises the apartment's `uncapped`, that split is made without the raise. The
-  apartment's minimum is then split by days. The raise goes in proportion to how far each is under their
-  part of it, and is added to their `uncapped`. One who isn't under gets none.
-- **The cap.** Each `uncapped` is cut back to the apartment's cap. If they then add up to more than the
-  apartment's adjustment, the charges shrink in proportion to match, and if to less, the credits do. So
-  when one occupant is over the cap, the others' amounts can move too. The report has a note for each
-  who is over it.
-
-**A month's heat is spread evenly over its days, so a move in mid-month is approximate.**
-
-**A gap in a tenant's temperature takes the wall's mean difference, empty months included.** So a tenant
-who was as warm as their neighbor whenever measured can be billed for heat from them, because the apartment
-was colder while it stood empty. The remedy is to enter an agreed temperature for the gap.
-
-There are three more limits to know of:
-- A gap in a tenant's meter reading follows the apartment's use, whoever lived there. The remedy is to enter
-  an agreed reading.
-- A credit that one occupant can't take, having paid too little for heat, goes to the apartment's other
-  occupants.
-- Each listed lease has the whole cap, so list a renewed lease as one occupant.
+- Each month's reading or estimate goes by their days in that month. Steps 3 and 4 go by the hours and the
+  degree-hours of their days.
+- The area part goes by days. The meter's part goes by their metered kWh, or by days if that's all zero.
+- What the apartment would pay for heat with no cap, before any raise to its minimum, goes by the heat that each
+  had. That's their metered kWh plus the agreed percentages of their kWh in steps 3 and 4, and at least zero.
+  It goes by days if nobody had any, or if the building metered none.
+- A raise goes by how far each would then be under their days' part of the minimum. Those two amounts, less
+  their meter's part, are their `uncapped`.
+- Each `uncapped` is cut back to the apartment's cap. If they then add up to more than the apartment's
+  adjustment, the charges shrink in proportion, and if to less, the credits do.
 
 ## Before you send the bills
-Look for poorly read meters and sensors. The report has a note for each, before that household's others,
-and the JSON has `meter_poorly_read` and `sensor_poorly_read` for every household.
+**Check the input,** because the program can't notice these mistakes:
+- A reading has to be the heat used in that month, and not the meter's running total.
+- A wall that's listed twice in the same order is counted twice.
 
-An estimate is a guess, and the household may really have used more or less. **A poorly read sensor's few
-readings are used, and stand in for the whole season.** With no readings, its walls transfer nothing, because
-nobody is charged without evidence. A household can gain either way. In the example, 1 Middle pays 181.27.
-It would pay 105.01 with no sensor, and 69.52 with the temperatures 22, `null`, `null` and `null`. One remedy
-is to enter temperatures that the owners agree on. A second is [a minimum share](#a-minimum-share), which
-limits what it can gain.
+**Look for poorly read meters and sensors.** The report has a note for each, and the JSON has
+`meter_poorly_read` and `sensor_poorly_read`.
+- An estimate is a guess, and the household may really have used more or less.
+- A poorly read sensor's few readings stand in for the whole season, and with none, its walls transfer nothing.
+  A household can gain either way. In the example, 1 Middle would pay 105.01 with no sensor, and 69.52 with
+  just a first reading of 22, in place of 181.27. Enter temperatures that the owners agree on, or set a minimum.
+- If no meter moved, the whole bill goes by floor area. But any reading above zero, however small, brings back
+  the usual estimates, which can then take nearly all of the meters' part.
+
+**If there's a minimum, check the cap.**
+- A household can still pay less than its minimum. A cap that's a percentage is smallest for a household that
+  turns its heating off, so it can cancel that household's raise.
+- With a low cap, a minimum can cost a household that's above its own, or lower a share until it's under its own.
+- To have the minimums paid, agree on a cap that no `uncapped` is over. The cap comes first, so it can move
+  shares even then, and the report says so if it did.
+
+**If tenants moved, check their bills.**
+- A month's heat is spread evenly over its days, so a move in mid-month is approximate.
+- A gap in a tenant's temperature takes the wall's mean difference, empty months included. So a tenant who was
+  as warm as their neighbor can be billed for heat from them. Enter an agreed temperature for the gap.
+- A gap in a tenant's meter reading follows the apartment's use, whoever lived there. Enter an agreed reading.
+- A credit that one occupant can't take, having paid too little for heat, goes to the other occupants.
+- When one occupant is over the cap, the report says so, and the others' amounts can move too.
+- Each listed lease has the whole cap, so list a renewed lease as one occupant.
 
 ## The library
 `shared_walls.divide` takes a `Building`, which you can parse or build yourself. It returns a `Statement`,
@@ -178,104 +175,40 @@ fn main() {
 ```
 
 ## What's proved, and what's tested
-These are proved of every statement that `divide` returns.
+The brief's rules are proved of every statement that `divide` returns:
+- The final shares add up to the bill, to the cent.
+- No household's adjustment is more than the agreed cap, up or down.
+- The heat that's credited to one apartment is debited equally to its neighbor.
+- A wall transfers nothing if its two sides were equally warm whenever both were measured.
 
-**The bill**
-- The final shares add up to the bill to the cent, and so do the metered shares.
-- The area parts add up to the agreed portion of the bill, to the nearest cent. Each is within a cent
-  of its floor area's share of that. The rest goes by the meters in the same way, or by floor area if
-  none moved.
-- If no reading is above zero, everyone's metered heat is zero, whatever gaps there are. The meters' part
-  goes by floor area too, and every Neighbors and Exposure amount is zero. A minimum can still move odd cents.
-- Nobody pays less than their area part, which is never negative.
-- A household's Neighbors, Exposure and Limits amounts add up to its adjustment. Each of those four
-  columns adds up to zero.
+These are proved too, with each split of money right to within a cent, and heat to the nearest watt-hour:
+- Nobody pays less than their area part, and the table of shares adds up, across and down.
+- Every reading is billed as given, and every gap has the estimate that step 1 gives from the statement's heat.
+  A meter or a sensor is marked if it's poorly read, and not otherwise.
+- The metered shares follow step 2, and each wall's heat follows step 3. If no meter moved, the metered shares
+  go by floor area, and nothing is owed for neighbors or exposure.
+- The heat in steps 3 and 4 is paid for at the agreed percentages of the meters' price, up to as much as was
+  metered. A household that warmed its neighbors on balance, or is more exposed than the average, is never
+  charged for that.
+- Step 5 cuts no more than it says, and each adjustment is between zero and its `uncapped`.
+- The minimums and the shortfalls are as described. So are the raises and who pays for them, unless that could
+  break a limit, even by an odd cent. The cap and the area part hold with any minimum.
+- Occupants' days are counted rightly, and their shares add up to their apartment's. Each pays at least their
+  area part, and has an adjustment within the cap. Their money is split as described, given their heat.
+- A building whose parts don't fit together, as with a repeated name or a wall to nowhere, is refused. No other
+  is, if its meters were read in every heating month.
 
-**Readings**
-- A household's metered heat is exactly the readings that were given, plus its listed estimates. There's
-  one estimate for each month with no reading and none for any other, and none is negative.
-- A meter or a sensor is marked as poorly read if its readings cover less than half of the heating months'
-  degree-hours, and otherwise it isn't.
-- Each estimate is what step 1 gives, to the nearest watt-hour, given the statement's heat from neighbors
-  and saved by shelter. So a poorly read meter's own readings count only as part of the building's use.
+These are only tested, by worked examples and on generated buildings, where whole statements have to equal a
+separate model's:
+- The heat that's saved by shelter, and each occupant's part of their apartment's heat.
+- Who pays how much when the minimum has to give way to a limit, which is common with a low cap.
+- Who gets an odd cent, which way a half is rounded, and when a gap can't be estimated.
+- That `uncapped` is what a run with no cap gives, that a minimum changes no kWh and no amount before Limits,
+  and that listing occupants changes no apartment's figures.
 
-**Heat**
-- Each wall has one transfer, between the two apartments that it names. A household's heat from
-  neighbors is exactly the transfers to it, less those from it, so credits and debits are equal.
-- A transfer has the direction and size that step 3 gives, to the nearest watt-hour, and says truly
-  whether its temperatures were measured in all of the heating months, in some or in none, or that
-  there were no heating months.
-- A wall transfers nothing if its two sides were equally warm whenever both were measured, and no heat
-  goes from a side that was never the warmer one.
+The JSON, the report, the reasons for refusals, the exit codes and this page's examples are only tested too.
+Ranges and overflow are checked as the program runs, and the proofs don't rule out a panic. Scripts run the
+largest numbers over 120,000 months, and 10,000 apartments over ten years, which takes under a second.
 
-**Money for heat**
-- The Neighbors charges add up to the agreed portion of the heat drawn, at the meters' price and to the
-  nearest cent, counting no more heat than was metered. Each charge or credit is within a cent of its
-  heat's share of that. The same holds for Exposure, given the heat saved by shelter on the statement.
-- A household that gave its neighbors more heat than it drew is never charged under Neighbors, and
-  one that drew more is never credited there.
-- An apartment with more outside W/K than the average for its floor area is never charged under
-  Exposure, and one with less is never credited there.
-
-**Limits**
-- The cap on the statement is the agreed one, and no final share differs from its metered share by more.
-- Each adjustment is just the household's Neighbors and Exposure amounts together, unless that would put
-  someone over a limit or under their minimum. With no minimum, it's always between zero and that sum.
-- An adjustment is between zero and the household's `uncapped`. It equals that if nobody is over the cap,
-  before or after the minimum. That a run with no cap gives just those amounts is only tested.
-- Step 5 cuts no more than it says. After each of its two cuts, the smaller side, charges or credits, is
-  kept whole, and the other shrinks in proportion, each to within a cent. A minimum can then cut further.
-
-**The minimum**
-- The minimums add up to the agreed portion of the bill, to the nearest cent, and each is within a cent of
-  its floor area's share of that.
-- With no minimum, every `minimum_share` and `shortfall` is zero, and step 5 alone sets the adjustments.
-- A shortfall is how far step 5 left the share under its minimum, or zero if it didn't. It doesn't say
-  whether the final share is under.
-- A share with a shortfall is raised to its minimum, or as far as its own limits allow. The total is taken
-  off the others in proportion, each to within a cent. `uncapped` is worked out in the same way, with no cap.
-- If everyone can be raised that far without breaking a limit, then everyone pays at least that much. This
-  leaves out a bill where, by odd cents, they can't all pay both their minimum and their area part.
-
-The limits here are the cap, the area part, and an adjustment between zero and `uncapped`. They're proved
-to hold with any minimum. But if taking the total off in proportion could break one, even by an odd cent,
-then who pays how much instead is only tested, apart from the last rule above. That's common with a low cap.
-
-**Occupants**
-- An apartment that's split lists its occupants in the order given, each with their days in the bill's
-  months, and then the vacancy, if any days are left. Any other apartment lists nobody.
-- Their final shares add up to the apartment's, to the cent. So do their area parts, metered shares,
-  `uncapped` amounts and adjustments, and to the watt-hour their metered heat and heat saved by shelter.
-- Each pays at least their area part, and has an adjustment within the apartment's cap, between zero and
-  their own `uncapped`.
-- Each split of their money is the one described above, to within a cent, given the days and the heat on
-  the statement. How much of the heat each of them had is only tested.
-- With no cap, a raise takes nobody above their days' part of the minimum, and costs nothing to one who
-  already pays that. The proof leaves open who gets the odd cents of those parts, and of what each would pay
-  with no minimum. That it holds to the cent, against a run with no minimum, is only tested.
-- A final share is the metered share plus the adjustment, and a balance is that less what they paid.
-
-It's also proved that a building whose parts don't fit together, such as one with a repeated name, a
-wall to nowhere, a wall that's listed from both sides or two occupants who share a date, gets no
-statement, and that no other is refused if its meters were read in every heating month.
-
-**Only tested:**
-- The size of the heat saved by shelter, who gets an odd cent, which way a half is rounded, when a gap
-  can't be estimated, and the reason given for a refusal, with the wall or the occupants that it names.
-  Worked examples cover these, and whole statements have to equal a separate, exact model's, on generated
-  buildings of up to 40 apartments and 30 months. A second model, which doesn't round, is compared on
-  buildings of four apartments, where an adjustment before the minimum may differ from it by 12 cents.
-- That a minimum changes no kWh, metered share, Neighbors or Exposure amount by even an odd cent, on
-  generated buildings with and without one.
-- Each occupant's heat, which the exact model works out from who was there on each date, and that listing
-  occupants changes no apartment's figures, on generated buildings with and without them.
-- Reading and writing JSON, the printed report and the exit codes. On generated buildings, the report
-  has to show each household's, occupant's and wall's figures, every estimate and shortfall, every share
-  that's left under its minimum, everyone who's over the cap and every poorly read meter or sensor. It has to
-  name the cap if that changed what anyone pays, and to spell a name in its notes as in its tables. Scripts
-  run this page's examples, and call the library from another project.
-
-**Checked at run time:** the ranges, as the input is read, and overflow. The proofs don't rule out a
-panic. A test runs the largest numbers over 120,000 months, and another runs 10,000 apartments over ten
-years, which takes well under a second. Both are run again with occupants, up to 100,000 in an apartment,
-and with a minimum.
+`divide`'s claims are in [src/billing.stet](src/billing.stet), which is the place to start reading the code. To
+check a change, run `stet prove --thorough` and then `stet test --thorough --scripts`.
